@@ -1,0 +1,41 @@
+// A caller's control connection, which carries commands and notices but none of the traffic.
+import server/config
+import server/listener
+import ./protocol { Name, Refusal, max_line_size }
+import ./side { Side }
+import ./state
+import ./token { Token }
+
+// However the connection ends, even in a panic, its Seat is dropped, and that runs the cleanup.
+unique type Seat { session_id: Int, side: Side } cleanup hang_up(session_id, side)
+
+fn hang_up(session_id: Int, side: Side) {
+  state.change(session_id, session => session.hang_up(side))
+}
+
+pub fn open(edit connection: listener.Connection, name: Name) {
+  if not config.has_memory_for_growth() { fail Refusal.full }
+  serve(edit connection, Seat { session_id: state.open_session(name), side: :opener })
+}
+
+pub fn join(edit connection: listener.Connection, code: Token, name: Name) {
+  state.enter(code, session => session.join(code, name))
+  serve(edit connection, Seat { session_id: code.session_id, side: :joiner })
+}
+
+fn serve(edit connection: listener.Connection, seat: Seat) {
+  connection.idle_timeout = forever  // A caller may only listen. TCP keepalive drops a dead one.
+  loop {
+    notices = state.change(seat.session_id, session => session.take_notices(seat.side))
+    connection.send(notices.map(notice => notice.line()).join(""))
+    if notices.any(notice => notice is :ended) { return }
+
+    connection.mark_idle()
+    _ = connection.read_line_or(
+      max_line_size,
+      state.session_changed(seat.session_id),
+      () => state.read(seat.session_id, session => session.has_notices(seat.side)),
+    ) else continue
+    fail Refusal.bad_line
+  }
+}

@@ -1,0 +1,83 @@
+// These tests run the real main on a simulated network and clock, so a wait takes no time and a
+// race can be repeated.
+import tasks
+import server/scenarios { checkpoint, close, send_sigterm, write_bytes }
+
+const bad_line = "error bad_line: that isn't a command\n"
+const bad_token = "error bad_token: that token is unknown or has been used\n"
+
+fn with_server(scenario: fn()) {
+  scenarios.run(main, settings: ["--listen", "127.0.0.1:8090"], scenario)
+}
+
+// Sends text on the named connection, which stays open, and returns what arrives within a second.
+fn send(connection: Str, text: Str) -> Text {
+  write_bytes(connection, text, 1s).bytes().utf8_lossy()
+}
+
+fn receive(connection: Str) -> Text { send(connection, "") }
+
+// Like `send`, for a connection that the relay should then close.
+fn send_last(connection: Str, text: Str) -> Text {
+  reply = write_bytes(connection, text, 1s)
+  expect reply.is_closed()
+  reply.bytes().utf8_lossy()
+}
+
+// A token is the last word of the reply that gives it.
+fn token_in(reply: Str) -> Text { reply.words().last() else panic("there was no reply") }
+
+fn pair() {
+  code = token_in(send("ann", "open ann\n"))
+  expect send("bob", "join {code} bob\n") == "paired ann\n"
+  expect receive("ann") == "paired bob\n"
+}
+
+test "a code pairs two callers, once" with scenarios {
+  with_server(() => {
+    code = token_in(send("ann", "open ann\n"))
+    expect send_last("guess", "join 1-{"0".repeat(32)} eve\n") == bad_token
+    expect send_last("elsewhere", "join 9{code} eve\n") == bad_token
+    expect send_last("twin", "join {code} ann\n").starts_with("error name_taken")
+    expect send("bob", "join {code} bob\n") == "paired ann\n"
+    expect send_last("late", "join {code} eve\n") == bad_token
+    expect receive("ann") == "paired bob\n"
+  })
+}
+
+test "of several callers who join at once, one is paired" with scenarios {
+  with_server(() => {
+    code = token_in(send("ann", "open ann\n"))
+    replies = simulate(only: [], () => tasks.map_index(3, i => send("c{i}", "join {code} c{i}\n")))
+    expect replies.sorted() == [bad_token, bad_token, "paired ann\n"]
+  })
+}
+
+test "a caller who leaves before the start ends the session" with scenarios {
+  with_server(() => {
+    pair()
+    close("ann")
+    expect send_last("bob", "") == "ended\n"
+
+    code = token_in(send("cy", "open cy\n"))
+    close("cy")
+    expect send_last("di", "join {code} di\n") == bad_token
+  })
+}
+
+test "a bad first line closes the connection" with scenarios {
+  with_server(() => {
+    expect send_last("a", "hello\nopen ann\n") == bad_line
+    expect send_last("b", "x".repeat(3000)) == bad_line
+  })
+}
+
+test "a shutdown doesn't wait for idle clients" with scenarios {
+  with_server(() => {
+    pair()
+    since = checkpoint()
+    send_sigterm()
+    expect since.exit_codes() == [0]
+    expect checkpoint().at - since.at < 1000
+  })
+}

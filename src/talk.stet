@@ -1,0 +1,33 @@
+// Reads a connection's first line, and hands the connection to the module for its role.
+import net
+import tasks
+import server/listener
+import ./control
+import ./protocol { Refusal, max_line_size }
+
+pub const options: listener.Options = listener.Options {
+  shutdown_timeout: 4s,
+  limits: tasks.Limits { cpu: :per_slice(10s), memory: 4 << 20 },
+}
+
+pub fn handle_connection(edit connection: listener.Connection) {
+  serve_role(edit connection) catch Refusal(refusal) { connection.send(refusal.line()) }
+}
+
+fn serve_role(edit connection: listener.Connection) {
+  connection.mark_idle()
+  line = connection.read_line(max_line_size)
+  match protocol.parse_greeting(line) else fail Refusal.bad_line {
+    :open(name) => control.open(edit connection, name)
+    :join(code, name) => control.join(edit connection, code, name)
+  }
+}
+
+// The listener calls this whenever a connection ends, unless handle_connection returned normally.
+pub fn send_goodbye(socket: net.Conn, reason: listener.EndReason) {
+  match reason {
+    :full => _ = Net.write(socket, Refusal.full.line())
+    :too_long => _ = Net.write(socket, Refusal.bad_line.line())
+    :draining | :idle | :stopped(_) | :closed | :aborted => {}
+  }
+}
