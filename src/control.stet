@@ -1,7 +1,7 @@
 // A caller's control connection, which carries commands and notices but none of the traffic.
 import server/config
 import server/listener
-import ./protocol { Name, Refusal, max_line_size }
+import ./protocol { Command, Name, Refusal, max_line_size }
 import ./side { Side }
 import ./state
 import ./token { Token }
@@ -31,11 +31,19 @@ fn serve(edit connection: listener.Connection, seat: Seat) {
     if notices.any(notice => notice is :ended) { return }
 
     connection.mark_idle()
-    _ = connection.read_line_or(
+    line = connection.read_line_or(
       max_line_size,
       state.session_changed(seat.session_id),
       () => state.read(seat.session_id, session => session.has_notices(seat.side)),
     ) else continue
-    fail Refusal.bad_line
+    command = protocol.parse_command(line) else fail Refusal.bad_line
+    obey(seat, command) catch refusal { connection.send(refusal.line()) }
+  }
+}
+
+fn obey(seat: Seat, command: Command) fails Refusal {
+  id = seat.session_id
+  match command {
+    :ready => state.change(id, session => session.ready(seat.side, Token.new(id)))
   }
 }

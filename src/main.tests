@@ -1,7 +1,7 @@
 // These tests run the real main on a simulated network and clock, so a wait takes no time and a
 // race can be repeated.
 import tasks
-import server/scenarios { checkpoint, close, send_sigterm, write_bytes }
+import server/scenarios { checkpoint, close, send_sigterm, wait, write_bytes }
 
 const bad_line = "error bad_line: that isn't a command\n"
 const bad_token = "error bad_token: that token is unknown or has been used\n"
@@ -31,6 +31,12 @@ fn pair() {
   code = token_in(send("ann", "open ann\n"))
   expect send("bob", "join {code} bob\n") == "paired ann\n"
   expect receive("ann") == "paired bob\n"
+}
+
+// The streams are the connections "ann-stream" and "bob-stream".
+fn start_streams() {
+  for name in ["ann", "bob"] { expect send("{name}-stream", send(name, "ready\n")) == "" }
+  for name in ["ann", "bob"] { expect receive(name) == "started\n" }
 }
 
 test "a code pairs two callers, once" with scenarios {
@@ -65,6 +71,64 @@ test "a caller who leaves before the start ends the session" with scenarios {
   })
 }
 
+test "every byte value passes unchanged, both ways" with scenarios {
+  with_server(() => {
+    pair()
+    start_streams()
+    bytes = List.filled_by(256, i => u8(i))
+    for (sender, receiver) in [("ann-stream", "bob-stream"), ("bob-stream", "ann-stream")] {
+      _ = write_bytes(sender, bytes, 1s)
+      expect write_bytes(receiver, "", 1s).bytes() == bytes
+    }
+  })
+}
+
+test "what a caller sends early is kept, and a stream's token works once" with scenarios {
+  with_server(() => {
+    pair()
+    greeting = send("ann", "ready\n")
+    expect send("ann", "ready\n").starts_with("error already_ready")
+    expect send("ann-stream", "{greeting}GET / HTTP/1.1\r\n") == ""
+    expect send_last("thief", greeting) == bad_token
+    close("ann-stream")
+    expect send_last("bob-stream", send("bob", "ready\n")) == "GET / HTTP/1.1\r\n"
+  })
+}
+
+test "a session ends when both streams have closed, and not for being quiet" with scenarios {
+  with_server(() => {
+    pair()
+    start_streams()
+    wait(24h)
+    _ = send("ann-stream", "bye")
+    close("ann-stream")
+    expect send_last("bob-stream", "") == "bye"
+    close("bob-stream")
+    for name in ["ann", "bob"] { expect send_last(name, "") == "ended\n" }
+  })
+}
+
+test "traffic goes on without the control connections" with scenarios {
+  with_server(() => {
+    pair()
+    start_streams()
+    close("ann")
+    expect receive("bob") == "gone ann\n"
+    close("bob")
+    _ = send("ann-stream", "still here")
+    expect receive("bob-stream") == "still here"
+  })
+}
+
+test "a stream that's waiting for its peer is closed if the session ends" with scenarios {
+  with_server(() => {
+    pair()
+    expect send("ann-stream", send("ann", "ready\n")) == ""
+    close("bob")
+    expect send_last("ann-stream", "") == ""
+  })
+}
+
 test "a bad first line closes the connection" with scenarios {
   with_server(() => {
     expect send_last("a", "hello\nopen ann\n") == bad_line
@@ -75,6 +139,7 @@ test "a bad first line closes the connection" with scenarios {
 test "a shutdown doesn't wait for idle clients" with scenarios {
   with_server(() => {
     pair()
+    start_streams()
     since = checkpoint()
     send_sigterm()
     expect since.exit_codes() == [0]

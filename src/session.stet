@@ -1,11 +1,21 @@
 // The rules of one session: who is in it, and what each caller is told.
+import net
 import ./protocol { Name, Notice, Refusal }
 import ./side { Both, Side }
 import ./token { Token }
 
-pub type Phase = pairing(code: Token) | preparing | over
+// A session is live from when both streams are attached until both have finished, or one breaks.
+pub type Phase = pairing(code: Token) | preparing | live(sockets: Both<net.ConnId>) | over
 
-type Caller { name: Name? = none, is_connected: Bool = false, outbox: List<Notice> = [] }
+// A stream is `finished` once its caller has closed the sending side. It may still receive.
+type Stream = not_ready | awaited(Token) | attached(net.ConnId) | finished | detached
+
+type Caller {
+  name: Name? = none,
+  is_connected: Bool = false,  // whether the control connection is open
+  stream: Stream = :not_ready,
+  outbox: List<Notice> = [],
+}
 
 pub type Session { pub readonly phase: Phase, callers: Both<Caller> }
 
@@ -26,10 +36,43 @@ pub fn Session.name_of(self, side: Side) -> Name {
   @callers.of(side).name else panic("only a caller who has joined is named")
 }
 
-// The caller's control connection has closed.
+pub fn Session.is_ready(self, side: Side) -> Bool { @callers.of(side).stream is not :not_ready }
+
+pub fn Session.ready(edit self, side: Side, token: Token) fails Refusal {
+  if @is_ready(side) { fail Refusal.already_ready }
+  @callers.of(side).stream = :awaited(token)
+  @tell(side, :stream(token))
+}
+
+// Returns whose stream it is.
+pub fn Session.attach_stream(edit self, token: Token, socket: net.ConnId) -> Side fails Refusal {
+  side: Side = Side.all.first_where(
+    each => @callers.of(each).stream is :awaited(expected) and expected.matches(token)
+  ) else fail Refusal.bad_token
+  if @phase is :over { fail Refusal.session_over }
+  @callers.of(side).stream = :attached(socket)
+  if (@callers.opener.stream, @callers.joiner.stream) is (:attached(opener), :attached(joiner)) {
+    @phase = :live(Both { opener, joiner })
+    @tell_both(:started)
+  }
+
+  side
+}
+
+pub fn Session.finish_stream(edit self, side: Side) {
+  @callers.of(side).stream = :finished
+  if @callers.of(side.other()).stream is :finished { @end() }
+}
+
+pub fn Session.detach_stream(edit self, side: Side) {
+  @callers.of(side).stream = :detached
+  @end()
+}
+
+// The caller's control connection has closed. That doesn't disturb traffic that's already flowing.
 pub fn Session.hang_up(edit self, side: Side) {
   @callers.of(side).is_connected = false
-  @end()
+  if @phase is :live(_) { @tell(side.other(), :gone(@name_of(side))) } else { @end() }
 }
 
 fn Session.end(edit self) {
@@ -40,8 +83,10 @@ fn Session.end(edit self) {
 
 // Whether every connection has left, so that the session can be forgotten.
 pub fn Session.is_deserted(self) -> Bool {
-  Side.all.all(side => not @callers.of(side).is_connected)
+  not @callers.opener.has_connection() and not @callers.joiner.has_connection()
 }
+
+fn Caller.has_connection(self) -> Bool { @is_connected or @stream is :attached(_) | :finished }
 
 fn Session.tell(edit self, side: Side, notice: Notice) {
   edit caller = @callers.of(side)

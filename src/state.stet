@@ -29,7 +29,7 @@ pub fn open_session(name: Name) -> Int {
 }
 
 // Changes the session that a token names, for a connection that isn't in it yet.
-pub fn enter<R: Owned>(token: Token, admit: pure fn(edit Session) -> R fails Refusal) -> R
+pub fn enter<R: Owned>(token: Token, admit: fn(edit Session) -> R fails Refusal) -> R
     fails Refusal {
   if not has_session(token.session_id) { fail Refusal.bad_token }
   change(token.session_id, session => admit(edit session))
@@ -38,7 +38,7 @@ pub fn enter<R: Owned>(token: Token, admit: pure fn(edit Session) -> R fails Ref
 fn has_session(id: Int) -> Bool { shared_state.read(Shared, state => state.sessions.has(id)) }
 
 // The connection has to be in the session, which then can't have been forgotten.
-pub fn change<R: Owned, E>(id: Int, apply: pure fn(edit Session) -> R fails E) -> R fails E {
+pub fn change<R: Owned, E>(id: Int, apply: fn(edit Session) -> R fails E) -> R fails E {
   shared_state.change(Shared, (state, tx) => {
     edit session = state.sessions.at_to_edit(id)
     outcome = apply(edit session)
@@ -49,6 +49,6 @@ pub fn change<R: Owned, E>(id: Int, apply: pure fn(edit Session) -> R fails E) -
 }
 
 // The connection has to be in the session.
-pub fn read<R: Owned>(id: Int, look: pure fn(Session) -> R) -> R {
+pub fn read<R: Owned>(id: Int, look: fn(Session) -> R) -> R {
   shared_state.read(Shared, state => look(state.sessions.at(id)))
 }

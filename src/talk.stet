@@ -4,6 +4,7 @@ import tasks
 import server/listener
 import ./control
 import ./protocol { Refusal, max_line_size }
+import ./stream
 
 pub const options: listener.Options = listener.Options {
   shutdown_timeout: 4s,
@@ -20,6 +21,7 @@ fn serve_role(edit connection: listener.Connection) {
   match protocol.parse_greeting(line) else fail Refusal.bad_line {
     :open(name) => control.open(edit connection, name)
     :join(code, name) => control.join(edit connection, code, name)
+    :stream(token) => stream.serve(edit connection, token)
   }
 }
 

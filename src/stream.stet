@@ -1,0 +1,80 @@
+// A caller's stream connection, which carries the traffic and nothing else. Its task writes what it
+// reads straight to the other caller's socket, so only that caller can hold it up.
+import net
+import tasks
+import server/listener
+import ./side { Side }
+import ./state
+import ./token { Token }
+
+const max_chunk_size = 16 << 10
+
+// However the connection ends, even in a panic, this is dropped, and that runs the cleanup.
+unique type Attachment { session_id: Int, side: Side } cleanup detach(session_id, side)
+
+fn detach(session_id: Int, side: Side) {
+  state.change(session_id, session => session.detach_stream(side))
+}
+
+pub fn serve(edit connection: listener.Connection, token: Token) {
+  socket = connection.socket
+  side = state.enter(token, session => session.attach_stream(token, socket))
+  attachment = Attachment { session_id: token.session_id, side }
+  connection.idle_timeout = forever
+
+  // A stream that's cut short is reset, so that it can't look complete.
+  Net.reset_on_close(socket)
+
+  // The listener's goodbye for any other reason would become part of the traffic.
+  relay(edit connection, attachment) catch _ { fail listener.EndReason.aborted }
+}
+
+fn relay(edit connection: listener.Connection, attachment: Attachment) {
+  id = attachment.session_id
+  peer = wait_for_peer(edit connection, attachment)
+
+  // This task may be waiting on either socket when the other caller's stream breaks.
+  tasks.cancel_when(
+    () => {
+      forward(edit connection, peer)
+      Net.shutdown(peer)
+      state.change(id, session => session.finish_stream(attachment.side))
+      wait_until_over(id)  // The other caller may still be sending to this socket.
+    },
+    () => wait_until_over(id),
+  )
+}
+
+// Whatever the caller sends in the meantime is kept, even if it then closes its sending side.
+fn wait_for_peer(edit connection: listener.Connection, attachment: Attachment) -> net.ConnId {
+  id = attachment.session_id
+  loop {
+    connection.mark_idle()
+    _ = connection.wait_for(
+      state.session_changed(id),
+      forever,
+      () => state.read(id, session => session.phase is :live(_) | :over),
+    )
+    match state.read(id, session => session.phase) {
+      :live(sockets) => return sockets.of(attachment.side.other())
+      :over => fail listener.EndReason.aborted
+      :pairing(_) | :preparing => {}
+    }
+  }
+}
+
+fn wait_until_over(id: Int) {
+  _ = state.session_changed(id)
+    .wait_until(forever, () => state.read(id, session => session.phase is :over))
+}
+
+// Returns once the caller has closed its sending side.
+fn forward(edit connection: listener.Connection, peer_socket: net.ConnId) {
+  var peer = listener.wrap_outgoing(peer_socket, forever)
+  loop {
+    connection.mark_idle()
+    chunk = connection.read_some(max_chunk_size) catch :closed { return }
+    peer.send(chunk)
+    peer.flush()
+  }
+}
