@@ -1,0 +1,69 @@
+fn secrets(words: [Str]) -> Rules { Rules { secrets: words.map(word => copy word.bytes) } }
+
+// What each piece releases.
+fn released(rules: Rules, pieces: [Str]) -> List<Text> {
+  var masker = Masker(rules), texts = List<Text>()
+  for piece in pieces { texts.push(masker.feed(piece).utf8_lossy()) }
+  texts
+}
+
+fn masked(rules: Rules, text: Str) -> Text { released(rules, [text])[0] }
+
+expect masked(Rules {}, "no rules") == "no rules"
+expect masked(secrets(["hunter2"]), "pw hunter2 hunter3.") == "pw ******* hunter3."
+
+test "overlapping secrets are all hidden in full" {
+  expect masked(secrets(["abcd", "cdef"]), "-abcdef-") == "-******-"
+  expect masked(secrets(["bc", "abcd"]), "-abcd-abc-") == "-****-a**-"
+  expect masked(secrets(["aba"]), "-ababa-") == "-*****-"
+}
+
+test "bytes are held only while they might begin a secret" {
+  expect released(secrets(["hunter2"]), ["a hun", "ter", "2 h", "u", "g"])
+    == ["a ", "", "******* ", "", "hug"]
+}
+
+// A slow, plain version of the spec, which sees the whole text at once.
+fn plain_masked(rules: Rules, text: [u8]) -> List<u8> {
+  var shown = copy text
+  for start in 0..text.size {
+    for secret in rules.secrets {
+      if not text[start..].starts_with(secret) { continue }
+      for at in start..start + secret.size { shown[at] = '*' }
+    }
+  }
+
+  shown
+}
+
+// Where the first secret that may be unfinished begins.
+fn plain_released_size(rules: Rules, text: [u8]) -> Int {
+  for start in 0..text.size {
+    rest = text[start..]
+    if rules.secrets.any(secret => secret.size > rest.size and secret.starts_with(rest)) {
+      return start
+    }
+  }
+
+  text.size
+}
+
+// With few letters, rules often match and overlap.
+type Letter = a | b | c
+type Word = List<Letter> where 1 <= it.size <= 4
+type Few<T> { items: List<T> } where items.size <= 3
+
+fn spelled(letters: [Letter]) -> List<u8> { letters.map(letter => letter.name[0]) }
+
+test "after each piece, it has released what the plain version would" (
+  words: Few<Word>,
+  pieces: List<List<Letter>>,
+) {
+  rules = Rules { secrets: words.items.map(word => spelled(word)) }
+  var masker = Masker(rules), text = List<u8>(), shown = List<u8>()
+  for piece in pieces {
+    text.extend(spelled(piece))
+    shown.extend(masker.feed(spelled(piece)))
+    expect shown == plain_masked(rules, text)[..plain_released_size(rules, text)]
+  }
+}
