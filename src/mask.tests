@@ -1,5 +1,14 @@
 fn secrets(words: [Str]) -> Rules { Rules { secrets: words.map(word => copy word.bytes) } }
 
+fn markers(pairs: [(Str, Str)]) -> Rules {
+  Rules {
+    markers: pairs.map(((open, close)) => Markers {
+      open: copy open.bytes,
+      close: copy close.bytes,
+    }),
+  }
+}
+
 // What each piece releases.
 fn released(rules: Rules, pieces: [Str]) -> List<Text> {
   var masker = Masker(rules), texts = List<Text>()
@@ -23,6 +32,27 @@ test "bytes are held only while they might begin a secret" {
     == ["a ", "", "******* ", "", "hug"]
 }
 
+test "private text is hidden with its closing marker, and nothing is held for a marker" {
+  expect released(markers([("<<", ">>")]), ["a<", "<pw>", ">b>>", "<<never closed"])
+    == ["a<", "<***", "*b>>", "<<************"]
+}
+
+test "markers don't nest, and each pair is followed by itself" {
+  expect masked(markers([("(", ")")]), "(a(b)c)") == "(****c)"
+  expect masked(markers([("(", ")"), ("[", "]")]), "(a[b)c]d") == "(******d"
+}
+
+test "markers that share bytes" {
+  expect masked(markers([("/*", "*/")]), "/*/ab*/c") == "/******c"
+  expect masked(markers([("\nPIN ", "\n")]), "\nPIN 1\nPIN 2\nok") == "\nPIN **PIN **ok"
+  expect masked(markers([("%%", "%%")]), "%%a%%%5 %%b%%c") == "%%***%5 %%***c"
+}
+
+test "a secret can cross a marker, and a marker inside a secret still counts" {
+  rules = Rules { ..markers([("<", ">")]), secrets: secrets(["a<b", "d>e"]).secrets }
+  expect masked(rules, "-a<bcd>ef") == "-*******f"
+}
+
 // A slow, plain version of the spec, which sees the whole text at once.
 fn plain_masked(rules: Rules, text: [u8]) -> List<u8> {
   var shown = copy text
@@ -30,6 +60,17 @@ fn plain_masked(rules: Rules, text: [u8]) -> List<u8> {
     for secret in rules.secrets {
       if not text[start..].starts_with(secret) { continue }
       for at in start..start + secret.size { shown[at] = '*' }
+    }
+  }
+
+  for pair in rules.markers {
+    var from = 0
+    while text[from..].find_bytes(pair.open) is some(found) {
+      start = from + found + pair.open.size
+      end = text[start..].find_bytes(pair.close).map(at => start + at + pair.close.size)
+        else text.size
+      for at in start..end { shown[at] = '*' }
+      from = if pair.open == pair.close { end } else { end - pair.open.size + 1 }
     }
   }
 
@@ -57,9 +98,17 @@ fn spelled(letters: [Letter]) -> List<u8> { letters.map(letter => letter.name[0]
 
 test "after each piece, it has released what the plain version would" (
   words: Few<Word>,
+  pairs: Few<(Word, Word)>,
   pieces: List<List<Letter>>,
 ) {
-  rules = Rules { secrets: words.items.map(word => spelled(word)) }
+  rules = Rules {
+    secrets: words.items.map(word => spelled(word)),
+    markers: pairs.items.map(((open, close)) => Markers {
+      open: spelled(open),
+      close: spelled(close),
+    }),
+  }
+
   var masker = Masker(rules), text = List<u8>(), shown = List<u8>()
   for piece in pieces {
     text.extend(spelled(piece))

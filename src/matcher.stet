@@ -48,6 +48,12 @@ pub fn Matcher.read_to_match(edit self, bytes: [u8]) -> Size? {
   }
 }
 
+// Reads all of `bytes`, and ignores any matches.
+pub fn Matcher.read_all(edit self, bytes: [u8]) {
+  var at: Size = 0
+  while @read_to_match(bytes[at..]) is some(size) { at += size }
+}
+
 // Returns whether a match ends with this byte.
 fn Matcher.read_byte(edit self, byte: u8) -> Bool {
   size = extended(@pattern, @fallbacks, @matched, byte)
