@@ -1,9 +1,33 @@
 // Finds one pattern in a stream that arrives in pieces, by the Knuth-Morris-Pratt method. It keeps
 // none of the stream, and its time is linear in the stream's size whatever the pattern is.
 
+part proofs/matcher
+
 pub const max_pattern_size = 2048
 
 pub type Pattern = List<u8> where 1 <= it.size <= max_pattern_size
+
+// The `size` bytes of `text` before `end` are the first `size` bytes of `pattern`.
+pub spec fn has_prefix_before(text: [u8], end: Int, pattern: [u8], size: Int) -> Bool {
+  0 <= size <= pattern.size
+    and size <= end <= text.size
+    and every at in 0..size { text[end - size + at] == pattern[at] }
+}
+
+pub spec fn has_match_before(text: [u8], end: Int, pattern: [u8]) -> Bool {
+  has_prefix_before(text, end, pattern, pattern.size)
+}
+
+// `size` is the largest number under `limit` for which `has_prefix_before` holds.
+pub spec fn is_longest(text: [u8], end: Int, pattern: [u8], size: Int, limit: Int) -> Bool {
+  size < limit
+    and has_prefix_before(text, end, pattern, size)
+    and every longer in size + 1..limit { not has_prefix_before(text, end, pattern, longer) }
+}
+
+spec fn are_fallbacks(pattern: [u8], fallbacks: [Size]) -> Bool {
+  every size in 1..fallbacks.size { is_longest(pattern, size, pattern, fallbacks[size], size) }
+}
 
 pub type Matcher {
   pub readonly pattern: Pattern,
@@ -11,12 +35,20 @@ pub type Matcher {
   fallbacks: List<Size>,
   // The size of the longest prefix, short of the whole pattern, that the stream ends with.
   pub readonly matched: Size = 0,
+  pub readonly stream: ProofOnly<List<u8>> = proof_only([]),
 }
+  claim @fallbacks.size == @pattern.size + 1 and are_fallbacks(@pattern, @fallbacks)
+  claim is_longest(@stream, @stream.size, @pattern, @matched, @pattern.size)
 
 pub fn Matcher.new(pattern: Pattern) -> Matcher {
+  claim result.pattern == pattern and result.stream == []
+
   var fallbacks: List<Size> = [0, 0]
   for size in 1..pattern.size {
+    invariant fallbacks.size == size + 1 and are_fallbacks(pattern, fallbacks)
+
     fallbacks.push(extended(pattern, fallbacks, fallbacks[size], pattern[size]))
+    proof extends_longest(pattern, size, pattern, fallbacks[size], size, fallbacks[size + 1])
   }
 
   Matcher { pattern, fallbacks }
@@ -24,9 +56,19 @@ pub fn Matcher.new(pattern: Pattern) -> Matcher {
 
 // How much of the pattern is matched after `byte`, if `matched` bytes were before it.
 fn extended(pattern: [u8], fallbacks: [Size], matched: Size, byte: u8) -> Size {
+  proved require matched < pattern.size and matched < fallbacks.size
+  proved require are_fallbacks(pattern, fallbacks)
+  claim is_extension(pattern, matched, byte, result)
+
   var size = matched
   while pattern[size] != byte {
+    invariant has_prefix_before(pattern, matched, pattern, size)
+    invariant every longer in size + 1..matched + 1 {
+      not can_extend(pattern, matched, byte, longer)
+    }
+
     if size == 0 { return 0 }
+    proof shorter_prefixes(pattern, matched, pattern, size)
     size = fallbacks[size]
   }
 
@@ -34,15 +76,44 @@ fn extended(pattern: [u8], fallbacks: [Size], matched: Size, byte: u8) -> Size {
 }
 
 // Forgets the stream so far.
-pub fn Matcher.restart(edit self) { @matched = 0 }
+pub fn Matcher.restart(edit self) {
+  claim @pattern == old @pattern and @stream == []
+
+  @matched = 0
+  @stream = proof_only([])
+}
 
 // Reads `bytes` up to the end of the next match, and returns how many that took. If no match ends
 // in them, it reads them all and returns none. A match may overlap the one before it.
 pub fn Matcher.read_to_match(edit self, bytes: [u8]) -> Size? {
+  claim @pattern == old @pattern
+  claim if result is some(size) {
+    1 <= size <= bytes.size and has_match_before(@stream, @stream.size, @pattern)
+  }
+
+  claim @stream == old @stream + bytes[..result else bytes.size]
+  claim every end in old @stream.size + 1..@stream.size + if result is none { 1 } else { 0 } {
+    not has_match_before(@stream, end, @pattern)
+  }
+
+  spec before = @stream
   var at: Size = 0
   loop {
-    if @matched == 0 { at += bytes[at..].find_or_end(@pattern[0]) }
+    invariant @pattern == old @pattern and at <= bytes.size and @stream == before + bytes[..at]
+    invariant every end in before.size + 1..@stream.size + 1 {
+      not has_match_before(@stream, end, @pattern)
+    }
+
+    if @matched == 0 {
+      size = bytes[at..].find_or_end(@pattern[0])
+      proof nothing_begins(@stream, bytes[at..at + size], @pattern)
+      proof past_is_kept(@stream, bytes[at..at + size], @pattern)
+      @stream = proof_only(@stream + bytes[at..at + size])
+      at += size
+    }
+
     if at == bytes.size { return none }
+    proof past_is_kept(@stream, [bytes[at]], @pattern)
     at += 1
     if @read_byte(bytes[at - 1]) { return at }
   }
@@ -50,13 +121,26 @@ pub fn Matcher.read_to_match(edit self, bytes: [u8]) -> Size? {
 
 // Reads all of `bytes`, and ignores any matches.
 pub fn Matcher.read_all(edit self, bytes: [u8]) {
+  claim @pattern == old @pattern and @stream == old @stream + bytes
+
   var at: Size = 0
-  while @read_to_match(bytes[at..]) is some(size) { at += size }
+  while @read_to_match(bytes[at..]) is some(size) {
+    invariant @pattern == old @pattern and at <= bytes.size and @stream == old @stream + bytes[..at]
+
+    at += size
+  }
 }
 
 // Returns whether a match ends with this byte.
 fn Matcher.read_byte(edit self, byte: u8) -> Bool {
+  claim @pattern == old @pattern and @stream == old @stream + [byte]
+  claim result == has_match_before(@stream, @stream.size, @pattern)
+
   size = extended(@pattern, @fallbacks, @matched, byte)
+  proof past_is_kept(@stream, [byte], @pattern)
+  @stream = proof_only(@stream + [byte])
+  proof extends_longest(@stream, @stream.size - 1, @pattern, @matched, @pattern.size, size)
+  proof shorter_prefixes(@stream, @stream.size, @pattern, size)
   @matched = if size == @pattern.size { @fallbacks[size] } else { size }
   size == @pattern.size
 }
