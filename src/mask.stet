@@ -1,6 +1,8 @@
 // Masks one direction of a session. Each rule reads the original bytes and marks what it hides, so
 // no rule can uncover what another has hidden, or keep another from matching.
-import ./matcher { Matcher, Pattern }
+part masked_text, proofs/mask
+
+import ./matcher { Matcher, Pattern, has_match_before, has_prefix_before }
 
 // Each hidden byte becomes one of these, so the copy keeps the original's offsets.
 pub const mask_byte: u8 = '*'
@@ -11,17 +13,34 @@ pub data Markers { open: Pattern, close: Pattern }
 pub data Rules { secrets: List<Pattern> = [], markers: List<Markers> = [] }
 
 // Follows one pair of markers. `close` reads only the private text.
-type Enclosure { open: Matcher, close: Matcher, is_inside: Bool = false }
+type Enclosure {
+  open: Matcher,
+  close: Matcher,
+  is_inside: Bool = false,
+  stream: ProofOnly<List<u8>> = proof_only([]),
+}
+  claim is_following(self)
 
 pub type Masker {
   secrets: List<Matcher>,
   enclosures: List<Enclosure>,
   // The last bytes of the stream, as masked so far, from the first that might begin a secret.
   held: List<u8> = [],
+  rules: ProofOnly<Rules>,
+  stream: ProofOnly<List<u8>> = proof_only([]),
 }
+  claim follow_secrets(@secrets, @rules, @stream) and follow_markers(@enclosures, @rules, @stream)
+  claim @held.size <= @stream.size
+  claim is_masked_from(@rules, @stream, @released_size(), @held)
+  claim is_release_point(@rules, @stream, @released_size())
+
+spec fn Masker.released_size(self) -> Int { @stream.size - @held.size }
 
 pub fn Masker.new(rules: Rules) -> Masker {
+  claim result.rules == rules and result.stream == []
+
   Masker {
+    rules: proof_only(rules),
     secrets: rules.secrets.map(secret => Matcher(secret)),
     enclosures: rules.markers.map(markers => Enclosure(markers)),
   }
@@ -29,22 +48,101 @@ pub fn Masker.new(rules: Rules) -> Masker {
 
 // Takes the stream's next bytes, and returns the masked text that no later byte can change.
 pub fn Masker.feed(edit self, chunk: [u8]) -> List<u8> {
+  claim @rules == old @rules and @stream == old @stream + chunk
+
+  // It returns the next part of the masked text, up to the first byte that might begin a secret.
+  claim is_masked_from(@rules, @stream, (old self).released_size(), result)
+  claim @released_size() == (old self).released_size() + result.size
+  claim is_release_point(@rules, @stream, @released_size())
+
   var text = @held + chunk, held_size: Size = 0
-  for edit secret in @secrets {
+  spec rules = @rules
+  spec before = @stream
+  spec whole = @stream + chunk
+  spec base = @released_size()
+  spec unmasked = text
+  proof still_hidden(rules, before, chunk, base, @held)
+
+  for index, edit secret in @secrets {
+    invariant @secrets.size == rules.secrets.size and text.size == unmasked.size
+    invariant every i in 0..@secrets.size {
+      @secrets[i].pattern == rules.secrets[i]
+        and @secrets[i].stream == if i < index { whole } else { before }
+    }
+
+    invariant every i in 0..index { @secrets[i].matched <= held_size }
+    invariant held_size == 0 or any i in 0..index { @secrets[i].matched == held_size }
+    invariant every at in 0..text.size {
+      text[at]
+        == if is_in_secrets(rules.secrets, index, whole, base + at) { '*' } else { unmasked[at] }
+    }
+
     mask_secret(edit secret, chunk, edit text)
     held_size = max(held_size, secret.matched)
   }
 
-  for edit enclosure in @enclosures { mask_private(edit enclosure, chunk, edit text) }
+  spec without_secrets = text
+  for index, edit enclosure in @enclosures {
+    invariant @enclosures.size == rules.markers.size and text.size == unmasked.size
+    invariant every i in 0..@enclosures.size {
+      @enclosures[i].has_markers(rules.markers[i])
+        and @enclosures[i].stream == if i < index { whole } else { before }
+    }
+
+    invariant every at in 0..text.size {
+      text[at]
+        == if base + at >= before.size and is_enclosed(rules.markers, index, whole, base + at) {
+          '*'
+        } else {
+          without_secrets[at]
+        }
+    }
+
+    mask_private(edit enclosure, chunk, edit text)
+  }
+
+  prove is_masked_from(rules, whole, base, text)
+  proof longest_match_is_held(@secrets, rules, whole, held_size)
+  @stream = proof_only(whole)
   @held = text.split_off(text.size - held_size)
   text
 }
 
 // `text` is the masked copy of the held bytes and then of `chunk`.
 fn mask_secret(edit secret: Matcher, chunk: [u8], edit text: [u8]) {
+  spec base = (old secret).stream.size + chunk.size - text.size
+  proved require base >= 0 and chunk.size <= text.size
+  proved require every i in 0..text.size {
+    if is_in_secret(secret.pattern, secret.stream, base + i) { text[i] == '*' }
+  }
+
+  claim secret.pattern == old secret.pattern and secret.stream == old secret.stream + chunk
+  claim every i in 0..text.size {
+    text[i]
+      == if is_in_secret(secret.pattern, secret.stream, base + i) { '*' } else { (old text)[i] }
+  }
+
   held_size = text.size - chunk.size
   var at: Size = 0, masked_to = 0
-  while secret.read_to_match(chunk[at..]) is some(size) {
+  loop {
+    invariant secret.pattern == old secret.pattern and at <= chunk.size
+    invariant secret.stream == old secret.stream + chunk[..at]
+    invariant 0 <= masked_to <= held_size + at
+    invariant every i in max(masked_to - secret.pattern.size, 0)..masked_to { text[i] == '*' }
+    invariant every i in 0..text.size {
+      text[i]
+        == if is_in_secret(secret.pattern, secret.stream, base + i) { '*' } else { (old text)[i] }
+    }
+
+    spec before = secret.stream
+    found = secret.read_to_match(chunk[at..])
+    proof only_last_match_is_new(
+      secret.pattern,
+      before,
+      secret.stream[before.size..],
+      found is not none,
+    )
+    size = found else return
     at += size
     end = held_size + at
 
@@ -56,11 +154,38 @@ fn mask_secret(edit secret: Matcher, chunk: [u8], edit text: [u8]) {
 
 // `text` is as for `mask_secret`.
 fn mask_private(edit enclosure: Enclosure, chunk: [u8], edit text: [u8]) {
+  spec base = (old enclosure).stream.size + chunk.size - text.size
+  spec start = (old enclosure).stream.size
+  spec markers = (old enclosure).markers()
+  proved require base >= 0 and chunk.size <= text.size
+  claim enclosure.has_markers(markers) and enclosure.stream == old enclosure.stream + chunk
+  claim every i in 0..text.size {
+    text[i]
+      == if base + i >= start and is_private(markers, enclosure.stream, base + i) {
+        '*'
+      } else {
+        (old text)[i]
+      }
+  }
+
   held_size = text.size - chunk.size
   var at: Size = 0
   while at < chunk.size {
+    invariant enclosure.has_markers(markers) and at <= chunk.size
+    invariant enclosure.stream == old enclosure.stream + chunk[..at]
+    invariant every i in 0..text.size {
+      text[i]
+        == if held_size <= i < held_size + at and is_private(markers, enclosure.stream, base + i) {
+          '*'
+        } else {
+          (old text)[i]
+        }
+    }
+
+    spec before = enclosure.stream
     was_inside = enclosure.is_inside
     size = enclosure.read_to_marker(chunk[at..])
+    proof places_are_kept(markers, before, chunk[at..at + size])
     if was_inside { mask_range(edit text, held_size + at, held_size + at + size) }
     at += size
   }
@@ -72,15 +197,24 @@ fn Enclosure.new(markers: Markers) -> Enclosure {
 
 // Reads up to the end of the marker that's due next, or all of `bytes`. Returns how many it read.
 fn Enclosure.read_to_marker(edit self, bytes: [u8]) -> Size {
+  claim @has_markers((old self).markers())
+  claim result <= bytes.size and @stream == old @stream + bytes[..result]
+  claim every at in old @stream.size..@stream.size {
+    is_private(@markers(), @stream, at) == old @is_inside
+  }
+
+  spec markers = @markers()
+  spec due = if @is_inside { @close.stream } else { @open.stream }
+  end = if @is_inside { @close.read_to_match(bytes) } else { @open.read_to_match(bytes) }
+  size = end else bytes.size
+  proof next_marker(markers, @stream, due, bytes[..size], end is not none)
+  @stream = proof_only(@stream + bytes[..size])
   if not @is_inside {
-    size = @open.read_to_match(bytes) else return bytes.size
-    @is_inside = true
+    @is_inside = end is not none
     @close.restart()
     return size
   }
 
-  end = @close.read_to_match(bytes)
-  size = end else bytes.size
   @is_inside = end is none
 
   // An opening marker may begin inside private text, as "\nPIN " does in a closing "\n". But if the
@@ -90,5 +224,9 @@ fn Enclosure.read_to_marker(edit self, bytes: [u8]) -> Size {
 }
 
 fn mask_range(edit text: [u8], start: Int, end: Int) {
+  claim every at in 0..text.size {
+    text[at] == if start <= at < end { '*' } else { (old text)[at] }
+  }
+
   for at in start..end { text[at] = mask_byte }
 }
