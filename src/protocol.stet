@@ -22,6 +22,10 @@ pub table Refusal | message: Str {
   name_taken      | "that name is already in this session"
   already_ready   | "you have already said ready"
   session_over    | "the session is over"
+  too_many        | "the session has as many of those as it may"
+  no_such_guest   | "no guest has that number"
+  not_arrived     | "that guest hasn't asked to watch yet"
+  already_allowed | "you have already allowed that guest"
   full            | "the relay is full"
 }
 

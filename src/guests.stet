@@ -1,0 +1,74 @@
+// The people who are invited to a session, and how far each has come toward watching it. A number
+// is never used twice, so consent that was meant for one guest can't reach another.
+import ./backlog { Cursor }
+import ./protocol { Name, Refusal }
+import ./side { Both, Side }
+import ./token { Token }
+
+pub const max_guests = 32
+
+pub type Stage = invited(Token) | asking | watching(start: Cursor)
+
+data Guest {
+  name: Name,
+  stage: Stage,
+  consents: Both<Bool> = Both { opener: false, joiner: false },
+}
+
+pub type Guests { entries: Map<Int, Guest> = Map(), last_number: Int = 0 }
+
+pub fn Guests.new() -> Guests { Guests {} }
+
+// Returns the guest's number.
+pub fn Guests.invite(edit self, name: Name, token: Token) -> Int fails Refusal {
+  if @entries.any((_, guest) => guest.name == name) { fail Refusal.name_taken }
+  if @entries.size >= max_guests { fail Refusal.too_many }
+  @last_number += 1
+  @entries[@last_number] = Guest { name, stage: :invited(token) }
+  @last_number
+}
+
+// Uses up an invitation, and returns the guest's number.
+pub fn Guests.arrive(edit self, token: Token) -> Int fails Refusal {
+  number = @holder_of(token) else fail Refusal.bad_token
+  @entries[number].stage = :asking
+  number
+}
+
+fn Guests.holder_of(self, token: Token) -> Int? {
+  for number, guest in @entries {
+    if guest.stage is :invited(expected) and expected.matches(token) { return number }
+  }
+
+  none
+}
+
+// With the second consent, the guest watches from `start` on.
+pub fn Guests.allow(edit self, number: Int, side: Side, start: Cursor) fails Refusal {
+  edit guest = @entries.get(number) else fail Refusal.no_such_guest
+  if guest.stage is :invited(_) { fail Refusal.not_arrived }
+  if guest.consents.of(side) { fail Refusal.already_allowed }
+  guest.consents.of(side) = true
+  if guest.consents.opener and guest.consents.joiner { guest.stage = :watching(start) }
+}
+
+// Returns the guest's name, or none if there's no such guest.
+pub fn Guests.remove(edit self, number: Int) -> Name? { @entries.swap_remove(number)?.name }
+
+pub fn Guests.stage(self, number: Int) -> Stage? { @entries.get(number)?.stage }
+
+pub fn Guests.name(self, number: Int) -> Name { @entries[number].name }
+
+pub fn Guests.is_watching(self, number: Int) -> Bool {
+  @entries.get(number) is some(guest) and guest.stage is :watching(_)
+}
+
+// Each one's number and name, oldest first.
+pub fn Guests.watchers(self) -> List<(Int, Name)> {
+  numbers = @entries.keys().filter(number => @is_watching(number))
+  numbers.sorted().map(number => (number, @name(number)))
+}
+
+pub fn Guests.has_connection(self) -> Bool {
+  @entries.any((_, guest) => guest.stage is not :invited(_))
+}
