@@ -36,14 +36,21 @@ fn serve(edit connection: listener.Connection, seat: Seat) {
       state.session_changed(seat.session_id),
       () => state.read(seat.session_id, session => session.has_notices(seat.side)),
     ) else continue
-    command = protocol.parse_command(line) else fail Refusal.bad_line
-    obey(seat, command) catch refusal { connection.send(refusal.line()) }
+    command = protocol.parse_command(line)
+    obey(seat, command) catch refusal {
+      // A caller that sent several lines at once would go on to `ready` without this secret.
+      may_be_secret = command is none | some(:declare(_))
+      is_ready = state.read(seat.session_id, session => session.is_ready(seat.side))
+      if may_be_secret and not is_ready { fail refusal }
+      connection.send(refusal.line())
+    }
   }
 }
 
-fn obey(seat: Seat, command: Command) fails Refusal {
+fn obey(seat: Seat, command: Command?) fails Refusal {
   id = seat.session_id
-  match command {
+  match command else fail Refusal.bad_line {
+    :declare(declaration) => state.change(id, session => session.declare(seat.side, declaration))
     :ready => state.change(id, session => session.ready(seat.side, Token.new(id)))
   }
 }

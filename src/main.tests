@@ -129,10 +129,32 @@ test "a stream that's waiting for its peer is closed if the session ends" with s
   })
 }
 
+test "a declaration that's refused ends the session before it can start" with scenarios {
+  with_server(() => {
+    pair()
+    expect send("ann", "secret x\n".repeat(32) + "markers < >\n".repeat(8)) == "ok\n".repeat(40)
+    line = each("secret y", "markers ( )", "secert y")
+    reply = send_last("ann", "{line}\nready\n")
+    expect reply.starts_with(if line == "secert y" { bad_line } else { "error too_many" })
+    expect reply.lines().size == 1
+    expect send_last("bob", "") == "ended\n"
+  })
+}
+
+test "after ready, a mistake is only refused" with scenarios {
+  with_server(() => {
+    pair()
+    start_streams()
+    expect send("ann", "oops\nsecret late\n")
+      == "{bad_line}error already_ready: you have already said ready\n"
+    expect receive("bob") == ""
+  })
+}
+
 test "a bad first line closes the connection" with scenarios {
   with_server(() => {
     expect send_last("a", "hello\nopen ann\n") == bad_line
-    expect send_last("b", "x".repeat(3000)) == bad_line
+    expect send_last("b", "x".repeat(9000)) == bad_line
   })
 }
 

@@ -1,7 +1,11 @@
 // The lines that clients send, and those that callers get back.
+import codec
+import ./mask { Markers }
+import ./matcher { Pattern, max_pattern_size }
 import ./token { Token }
 
-pub const max_line_size = 2048
+// The longest command has two patterns in hex.
+pub const max_line_size = 4 * max_pattern_size + 64
 
 // Others see a name, so it mustn't be able to pass for a message or a label.
 pub type Name = Text
@@ -11,10 +15,11 @@ pub type Name = Text
 pub type Greeting = open(Name) | join(Token, Name) | stream(Token)
 
 // The later lines on a caller's control connection.
-pub type Command = ready
+pub type Command = declare(Declaration) | ready
+pub type Declaration = secret(Pattern) | markers(Markers)
 
 // What the relay tells a caller. All of them go through the caller's outbox, so they stay in order.
-pub type Notice = code(Token) | paired(Name) | stream(Token) | started | gone(Name) | ended
+pub type Notice = code(Token) | paired(Name) | ok | stream(Token) | started | gone(Name) | ended
 
 pub table Refusal | message: Str {
   bad_line        | "that isn't a command"
@@ -43,16 +48,33 @@ pub fn parse_greeting(line: [u8]) -> Greeting? {
 }
 
 pub fn parse_command(line: [u8]) -> Command? {
+  if line.strip_prefix("secret ") is some(secret) {
+    // A stray space would make it a different secret, and leave the real one showing.
+    if secret.trim().size != secret.size { return none }
+    return :declare(:secret(try Pattern.of(secret)))
+  }
+
   match (try line.utf8()).words().list() {
+    ["secret-hex", secret] => :declare(:secret(try parse_hex(secret)))
+    ["markers", open, close] =>
+      declare_markers(try Pattern.of(open.bytes), try Pattern.of(close.bytes))
+    ["markers-hex", open, close] => declare_markers(try parse_hex(open), try parse_hex(close))
     ["ready"] => :ready
     else => none
   }
+}
+
+fn parse_hex(word: Str) -> Pattern? { Pattern.of(try codec.from_hex(word)) }
+
+fn declare_markers(open: Pattern, close: Pattern) -> Command {
+  :declare(:markers(Markers { open, close }))
 }
 
 pub fn Notice.line(self) -> Text {
   match self {
     :code(token) => "code {token.written()}\n"
     :paired(name) => "paired {name}\n"
+    :ok => "ok\n"
     :stream(token) => "stream {token.written()}\n"
     :started => "started\n"
     :gone(name) => "gone {name}\n"
@@ -62,3 +84,12 @@ pub fn Notice.line(self) -> Text {
 
 expect parse_greeting("open ann") == :open("ann")
 expect parse_greeting(each("", "open", "open ann>", "open Ann", "open a b", "join x bob")) is none
+
+test "a secret is the rest of its line, taken literally" {
+  expect parse_command(`secret a  b%41\n`) is some(:declare(:secret(words)))
+    and words == `a  b%41\n`
+  expect parse_command("secret-hex 200A") is some(:declare(:secret(bytes))) and bytes == " \n"
+  expect parse_command(each("secret", "secret ", "secret a ", "secret  a", "secret-hex 2")) is none
+  expect parse_command("secret {"x".repeat(2048)}") is not none
+  expect parse_command("secret {"x".repeat(2049)}") is none
+}

@@ -1,8 +1,13 @@
 // The rules of one session: who is in it, and what each caller is told.
 import net
-import ./protocol { Name, Notice, Refusal }
+import ./mask { Rules }
+import ./protocol { Declaration, Name, Notice, Refusal }
 import ./side { Both, Side }
 import ./token { Token }
+
+// These are for each caller.
+const max_secrets = 32
+const max_markers = 8
 
 // A session is live from when both streams are attached until both have finished, or one breaks.
 pub type Phase = pairing(code: Token) | preparing | live(sockets: Both<net.ConnId>) | over
@@ -13,6 +18,7 @@ type Stream = not_ready | awaited(Token) | attached(net.ConnId) | finished | det
 type Caller {
   name: Name? = none,
   is_connected: Bool = false,  // whether the control connection is open
+  rules: Rules = Rules {},
   stream: Stream = :not_ready,
   outbox: List<Notice> = [],
 }
@@ -34,6 +40,26 @@ pub fn Session.join(edit self, code: Token, name: Name) fails Refusal {
 
 pub fn Session.name_of(self, side: Side) -> Name {
   @callers.of(side).name else panic("only a caller who has joined is named")
+}
+
+pub fn Session.declare(edit self, side: Side, declaration: Declaration) fails Refusal {
+  if @is_ready(side) { fail Refusal.already_ready }
+  edit rules = @callers.of(side).rules
+  match declaration {
+    :secret(secret) if rules.secrets.size < max_secrets => rules.secrets.push(secret)
+    :markers(markers) if rules.markers.size < max_markers => rules.markers.push(markers)
+    :secret(_) | :markers(_) => fail Refusal.too_many
+  }
+
+  @tell(side, :ok)
+}
+
+// What either caller declares is masked in both directions, since the other may echo it.
+pub fn Session.rules(self) -> Rules {
+  Rules {
+    secrets: @callers.opener.rules.secrets + @callers.joiner.rules.secrets,
+    markers: @callers.opener.rules.markers + @callers.joiner.rules.markers,
+  }
 }
 
 pub fn Session.is_ready(self, side: Side) -> Bool { @callers.of(side).stream is not :not_ready }
