@@ -52,5 +52,9 @@ fn obey(seat: Seat, command: Command?) fails Refusal {
   match command else fail Refusal.bad_line {
     :declare(declaration) => state.change(id, session => session.declare(seat.side, declaration))
     :ready => state.change(id, session => session.ready(seat.side, Token.new(id)))
+    :invite(name) => state.change(id, session => session.invite(seat.side, name, Token.new(id)))
+    :allow(number) => state.allow(id, seat.side, number)
+    :remove(number) => state.change(id, session => session.remove(seat.side, number))
+    :who => state.change(id, session => session.list_watchers(seat.side))
   }
 }

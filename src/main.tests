@@ -39,6 +39,29 @@ fn start_streams() {
   for name in ["ann", "bob"] { expect receive(name) == "started\n" }
 }
 
+// The guest's connection has its name.
+fn ask_to_watch(name: Str) {
+  expect send(name, "watch {token_in(send("ann", "invite {name}\n"))}\n") == "waiting\n"
+  for caller in ["ann", "bob"] { _ = receive(caller) }
+}
+
+// Returns the first line that the observer gets.
+fn admit(name: Str, number: Int) -> Text {
+  ask_to_watch(name)
+  _ = send("ann", "allow {number}\n")
+  for reply in [send("bob", "allow {number}\n"), receive("ann")] {
+    expect reply.ends_with("watching {number} {name}\n")
+  }
+
+  receive(name)
+}
+
+// Sends traffic, and checks that the other caller has all of it at once.
+fn say(name: Str, text: Str) {
+  _ = send("{name}-stream", text)
+  expect receive(if name == "ann" { "bob-stream" } else { "ann-stream" }) == text
+}
+
 test "a code pairs two callers, once" with scenarios {
   with_server(() => {
     code = token_in(send("ann", "open ann\n"))
@@ -148,6 +171,48 @@ test "after ready, a mistake is only refused" with scenarios {
     expect send("ann", "oops\nsecret late\n")
       == "{bad_line}error already_ready: you have already said ready\n"
     expect receive("bob") == ""
+  })
+}
+
+test "both callers are told of each step that a guest takes" with scenarios {
+  with_server(() => {
+    pair()
+    [invited, ticket] = send("ann", "invite carol\n").lines() else panic("there was no ticket")
+    expect invited == "invited 1 carol by ann" and receive("bob") == "{invited}\n"
+
+    expect send("carol", "{ticket}\n") == "waiting\n"
+    expect send_last("thief", "{ticket}\n") == bad_token
+    for name in ["ann", "bob"] { expect receive(name) == "asking 1 carol from 127.0.0.1\n" }
+
+    expect send("bob", "allow 1\nwho\n") == "allowed 1 carol by bob\nwatchers\n"
+    expect send("ann", "allow 1\nwho\n")
+      == "allowed 1 carol by bob\nallowed 1 carol by ann\nwatching 1 carol\nwatchers 1 carol\n"
+    expect receive("bob") == "allowed 1 carol by ann\nwatching 1 carol\n"
+    expect receive("carol") == "watching ann 0 bob 0\n"
+
+    close("carol")
+    for name in ["ann", "bob"] { expect receive(name) == "left 1 carol\n" }
+  })
+}
+
+test "an observer gets a merged, labeled copy, masked by both callers' rules" with scenarios {
+  with_server(() => {
+    pair()
+    expect send("ann", "secret hunter2\n") == "ok\n"
+    expect send("bob", "markers [[ ]]\n") == "ok\n"
+    start_streams()
+    _ = admit("carol", 1)
+    say("ann", "login hun")
+    expect receive("carol") == "ann> login "
+    say("ann", "ter2 [[pin]]\n")
+    say("bob", "hunter2? [[no]]\n")
+    say("ann", "hunt")
+    expect receive("carol") == "******* [[*****\nbob> *******? [[****\n"
+
+    close("ann-stream")
+    expect receive("carol") == "ann> ****"
+    close("bob-stream")
+    expect send_last("carol", "") == "\\\nended\n"
   })
 }
 

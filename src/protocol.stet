@@ -12,14 +12,32 @@ pub type Name = Text
   where 1 <= it.size <= 32 and it.bytes.all(byte => byte is 'a'..='z' | '0'..='9' | '-' | '_' | '.')
 
 // A connection's first line, which says what the connection is for.
-pub type Greeting = open(Name) | join(Token, Name) | stream(Token)
+pub type Greeting = open(Name) | join(Token, Name) | stream(Token) | watch(Token)
 
 // The later lines on a caller's control connection.
-pub type Command = declare(Declaration) | ready
+pub type Command = declare(Declaration) | ready | invite(Name) | allow(Int) | remove(Int) | who
 pub type Declaration = secret(Pattern) | markers(Markers)
 
 // What the relay tells a caller. All of them go through the caller's outbox, so they stay in order.
-pub type Notice = code(Token) | paired(Name) | ok | stream(Token) | started | gone(Name) | ended
+pub type Notice =
+  | code(Token)
+  | paired(Name)
+  | ok
+  | stream(Token)
+  | started
+  | ticket(Token)
+  | guest(number: Int, name: Name, event: GuestEvent)
+  | watchers(List<(Int, Name)>)
+  | gone(Name)
+  | ended
+
+pub type GuestEvent =
+  | invited(by: Name)
+  | asking(from: Text)
+  | allowed(by: Name)
+  | watching
+  | removed(by: Name)
+  | left
 
 pub table Refusal | message: Str {
   bad_line        | "that isn't a command"
@@ -28,6 +46,9 @@ pub table Refusal | message: Str {
   already_ready   | "you have already said ready"
   session_over    | "the session is over"
   too_many        | "the session has as many of those as it may"
+  not_paired      | "the other caller hasn't joined yet"
+  caller_gone     | "nobody can watch once a caller has gone"
+  unread_notices  | "a caller isn't reading its notices"
   no_such_guest   | "no guest has that number"
   not_arrived     | "that guest hasn't asked to watch yet"
   already_allowed | "you have already allowed that guest"
@@ -43,6 +64,7 @@ pub fn parse_greeting(line: [u8]) -> Greeting? {
     ["open", name] => :open(try parse_name(name))
     ["join", code, name] => :join(try Token.parse(code), try parse_name(name))
     ["stream", token] => :stream(try Token.parse(token))
+    ["watch", token] => :watch(try Token.parse(token))
     else => none
   }
 }
@@ -60,6 +82,10 @@ pub fn parse_command(line: [u8]) -> Command? {
       declare_markers(try Pattern.of(open.bytes), try Pattern.of(close.bytes))
     ["markers-hex", open, close] => declare_markers(try parse_hex(open), try parse_hex(close))
     ["ready"] => :ready
+    ["invite", name] => :invite(try parse_name(name))
+    ["allow", number] => :allow(try number.to_int())
+    ["remove", number] => :remove(try number.to_int())
+    ["who"] => :who
     else => none
   }
 }
@@ -77,8 +103,23 @@ pub fn Notice.line(self) -> Text {
     :ok => "ok\n"
     :stream(token) => "stream {token.written()}\n"
     :started => "started\n"
+    :ticket(token) => "watch {token.written()}\n"
+    :guest(number, name, event) => "{event.describe("{number} {name}")}\n"
+    :watchers(watchers) =>
+      "watchers{watchers.map(((number, name)) => " {number} {name}").join("")}\n"
     :gone(name) => "gone {name}\n"
     :ended => "ended\n"
+  }
+}
+
+fn GuestEvent.describe(self, guest: Str) -> Text {
+  match self {
+    :invited(by) => "invited {guest} by {by}"
+    :asking(from) => "asking {guest} from {from}"
+    :allowed(by) => "allowed {guest} by {by}"
+    :watching => "watching {guest}"
+    :removed(by) => "removed {guest} by {by}"
+    :left => "left {guest}"
   }
 }
 

@@ -1,5 +1,7 @@
 // The rules of one session: who is in it, and what each caller is told.
 import net
+import ./backlog { Cursor }
+import ./guests { Guests }
 import ./mask { Rules }
 import ./protocol { Declaration, Name, Notice, Refusal }
 import ./side { Both, Side }
@@ -8,6 +10,10 @@ import ./token { Token }
 // These are for each caller.
 const max_secrets = 32
 const max_markers = 8
+
+// No notice is ever dropped. Instead, nobody is invited while a caller has this many unread, and
+// each guest can cause only a few more.
+const max_unread_notices = 256
 
 // A session is live from when both streams are attached until both have finished, or one breaks.
 pub type Phase = pairing(code: Token) | preparing | live(sockets: Both<net.ConnId>) | over
@@ -23,7 +29,11 @@ type Caller {
   outbox: List<Notice> = [],
 }
 
-pub type Session { pub readonly phase: Phase, callers: Both<Caller> }
+pub type Session {
+  pub readonly phase: Phase,
+  callers: Both<Caller>,
+  pub readonly guests: Guests = Guests(),
+}
 
 pub fn Session.open(name: Name, code: Token) -> Session {
   opener = Caller { name, is_connected: true, outbox: [:code(code)] }
@@ -107,9 +117,68 @@ fn Session.end(edit self) {
   @tell_both(:ended)
 }
 
+// Watching needs both callers to be there, to be told of it and to be able to stop it.
+fn Session.refusal_to_show(self) -> Refusal? {
+  match @phase {
+    :pairing(_) => :not_paired
+    :over => :session_over
+    :preparing | :live(_) => if @callers.opener.is_connected and @callers.joiner.is_connected {
+      none
+    } else {
+      :caller_gone
+    }
+  }
+}
+
+// Once this is false, it stays false.
+pub fn Session.can_be_watched(self) -> Bool { @refusal_to_show() is none | some(:not_paired) }
+
+pub fn Session.invite(edit self, side: Side, name: Name, ticket: Token) fails Refusal {
+  if @refusal_to_show() is some(refusal) { fail refusal }
+  for each in Side.all {
+    if @name_of(each) == name { fail Refusal.name_taken }
+    if @callers.of(each).outbox.size >= max_unread_notices { fail Refusal.unread_notices }
+  }
+
+  number = @guests.invite(name, ticket)
+  @tell_both(:guest(number, name, :invited(@name_of(side))))
+  @tell(side, :ticket(ticket))
+}
+
+// Returns the guest's number.
+pub fn Session.arrive(edit self, ticket: Token, address: Str) -> Int fails Refusal {
+  number = @guests.arrive(ticket)
+  if @refusal_to_show() is some(refusal) { fail refusal }
+  @tell_both(:guest(number, @guests.name(number), :asking(address)))
+  number
+}
+
+pub fn Session.allow(edit self, side: Side, number: Int, start: Cursor) fails Refusal {
+  if @refusal_to_show() is some(refusal) { fail refusal }
+  @guests.allow(number, side, start)
+  name = @guests.name(number)
+  @tell_both(:guest(number, name, :allowed(@name_of(side))))
+  if @guests.is_watching(number) { @tell_both(:guest(number, name, :watching)) }
+}
+
+// Either caller can do this alone, at any stage.
+pub fn Session.remove(edit self, side: Side, number: Int) fails Refusal {
+  name = @guests.remove(number) else fail Refusal.no_such_guest
+  @tell_both(:guest(number, name, :removed(@name_of(side))))
+}
+
+// The guest's connection has closed, perhaps because it was removed.
+pub fn Session.leave(edit self, number: Int) {
+  if @guests.remove(number) is some(name) { @tell_both(:guest(number, name, :left)) }
+}
+
+pub fn Session.list_watchers(edit self, side: Side) { @tell(side, :watchers(@guests.watchers())) }
+
 // Whether every connection has left, so that the session can be forgotten.
 pub fn Session.is_deserted(self) -> Bool {
-  not @callers.opener.has_connection() and not @callers.joiner.has_connection()
+  not @callers.opener.has_connection()
+    and not @callers.joiner.has_connection()
+    and not @guests.has_connection()
 }
 
 fn Caller.has_connection(self) -> Bool { @is_connected or @stream is :attached(_) | :finished }

@@ -2,28 +2,44 @@
 // state stays as it was and the other connections carry on.
 import shared_state { SharedState, Table, Visitor }
 import tasks
+import ./backlog { Backlog, Batch, Cursor }
 import ./protocol { Name, Refusal }
 import ./session { Session }
+import ./side { Side }
 import ./token { Token }
 
 pub shared port Shared = SharedState<State>
 
-pub type State { sessions: Table<Int, Session> = Table(), last_id: Int = 0 }
+// A change copies each row that it edits. A session's backlog has a row of its own, so that
+// relaying bytes never touches the list of guests.
+pub type State {
+  sessions: Table<Int, Session> = Table(),
+  backlogs: Table<Int, Backlog> = Table(),
+  last_id: Int = 0,
+}
 
-fn State.visit_tables(edit self, edit visitor: Visitor) { @sessions.visit(edit visitor) }
+fn State.visit_tables(edit self, edit visitor: Visitor) {
+  @sessions.visit(edit visitor)
+  @backlogs.visit_with_rows(edit visitor, Backlog.visit_tables)
+}
 
 pub fn new() -> SharedState<State> { shared_state.new(State {}, State.visit_tables) }
 
 const session_changes = tasks.Notify.new()
+const view_changes = tasks.Notify.new()
 
 // This is woken by every change to the session.
 pub fn session_changed(id: Int) -> tasks.Notify { session_changes.derive(id) }
+
+// This is woken by those, and by each addition to the backlog.
+pub fn view_changed(id: Int) -> tasks.Notify { view_changes.derive(id) }
 
 // Returns the new session's id.
 pub fn open_session(name: Name) -> Int {
   shared_state.change(Shared, (state, _) => {
     state.last_id += 1
     state.sessions.put(state.last_id, Session.open(name, Token.new(state.last_id)))
+    state.backlogs.put(state.last_id, Backlog())
     state.last_id
   })
 }
@@ -35,15 +51,21 @@ pub fn enter<R: Owned>(token: Token, admit: fn(edit Session) -> R fails Refusal)
   change(token.session_id, session => admit(edit session))
 }
 
-fn has_session(id: Int) -> Bool { shared_state.read(Shared, state => state.sessions.has(id)) }
+pub fn has_session(id: Int) -> Bool { shared_state.read(Shared, state => state.sessions.has(id)) }
 
 // The connection has to be in the session, which then can't have been forgotten.
 pub fn change<R: Owned, E>(id: Int, apply: fn(edit Session) -> R fails E) -> R fails E {
   shared_state.change(Shared, (state, tx) => {
     edit session = state.sessions.at_to_edit(id)
     outcome = apply(edit session)
-    if session.is_deserted() { state.sessions.remove(id) }
+    if not session.can_be_watched() { state.backlogs.at_to_edit(id).close() }
+    if session.is_deserted() {
+      state.sessions.remove(id)
+      state.backlogs.remove(id)
+    }
+
     tx.wake_all(session_changed(id))
+    tx.wake_all(view_changed(id))
     outcome
   })
 }
@@ -51,4 +73,38 @@ pub fn change<R: Owned, E>(id: Int, apply: fn(edit Session) -> R fails E) -> R f
 // The connection has to be in the session.
 pub fn read<R: Owned>(id: Int, look: fn(Session) -> R) -> R {
   shared_state.read(Shared, state => look(state.sessions.at(id)))
+}
+
+// The connection has to be in the session.
+pub fn change_backlog(id: Int, apply: fn(edit Backlog)) {
+  shared_state.change(Shared, (state, tx) => {
+    apply(edit state.backlogs.at_to_edit(id))
+    tx.wake_all(view_changed(id))
+  })
+}
+
+// Nothing waits between these two calls and there's one core, so no bytes can come between them.
+pub fn allow(id: Int, side: Side, number: Int) fails Refusal {
+  start = shared_state.read(Shared, state => state.backlogs.at(id).end())
+  change(id, session => session.allow(side, number, start))
+}
+
+pub type News = admitted(start: Cursor) | text(Batch) | removed | ended
+
+// The only way to read a backlog. It asks each time whether the guest may still watch. `position`
+// is none until the guest has been told that it's admitted.
+pub fn news(id: Int, number: Int, position: Cursor?, budget: Int) -> News? {
+  shared_state.read(Shared, state => state.news(id, number, position, budget))
+}
+
+fn State.news(self, id: Int, number: Int, position: Cursor?, budget: Int) -> News? {
+  session = @sessions.get(id) else return :removed
+  stage = session.guests.stage(number) else return :removed
+  log = @backlogs.at(id)
+  if stage is :watching(start) {
+    cursor = position else return :admitted(start)
+    if log.has_more(cursor) { return :text(log.read(cursor, budget)) }
+  }
+
+  if log.is_closed { :ended } else { none }
 }

@@ -3,6 +3,7 @@
 import net
 import tasks
 import server/listener
+import ./mask { Masker }
 import ./side { Side }
 import ./state
 import ./token { Token }
@@ -36,8 +37,9 @@ fn relay(edit connection: listener.Connection, attachment: Attachment) {
   // This task may be waiting on either socket when the other caller's stream breaks.
   tasks.cancel_when(
     () => {
-      forward(edit connection, peer)
+      forward(edit connection, attachment, peer)
       Net.shutdown(peer)
+      state.change_backlog(id, backlog => backlog.finish(attachment.side))
       state.change(id, session => session.finish_stream(attachment.side))
       wait_until_over(id)  // The other caller may still be sending to this socket.
     },
@@ -69,11 +71,21 @@ fn wait_until_over(id: Int) {
 }
 
 // Returns once the caller has closed its sending side.
-fn forward(edit connection: listener.Connection, peer_socket: net.ConnId) {
+fn forward(edit connection: listener.Connection, attachment: Attachment, peer_socket: net.ConnId) {
+  id = attachment.session_id
+
+  // This runs from the first byte even with nobody watching, since an observer may arrive in the
+  // middle of a secret.
+  var masker = Masker(state.read(id, session => session.rules()))
   var peer = listener.wrap_outgoing(peer_socket, forever)
   loop {
     connection.mark_idle()
     chunk = connection.read_some(max_chunk_size) catch :closed { return }
+
+    // This never waits. It comes before the write so that no answer can be shown before its
+    // question.
+    text = masker.feed(chunk)
+    state.change_backlog(id, backlog => backlog.add(attachment.side, chunk.size, text))
     peer.send(chunk)
     peer.flush()
   }

@@ -3,6 +3,7 @@ import net
 import tasks
 import server/listener
 import ./control
+import ./observer
 import ./protocol { Refusal, max_line_size }
 import ./stream
 
@@ -22,6 +23,7 @@ fn serve_role(edit connection: listener.Connection) {
     :open(name) => control.open(edit connection, name)
     :join(code, name) => control.join(edit connection, code, name)
     :stream(token) => stream.serve(edit connection, token)
+    :watch(ticket) => observer.serve(edit connection, ticket)
   }
 }
 

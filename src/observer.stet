@@ -1,0 +1,67 @@
+// An observer's connection. Its task reads the backlog at its own pace, and nothing waits for it.
+import server/listener
+import ./backlog { Cursor }
+import ./side { Both }
+import ./state
+import ./token { Token }
+import ./transcript { Transcript }
+
+// How much of the backlog is sent at a time.
+const batch_size = 32 << 10
+
+// An observer that has read nothing for this long is taken to have left.
+const stall_timeout = 10m
+
+// However the connection ends, even in a panic, this is dropped, and that runs the cleanup.
+unique type Visit { session_id: Int, number: Int } cleanup leave(session_id, number)
+
+fn leave(session_id: Int, number: Int) {
+  // A guest who was removed doesn't keep the session from being forgotten.
+  if state.has_session(session_id) { state.change(session_id, session => session.leave(number)) }
+}
+
+pub fn serve(edit connection: listener.Connection, ticket: Token) {
+  id = ticket.session_id
+  address = connection.address().map(address => "{address}") else "unknown"
+  number = state.enter(ticket, session => session.arrive(ticket, address))
+  visit = Visit { session_id: id, number }
+  names = state.read(id, session => Both {
+    opener: session.name_of(:opener),
+    joiner: session.name_of(:joiner),
+  })
+
+  connection.write_timeout = stall_timeout
+  connection.send("waiting\n")
+  var transcript = Transcript(names), position: Cursor? = none
+  loop {
+    match next_news(edit connection, visit, position) {
+      :admitted(start) => {
+        position = start
+        at = start.offsets
+        connection.send("watching {names.opener} {at.opener} {names.joiner} {at.joiner}\n")
+      }
+      :text(batch) => {
+        position = batch.next
+        connection.send(transcript.spans(batch.spans))
+      }
+      :removed => return connection.send(transcript.notice("removed"))
+      :ended => return connection.send(transcript.notice("ended"))
+    }
+  }
+}
+
+// What an observer sends is never read, so a flood of it costs the callers nothing.
+fn next_news(edit connection: listener.Connection, visit: Visit, position: Cursor?) -> state.News {
+  id = visit.session_id
+  connection.flush()
+  loop {
+    connection.mark_idle()
+    outcome = connection.wait_for(
+      state.view_changed(id),
+      forever,
+      () => state.news(id, visit.number, position, budget: 0) is not none,
+    )
+    if outcome is :peer_closed { fail listener.EndReason.closed }
+    if state.news(id, visit.number, position, batch_size) is some(news) { return news }
+  }
+}
