@@ -216,6 +216,169 @@ test "an observer gets a merged, labeled copy, masked by both callers' rules" wi
   })
 }
 
+test "a guest sees nothing from before the second consent, even if it was held" with scenarios {
+  with_server(() => {
+    pair()
+    _ = send("ann", "secret hunter2\n")
+    start_streams()
+    ask_to_watch("carol")
+    _ = send("ann", "allow 1\n")
+    say("ann", "before hun")
+    say("bob", "hun")
+    expect receive("carol") == ""
+
+    _ = send("bob", "allow 1\n")
+    say("ann", "ter2!\n")
+    say("bob", "ch\n")
+    expect receive("carol") == "watching ann 10 bob 3\nann> ****!\nbob> ch\n"
+  })
+}
+
+test "either caller can remove an observer, and the others go on watching" with scenarios {
+  with_server(() => {
+    pair()
+    start_streams()
+    for index, name in ["carol", "dave"] { _ = admit(name, index + 1) }
+    (remover, other) = each(("ann", "bob"), ("bob", "ann"))
+    expect send(remover, "remove 1\n") == "removed 1 carol by {remover}\n"
+    expect send(other, "who\n") == "removed 1 carol by {remover}\nwatchers 2 dave\n"
+    say("ann", "later\n")
+    expect send_last("carol", "") == "removed\n"
+    expect receive("dave") == "ann> later\n"
+  })
+}
+
+test "watching stops when a caller can no longer be told of it, and traffic doesn't"
+    with scenarios {
+  with_server(() => {
+    pair()
+    start_streams()
+    _ = admit("carol", 1)
+    ask_to_watch("dave")
+    ticket = token_in(send("ann", "invite erin\n"))
+    say("ann", "seen\n")
+    close("bob")
+    say("ann", "unseen\n")
+    expect send_last("carol", "") == "ann> seen\nended\n"
+    expect send_last("dave", "") == "ended\n"
+    expect send_last("erin", "watch {ticket}\n").starts_with("error caller_gone")
+    expect receive("ann").lines().sorted() == ["gone bob", "left 1 carol", "left 2 dave"]
+  })
+}
+
+test "a token is good for nothing but its own purpose" with scenarios {
+  with_server(() => {
+    code = token_in(send("cy", "open cy\n"))
+    expect send("cy", "invite eve\n").starts_with("error not_paired")
+    pair()
+    stream = token_in(send("ann", "ready\n"))
+    ticket = token_in(send("ann", "invite carol\n"))
+    misuses = ["watch {code}", "watch {stream}", "stream {ticket}", "join {ticket} eve"]
+    for index, line in misuses { expect send_last("c{index}", "{line}\n") == bad_token }
+    expect send("ann", "invite bob\n").starts_with("error name_taken")
+  })
+}
+
+test "nothing that an observer sends reaches a caller" with scenarios {
+  with_server(() => {
+    pair()
+    start_streams()
+    _ = admit("carol", 1)
+    expect send("carol", "remove 1\nrm -rf\n") == ""
+    for name in ["ann", "bob", "ann-stream", "bob-stream"] { expect receive(name) == "" }
+  })
+}
+
+test "a stalled observer holds nobody up, and then learns exactly what it missed" with scenarios {
+  with_server(() => {
+    pair()
+    start_streams()
+    _ = admit("slow", 1)
+    lines = List.filled_by(40, i => "{i.zero_pad(3)}{".".repeat(32_764)}\n")
+    for line in lines { say("ann", line) }
+    wait(5m)
+
+    // Each skip has to bring the count to just where the text resumes.
+    sent = lines.join("")
+    var at = 0, skips = 0
+    for line in write_bytes("slow", "", 1m).bytes().utf8_lossy().lines() {
+      if line.words().list() is ["skipped", "ann", size, "from", offset] {
+        expect offset.to_int() == at
+        at += size.to_int() else panic("a notice has no size")
+        skips += 1
+      } else {
+        text = "{line.trim_prefix("ann> ")}\n".trim_suffix("\\\n")
+        expect sent.bytes[at..].starts_with(text)
+        at += text.size
+      }
+    }
+
+    expect at == sent.size and skips == 1
+  })
+}
+
+test "when a consent races a removal, everyone ends up agreeing" with scenarios {
+  with_server(() => {
+    pair()
+    start_streams()
+    ask_to_watch("carol")
+    _ = send("ann", "allow 1\n")
+    _ = receive("bob")
+    actions = [("ann", "remove 1\n"), ("bob", "allow 1\n"), ("ann-stream", "hi\n")]
+    replies = simulate(only: [], () => tasks.map(actions, ((name, text)) => send(name, text)))
+    removal = "removed 1 carol by ann\n"
+    was_admitted = replies[0] != removal
+    if was_admitted {
+      expect replies[0] == "allowed 1 carol by bob\nwatching 1 carol\n{removal}"
+      expect replies[1] == replies[0]
+    } else {
+      refusal = "error no_such_guest: no guest has that number\n"
+      expect replies[1].lines().sorted() == "{refusal}{removal}".lines()
+    }
+
+    seen = send_last("carol", "")
+    expect if was_admitted { seen.ends_with("removed\n") } else { seen == "removed\n" }
+    expect receive("bob-stream") == "hi\n"
+  })
+}
+
+type Letter = a | b | open | close
+type Packet { is_from_ann: Bool, letters: List<Letter> } where 1 <= letters.size <= 4
+type Packets = List<Packet> where it.size <= 8
+
+// What a new session's observer reads, if each packet is sent whole or else a byte at a time.
+fn observed(packets: [Packet], is_split: Bool) -> Text {
+  pair()
+  _ = send("ann", "secret aba\nsecret bab\nmarkers ( a)\n")
+  start_streams()
+  _ = admit("carol", 1)
+  for packet in packets {
+    pieces = packet.letters.map(letter => ["a", "b", "(", ")"][Int(letter)])
+    name = if packet.is_from_ann { "ann" } else { "bob" }
+    if is_split {
+      for piece in pieces { say(name, piece) }
+    } else {
+      say(name, pieces.join(""))
+    }
+  }
+
+  for name in ["ann-stream", "bob-stream"] {
+    close(name)
+    wait(1s)
+  }
+
+  seen = send_last("carol", "")
+  for name in ["ann", "bob", "carol"] { close(name) }
+  seen
+}
+
+test "the whole transcript is the same however packets are split" (packets: Packets)
+    with scenarios {
+  with_server(() => {
+    expect observed(packets, is_split: true) == observed(packets, is_split: false)
+  })
+}
+
 test "a bad first line closes the connection" with scenarios {
   with_server(() => {
     expect send_last("a", "hello\nopen ann\n") == bad_line
