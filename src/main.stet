@@ -1,31 +1,49 @@
-// relay --listen HOST:PORT
+// relay --callers HOST:PORT --observers HOST:PORT
 //
 // Relays bytes between two callers, and shows a masked copy to the observers that both allow.
 // README.md describes the protocol.
 
 import cli
+import cores
 import net
 import tasks
 import server/listener
 import ./state { Shared }
-import ./talk
+import ./stream { SocketTable, Streams }
+import ./talk { Audience }
 
 data Options is cli.Cli {
-  listen: net.Address,  // where callers and observers connect
+  callers: net.Address,    // where the two callers of a session connect
+  observers: net.Address,  // where their guests connect
 }
 
 // The exit code is 2 for a bad option, and 1 for any other failure.
 fn main() {
-  Options { listen: address } = cli.read<Options>("relay")
+  options = cli.read<Options>("relay")
+
+  // Observers have a thread and a listener of their own, so that they can't take the callers' time
+  // or their connections.
   with Shared = state.new() {
-    has_listened = listener.serve(
-      address.host,
-      address.port,
-      talk.options,
-      port => Console.line("listening on {address.line_with_port(port)}"),
-      connection => talk.handle_connection(edit connection),
-      talk.send_goodbye,
-    )
-    if not has_listened { tasks.quit(1) }
+    cores.each(2, core => {
+      with Streams = SocketTable() {
+        if core == 0 {
+          listen(options.callers, :callers)
+        } else {
+          listen(options.observers, :observers)
+        }
+      }
+    })
   }
+}
+
+fn listen(address: net.Address, audience: Audience) {
+  has_listened = listener.serve(
+    address.host,
+    address.port,
+    talk.options,
+    port => Console.line("listening for {audience} on {address.line_with_port(port)}"),
+    connection => talk.handle_connection(edit connection, audience),
+    talk.send_goodbye,
+  )
+  if not has_listened { tasks.quit(1) }
 }

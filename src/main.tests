@@ -1,13 +1,17 @@
 // These tests run the real main on a simulated network and clock, so a wait takes no time and a
 // race can be repeated.
 import tasks
-import server/scenarios { checkpoint, close, send_sigterm, wait, write_bytes }
+import server/scenarios { checkpoint, close, connect_to, send_sigterm, wait, write_bytes }
 
 const bad_line = "error bad_line: that isn't a command\n"
 const bad_token = "error bad_token: that token is unknown or has been used\n"
 
 fn with_server(scenario: fn()) {
-  scenarios.run(main, settings: ["--listen", "127.0.0.1:8090"], scenario)
+  scenarios.run(
+    main,
+    settings: ["--callers", "127.0.0.1:8090", "--observers", "127.0.0.1:9000"],
+    scenario,
+  )
 }
 
 // Sends text on the named connection, which stays open, and returns what arrives within a second.
@@ -39,8 +43,11 @@ fn start_streams() {
   for name in ["ann", "bob"] { expect receive(name) == "started\n" }
 }
 
+fn connect_observer(connection: Str) { connect_to(connection, 9000) }
+
 // The guest's connection has its name.
 fn ask_to_watch(name: Str) {
+  connect_observer(name)
   expect send(name, "watch {token_in(send("ann", "invite {name}\n"))}\n") == "waiting\n"
   for caller in ["ann", "bob"] { _ = receive(caller) }
 }
@@ -180,6 +187,7 @@ test "both callers are told of each step that a guest takes" with scenarios {
     [invited, ticket] = send("ann", "invite carol\n").lines() else panic("there was no ticket")
     expect invited == "invited 1 carol by ann" and receive("bob") == "{invited}\n"
 
+    for name in ["carol", "thief"] { connect_observer(name) }
     expect send("carol", "{ticket}\n") == "waiting\n"
     expect send_last("thief", "{ticket}\n") == bad_token
     for name in ["ann", "bob"] { expect receive(name) == "asking 1 carol from 127.0.0.1\n" }
@@ -261,6 +269,7 @@ test "watching stops when a caller can no longer be told of it, and traffic does
     say("ann", "unseen\n")
     expect send_last("carol", "") == "ann> seen\nended\n"
     expect send_last("dave", "") == "ended\n"
+    connect_observer("erin")
     expect send_last("erin", "watch {ticket}\n").starts_with("error caller_gone")
     expect receive("ann").lines().sorted() == ["gone bob", "left 1 carol", "left 2 dave"]
   })
@@ -274,7 +283,10 @@ test "a token is good for nothing but its own purpose" with scenarios {
     stream = token_in(send("ann", "ready\n"))
     ticket = token_in(send("ann", "invite carol\n"))
     misuses = ["watch {code}", "watch {stream}", "stream {ticket}", "join {ticket} eve"]
+    for name in ["c0", "c1", "c4"] { connect_observer(name) }
     for index, line in misuses { expect send_last("c{index}", "{line}\n") == bad_token }
+    expect send_last("c4", "stream {stream}\n").starts_with("error wrong_port")
+    expect send_last("c5", "watch {ticket}\n").starts_with("error wrong_port")
     expect send("ann", "invite bob\n").starts_with("error name_taken")
   })
 }

@@ -1,7 +1,6 @@
 // An observer's connection. Its task reads the backlog at its own pace, and nothing waits for it.
 import server/listener
 import ./backlog { Cursor }
-import ./side { Both }
 import ./state
 import ./token { Token }
 import ./transcript { Transcript }
@@ -13,23 +12,14 @@ const batch_size = 32 << 10
 const stall_timeout = 10m
 
 // However the connection ends, even in a panic, this is dropped, and that runs the cleanup.
-unique type Visit { session_id: Int, number: Int } cleanup leave(session_id, number)
-
-fn leave(session_id: Int, number: Int) {
-  // A guest who was removed doesn't keep the session from being forgotten.
-  if state.has_session(session_id) { state.change(session_id, session => session.leave(number)) }
-}
+unique type Visit { session_id: Int, number: Int } cleanup state.leave(session_id, number)
 
 pub fn serve(edit connection: listener.Connection, ticket: Token) {
   id = ticket.session_id
   address = connection.address().map(address => "{address}") else "unknown"
-  number = state.enter(ticket, session => session.arrive(ticket, address))
+  (number, names) =
+    state.enter(ticket, session => (session.arrive(ticket, address), session.names()))
   visit = Visit { session_id: id, number }
-  names = state.read(id, session => Both {
-    opener: session.name_of(:opener),
-    joiner: session.name_of(:joiner),
-  })
-
   connection.write_timeout = stall_timeout
   connection.send("waiting\n")
   var transcript = Transcript(names), position: Cursor? = none

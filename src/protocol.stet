@@ -41,6 +41,7 @@ pub type GuestEvent =
 
 pub table Refusal | message: Str {
   bad_line        | "that isn't a command"
+  wrong_port      | "callers and observers have a port each"
   bad_token       | "that token is unknown or has been used"
   name_taken      | "that name is already in this session"
   already_ready   | "you have already said ready"

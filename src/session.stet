@@ -1,5 +1,4 @@
 // The rules of one session: who is in it, and what each caller is told.
-import net
 import ./backlog { Cursor }
 import ./guests { Guests }
 import ./mask { Rules }
@@ -16,10 +15,10 @@ const max_markers = 8
 const max_unread_notices = 256
 
 // A session is live from when both streams are attached until both have finished, or one breaks.
-pub type Phase = pairing(code: Token) | preparing | live(sockets: Both<net.ConnId>) | over
+pub type Phase = pairing(code: Token) | preparing | live | over
 
 // A stream is `finished` once its caller has closed the sending side. It may still receive.
-type Stream = not_ready | awaited(Token) | attached(net.ConnId) | finished | detached
+type Stream = not_ready | awaited(Token) | attached | finished | detached
 
 type Caller {
   name: Name? = none,
@@ -48,7 +47,11 @@ pub fn Session.join(edit self, code: Token, name: Name) fails Refusal {
   for side in Side.all { @tell(side, :paired(@name_of(side.other()))) }
 }
 
-pub fn Session.name_of(self, side: Side) -> Name {
+pub fn Session.names(self) -> Both<Name> {
+  Both { opener: @name_of(:opener), joiner: @name_of(:joiner) }
+}
+
+fn Session.name_of(self, side: Side) -> Name {
   @callers.of(side).name else panic("only a caller who has joined is named")
 }
 
@@ -81,14 +84,14 @@ pub fn Session.ready(edit self, side: Side, token: Token) fails Refusal {
 }
 
 // Returns whose stream it is.
-pub fn Session.attach_stream(edit self, token: Token, socket: net.ConnId) -> Side fails Refusal {
+pub fn Session.attach_stream(edit self, token: Token) -> Side fails Refusal {
   side: Side = Side.all.first_where(
     each => @callers.of(each).stream is :awaited(expected) and expected.matches(token)
   ) else fail Refusal.bad_token
   if @phase is :over { fail Refusal.session_over }
-  @callers.of(side).stream = :attached(socket)
-  if (@callers.opener.stream, @callers.joiner.stream) is (:attached(opener), :attached(joiner)) {
-    @phase = :live(Both { opener, joiner })
+  @callers.of(side).stream = :attached
+  if @callers.of(side.other()).stream is :attached {
+    @phase = :live
     @tell_both(:started)
   }
 
@@ -108,7 +111,7 @@ pub fn Session.detach_stream(edit self, side: Side) {
 // The caller's control connection has closed. That doesn't disturb traffic that's already flowing.
 pub fn Session.hang_up(edit self, side: Side) {
   @callers.of(side).is_connected = false
-  if @phase is :live(_) { @tell(side.other(), :gone(@name_of(side))) } else { @end() }
+  if @phase is :live { @tell(side.other(), :gone(@name_of(side))) } else { @end() }
 }
 
 fn Session.end(edit self) {
@@ -122,7 +125,7 @@ fn Session.refusal_to_show(self) -> Refusal? {
   match @phase {
     :pairing(_) => :not_paired
     :over => :session_over
-    :preparing | :live(_) => if @callers.opener.is_connected and @callers.joiner.is_connected {
+    :preparing | :live => if @callers.opener.is_connected and @callers.joiner.is_connected {
       none
     } else {
       :caller_gone
@@ -181,7 +184,7 @@ pub fn Session.is_deserted(self) -> Bool {
     and not @guests.has_connection()
 }
 
-fn Caller.has_connection(self) -> Bool { @is_connected or @stream is :attached(_) | :finished }
+fn Caller.has_connection(self) -> Bool { @is_connected or @stream is :attached | :finished }
 
 fn Session.tell(edit self, side: Side, notice: Notice) {
   edit caller = @callers.of(side)

@@ -1,6 +1,6 @@
 // The state that all connections share. A change runs on a draft, so if it fails or panics, the
 // state stays as it was and the other connections carry on.
-import shared_state { SharedState, Table, Visitor }
+import shared_state { SharedState, Table, Tx, Visitor }
 import tasks
 import ./backlog { Backlog, Batch, Cursor }
 import ./protocol { Name, Refusal }
@@ -8,7 +8,7 @@ import ./session { Session }
 import ./side { Side }
 import ./token { Token }
 
-pub shared port Shared = SharedState<State>
+pub locked port Shared = SharedState<State>
 
 // A change copies each row that it edits. A session's backlog has a row of its own, so that
 // relaying bytes never touches the list of guests.
@@ -47,27 +47,33 @@ pub fn open_session(name: Name) -> Int {
 // Changes the session that a token names, for a connection that isn't in it yet.
 pub fn enter<R: Owned>(token: Token, admit: fn(edit Session) -> R fails Refusal) -> R
     fails Refusal {
-  if not has_session(token.session_id) { fail Refusal.bad_token }
-  change(token.session_id, session => admit(edit session))
+  shared_state.change(Shared, (state, tx) => {
+    edit session = state.sessions.get_to_edit(token.session_id) else fail Refusal.bad_token
+    outcome = admit(edit session)
+    state.settle(edit tx, token.session_id)
+    outcome
+  })
 }
-
-pub fn has_session(id: Int) -> Bool { shared_state.read(Shared, state => state.sessions.has(id)) }
 
 // The connection has to be in the session, which then can't have been forgotten.
 pub fn change<R: Owned, E>(id: Int, apply: fn(edit Session) -> R fails E) -> R fails E {
   shared_state.change(Shared, (state, tx) => {
-    edit session = state.sessions.at_to_edit(id)
-    outcome = apply(edit session)
-    if not session.can_be_watched() { state.backlogs.at_to_edit(id).close() }
-    if session.is_deserted() {
-      state.sessions.remove(id)
-      state.backlogs.remove(id)
-    }
-
-    tx.wake_all(session_changed(id))
-    tx.wake_all(view_changed(id))
+    outcome = apply(edit state.sessions.at_to_edit(id))
+    state.settle(edit tx, id)
     outcome
   })
+}
+
+// Follows every change to a session.
+fn State.settle(edit self, edit tx: Tx, id: Int) {
+  if not @sessions.at(id).can_be_watched() { @backlogs.at_to_edit(id).close() }
+  if @sessions.at(id).is_deserted() {
+    @sessions.remove(id)
+    @backlogs.remove(id)
+  }
+
+  tx.wake_all(session_changed(id))
+  tx.wake_all(view_changed(id))
 }
 
 // The connection has to be in the session.
@@ -83,10 +89,21 @@ pub fn change_backlog(id: Int, apply: fn(edit Backlog)) {
   })
 }
 
-// Nothing waits between these two calls and there's one core, so no bytes can come between them.
 pub fn allow(id: Int, side: Side, number: Int) fails Refusal {
-  start = shared_state.read(Shared, state => state.backlogs.at(id).end())
-  change(id, session => session.allow(side, number, start))
+  shared_state.change(Shared, (state, tx) => {
+    start = state.backlogs.at(id).end()
+    state.sessions.at_to_edit(id).allow(side, number, start)
+    state.settle(edit tx, id)
+  })
+}
+
+pub fn leave(id: Int, number: Int) {
+  shared_state.change(Shared, (state, tx) => {
+    // A guest who was removed doesn't keep the session from being forgotten.
+    edit session = state.sessions.get_to_edit(id) else return
+    session.leave(number)
+    state.settle(edit tx, id)
+  })
 }
 
 pub type News = admitted(start: Cursor) | text(Batch) | removed | ended

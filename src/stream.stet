@@ -10,21 +10,37 @@ import ./token { Token }
 
 const max_chunk_size = 16 << 10
 
+// A socket belongs to one thread, so these can't be in the state that observers share.
+pub shared port Streams = SocketTable { put, remove, get }
+
+pub type SocketTable { sockets: Map<(Int, Side), net.ConnId> = Map() }
+
+pub fn SocketTable.new() -> SocketTable { SocketTable {} }
+
+fn SocketTable.put(edit self, id: Int, side: Side, socket: net.ConnId) {
+  @sockets[(id, side)] = socket
+}
+
+fn SocketTable.remove(edit self, id: Int, side: Side) { @sockets.swap_remove((id, side)) }
+
+fn SocketTable.get(self, id: Int, side: Side) -> net.ConnId? { @sockets.get((id, side)) }
+
 // However the connection ends, even in a panic, this is dropped, and that runs the cleanup.
 unique type Attachment { session_id: Int, side: Side } cleanup detach(session_id, side)
 
 fn detach(session_id: Int, side: Side) {
   state.change(session_id, session => session.detach_stream(side))
+  Streams.remove(session_id, side)
 }
 
 pub fn serve(edit connection: listener.Connection, token: Token) {
-  socket = connection.socket
-  side = state.enter(token, session => session.attach_stream(token, socket))
+  side = state.enter(token, session => session.attach_stream(token))
   attachment = Attachment { session_id: token.session_id, side }
+  Streams.put(token.session_id, side, connection.socket)
   connection.idle_timeout = forever
 
   // A stream that's cut short is reset, so that it can't look complete.
-  Net.reset_on_close(socket)
+  Net.reset_on_close(connection.socket)
 
   // The listener's goodbye for any other reason would become part of the traffic.
   relay(edit connection, attachment) catch _ { fail listener.EndReason.aborted }
@@ -55,10 +71,11 @@ fn wait_for_peer(edit connection: listener.Connection, attachment: Attachment) -
     _ = connection.wait_for(
       state.session_changed(id),
       forever,
-      () => state.read(id, session => session.phase is :live(_) | :over),
+      () => state.read(id, session => session.phase is :live | :over),
     )
     match state.read(id, session => session.phase) {
-      :live(sockets) => return sockets.of(attachment.side.other())
+      :live =>
+        return Streams.get(id, attachment.side.other()) else panic("a live session has two streams")
       :over => fail listener.EndReason.aborted
       :pairing(_) | :preparing => {}
     }

@@ -7,19 +7,23 @@ import ./observer
 import ./protocol { Refusal, max_line_size }
 import ./stream
 
+pub type Audience = callers | observers
+
 pub const options: listener.Options = listener.Options {
   shutdown_timeout: 4s,
   limits: tasks.Limits { cpu: :per_slice(10s), memory: 4 << 20 },
 }
 
-pub fn handle_connection(edit connection: listener.Connection) {
-  serve_role(edit connection) catch Refusal(refusal) { connection.send(refusal.line()) }
+pub fn handle_connection(edit connection: listener.Connection, audience: Audience) {
+  serve_role(edit connection, audience) catch Refusal(refusal) { connection.send(refusal.line()) }
 }
 
-fn serve_role(edit connection: listener.Connection) {
+fn serve_role(edit connection: listener.Connection, audience: Audience) {
   connection.mark_idle()
   line = connection.read_line(max_line_size)
-  match protocol.parse_greeting(line) else fail Refusal.bad_line {
+  greeting = protocol.parse_greeting(line) else fail Refusal.bad_line
+  if (greeting is :watch(_)) != (audience is :observers) { fail Refusal.wrong_port }
+  match greeting {
     :open(name) => control.open(edit connection, name)
     :join(code, name) => control.join(edit connection, code, name)
     :stream(token) => stream.serve(edit connection, token)
