@@ -1,4 +1,5 @@
 // An observer's connection. Its task reads the backlog at its own pace, and nothing waits for it.
+import tasks
 import server/listener
 import ./backlog { Cursor }
 import ./state
@@ -7,6 +8,10 @@ import ./transcript { Transcript }
 
 // How much of the backlog is sent at a time.
 const batch_size = 32 << 10
+
+// An observer that has caught up rests for this long, so that a burst of small packets doesn't have
+// to wake it for each one.
+const rest_time = 10ms
 
 // An observer that has read nothing for this long is taken to have left.
 const stall_timeout = 10m
@@ -44,14 +49,15 @@ pub fn serve(edit connection: listener.Connection, ticket: Token) {
 fn next_news(edit connection: listener.Connection, visit: Visit, position: Cursor?) -> state.News {
   id = visit.session_id
   connection.flush()
+  if not has_news(visit, position) { _ = tasks.sleep(rest_time) }
   loop {
     connection.mark_idle()
-    outcome = connection.wait_for(
-      state.view_changed(id),
-      forever,
-      () => state.news(id, visit.number, position, budget: 0) is not none,
-    )
+    outcome = connection.wait_for(state.view_changed(id), forever, () => has_news(visit, position))
     if outcome is :peer_closed { fail listener.EndReason.closed }
     if state.news(id, visit.number, position, batch_size) is some(news) { return news }
   }
+}
+
+fn has_news(visit: Visit, position: Cursor?) -> Bool {
+  state.news(visit.session_id, visit.number, position, budget: 0) is not none
 }
