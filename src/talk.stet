@@ -9,9 +9,12 @@ import ./stream
 
 pub type Audience = callers | observers
 
+// A session's backlog takes 1 MiB between the callers' four connections. A stream's masker takes up
+// to 4 MiB more, but only with the most and longest patterns.
 pub const options: listener.Options = listener.Options {
   shutdown_timeout: 4s,
-  limits: tasks.Limits { cpu: :per_slice(10s), memory: 4 << 20 },
+  memory_per_connection: 512 << 10,
+  limits: tasks.Limits { cpu: :per_slice(10s), memory: 8 << 20 },
 }
 
 pub fn handle_connection(edit connection: listener.Connection, audience: Audience) {
