@@ -16,6 +16,29 @@ data Guest {
 }
 
 pub type Guests { entries: Map<Int, Guest> = Map(), last_number: Int = 0 }
+  // A guest watches exactly when both callers have consented.
+  claim every _, guest in @entries {
+    (guest.stage is :watching(_)) == (guest.consents.opener and guest.consents.joiner)
+  }
+
+  // Nobody can consent before the guest has arrived, and a new guest gets a new number.
+  claim every number, guest in @entries {
+    number <= @last_number
+      and (guest.stage is not :invited(_) or not (guest.consents.opener or guest.consents.joiner))
+  }
+
+  // Consent comes from nowhere but `allow`.
+  claim every method except [allow] {
+    every number: Int {
+      every side: Side {
+        if @has_consent(number, side) { (old self).has_consent(number, side) }
+      }
+    }
+  }
+
+spec fn Guests.has_consent(self, number: Int, side: Side) -> Bool {
+  @entries.get(number) is some(guest) and guest.consents.of(side)
+}
 
 pub fn Guests.new() -> Guests { Guests {} }
 
@@ -36,6 +59,8 @@ pub fn Guests.arrive(edit self, token: Token) -> Int fails Refusal {
 }
 
 fn Guests.holder_of(self, token: Token) -> Int? {
+  claim if result is some(number) { @stage(number) is some(:invited(_)) }
+
   for number, guest in @entries {
     if guest.stage is :invited(expected) and expected.matches(token) { return number }
   }
@@ -45,6 +70,15 @@ fn Guests.holder_of(self, token: Token) -> Int? {
 
 // With the second consent, the guest watches from `start` on.
 pub fn Guests.allow(edit self, number: Int, side: Side, start: Cursor) fails Refusal {
+  // It records this caller's consent to this guest, and no other.
+  claim every other: Int {
+    every caller: Side {
+      @has_consent(other, caller)
+        == ((old self).has_consent(other, caller)
+          or (succeeds and other == number and caller == side))
+    }
+  }
+
   edit guest = @entries.get(number) else fail Refusal.no_such_guest
   if guest.stage is :invited(_) { fail Refusal.not_arrived }
   if guest.consents.of(side) { fail Refusal.already_allowed }

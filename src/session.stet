@@ -33,6 +33,24 @@ pub type Session {
   callers: Both<Caller>,
   pub readonly guests: Guests = Guests(),
 }
+  // Nobody starts or stops watching without a notice to both callers.
+  claim every method {
+    every number: Int {
+      if @guests.is_watching(number) != (old @guests).is_watching(number) {
+        @callers.opener.has_just_heard(number, @guests.is_watching(number))
+          and @callers.joiner.has_just_heard(number, @guests.is_watching(number))
+      }
+    }
+  }
+
+// The caller's latest notice says whether this guest is watching. A caller that has gone needn't
+// hear that one has stopped, but then none may start.
+spec fn Caller.has_just_heard(self, number: Int, is_watching: Bool) -> Bool {
+  if not @is_connected { return not is_watching }
+  @outbox.last() is some(:guest(subject, _, event))
+    and subject == number
+    and if is_watching { event is :watching } else { event is :removed(_) | :left }
+}
 
 pub fn Session.open(name: Name, code: Token) -> Session {
   opener = Caller { name, is_connected: true, outbox: [:code(code)] }

@@ -115,6 +115,10 @@ pub fn news(id: Int, number: Int, position: Cursor?, budget: Int) -> News? {
 }
 
 fn State.news(self, id: Int, number: Int, position: Cursor?, budget: Int) -> News? {
+  claim if result is some(:text(_) | :admitted(_)) {
+    @sessions.get(id) is some(session) and session.guests.is_watching(number)
+  }
+
   session = @sessions.get(id) else return :removed
   stage = session.guests.stage(number) else return :removed
   log = @backlogs.at(id)
