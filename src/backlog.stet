@@ -77,13 +77,38 @@ pub type Content = shown(List<u8>) | skipped(size: Int)
 
 pub data Batch { spans: List<Span>, next: Cursor }
 
+spec fn Span.size(self) -> Int {
+  match @content {
+    :shown(text) => text.size
+    :skipped(size) => size
+  }
+}
+
+// How far one side has got after these spans.
+spec fn offset_after(start: Cursor, spans: [Span], side: Side) -> Int {
+  start.offsets.of(side) + spans.sum(span => if span.side == side { span.size() } else { 0 })
+}
+
+// From `start` to the next cursor, each byte is in exactly one span, and they're in order.
+spec fn Batch.continues(self, start: Cursor) -> Bool {
+  (every side: Side { @next.offsets.of(side) == offset_after(start, @spans, side) })
+    and every at, span in @spans {
+      span.size() > 0 and span.offset == offset_after(start, @spans[..at], span.side)
+    }
+}
+
 // Reports what was dropped before the observer could read it, and then reads whole pieces until
 // they have cost `budget`.
 pub fn Backlog.read(self, cursor: Cursor, budget: Int) -> Batch {
+  claim result.continues(cursor)
+
   var batch = Batch { spans: [], next: cursor }, cost = 0
-  for side in Side.all { batch.skip_to(side, @dropped.of(side)) }
+  batch.skip_to(:opener, @dropped.opener)
+  batch.skip_to(:joiner, @dropped.joiner)
   batch.next.piece = max(cursor.piece, @dropped_pieces)
   while cost < budget and @pieces.get(batch.next.piece - @dropped_pieces) is some(piece) {
+    invariant batch.continues(cursor)
+
     batch.show(piece)
     batch.next.piece += 1
     cost += piece.cost()
@@ -93,6 +118,10 @@ pub fn Backlog.read(self, cursor: Cursor, budget: Int) -> Batch {
 }
 
 fn Batch.skip_to(edit self, side: Side, end: Int) {
+  claim every start: Cursor {
+    if (old self).continues(start) { @continues(start) }
+  }
+
   offset = @next.offsets.of(side)
   if end <= offset { return }
   @spans.push(Span { side, offset, content: :skipped(end - offset) })
@@ -100,6 +129,10 @@ fn Batch.skip_to(edit self, side: Side, end: Int) {
 }
 
 fn Batch.show(edit self, piece: Piece) {
+  claim every start: Cursor {
+    if (old self).continues(start) { @continues(start) }
+  }
+
   offset = @next.offsets.of(piece.side)
   end = piece.offset + piece.text.size
   if end <= offset { return }
