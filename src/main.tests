@@ -138,6 +138,19 @@ test "a session ends when both streams have closed, and not for being quiet" wit
   })
 }
 
+test "a caller that pauses its reading loses nothing" with scenarios {
+  with_server(() => {
+    pair()
+    start_streams()
+    text = "0123456789".repeat(10_000)
+    _ = send("ann-stream", text)
+    wait(2h)
+    expect send("ann", "who\n") == "watchers\n"
+    expect send("bob-stream", "back") == text
+    expect receive("ann-stream") == "back"
+  })
+}
+
 test "traffic goes on without the control connections" with scenarios {
   with_server(() => {
     pair()

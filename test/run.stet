@@ -135,9 +135,12 @@ fn half_close(ports: Ports) {
   _ = call.bob_stream.wait_for("question")
   if call.bob_stream.end_reason() is not :closed { panic("a close wasn't passed on") }
 
-  call.bob_stream.say("answer")
+  // Much of this is still in the relay's socket when the session ends.
+  answer = "answer".repeat(50_000)
+  call.bob_stream.say(answer)
   Net.shutdown(call.bob_stream.socket)
-  _ = call.ann_stream.wait_for("answer")
+  _ = tasks.sleep(3s)
+  if call.ann_stream.line() != answer { panic("the end of the traffic was lost") }
   if call.ann_stream.end_reason() is not :closed { panic("the last close wasn't clean") }
 }
 
