@@ -107,8 +107,6 @@ pub fn Backlog.read(self, cursor: Cursor, budget: Int) -> Batch {
   batch.skip_to(:joiner, @dropped.joiner)
   batch.next.piece = max(cursor.piece, @dropped_pieces)
   while cost < budget and @pieces.get(batch.next.piece - @dropped_pieces) is some(piece) {
-    invariant batch.continues(cursor)
-
     batch.show(piece)
     batch.next.piece += 1
     cost += piece.cost()

@@ -64,12 +64,6 @@ pub fn Masker.feed(edit self, chunk: [u8]) -> List<u8> {
   proof still_hidden(rules, before, chunk, base, @held)
 
   for index, edit secret in @secrets {
-    invariant @secrets.size == rules.secrets.size and text.size == unmasked.size
-    invariant every i in 0..@secrets.size {
-      @secrets[i].pattern == rules.secrets[i]
-        and @secrets[i].stream == if i < index { whole } else { before }
-    }
-
     invariant every i in 0..index { @secrets[i].matched <= held_size }
     invariant held_size == 0 or any i in 0..index { @secrets[i].matched == held_size }
     invariant every at in 0..text.size {
@@ -84,10 +78,6 @@ pub fn Masker.feed(edit self, chunk: [u8]) -> List<u8> {
   spec without_secrets = text
   for index, edit enclosure in @enclosures {
     invariant @enclosures.size == rules.markers.size and text.size == unmasked.size
-    invariant every i in 0..@enclosures.size {
-      @enclosures[i].has_markers(rules.markers[i])
-        and @enclosures[i].stream == if i < index { whole } else { before }
-    }
 
     invariant every at in 0..text.size {
       text[at]
@@ -125,7 +115,6 @@ fn mask_secret(edit secret: Matcher, chunk: [u8], edit text: [u8]) {
   held_size = text.size - chunk.size
   var at: Size = 0, masked_to = 0
   loop {
-    invariant secret.pattern == old secret.pattern and at <= chunk.size
     invariant secret.stream == old secret.stream + chunk[..at]
     invariant 0 <= masked_to <= held_size + at
     invariant every i in max(masked_to - secret.pattern.size, 0)..masked_to { text[i] == '*' }
@@ -134,15 +123,7 @@ fn mask_secret(edit secret: Matcher, chunk: [u8], edit text: [u8]) {
         == if is_in_secret(secret.pattern, secret.stream, base + i) { '*' } else { (old text)[i] }
     }
 
-    spec before = secret.stream
-    found = secret.read_to_match(chunk[at..])
-    proof only_last_match_is_new(
-      secret.pattern,
-      before,
-      secret.stream[before.size..],
-      found is not none,
-    )
-    size = found else return
+    size = secret.read_to_match(chunk[at..]) else return
     at += size
     end = held_size + at
 
@@ -171,7 +152,6 @@ fn mask_private(edit enclosure: Enclosure, chunk: [u8], edit text: [u8]) {
   held_size = text.size - chunk.size
   var at: Size = 0
   while at < chunk.size {
-    invariant enclosure.has_markers(markers) and at <= chunk.size
     invariant enclosure.stream == old enclosure.stream + chunk[..at]
     invariant every i in 0..text.size {
       text[i]

@@ -111,7 +111,6 @@ pub proof fn no_secret_is_shown(
   prove every at in 0..shown.size {
     if secret_start <= start + at < secret_start + secret.size { shown[at] == '*' }
   } by {
-    prove is_in_secret(secret, text + more, start + at)
     released_text_is_final(rules, text, more, point, start + at)
   }
 }

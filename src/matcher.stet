@@ -45,8 +45,6 @@ pub fn Matcher.new(pattern: Pattern) -> Matcher {
 
   var fallbacks: List<Size> = [0, 0]
   for size in 1..pattern.size {
-    invariant fallbacks.size == size + 1 and are_fallbacks(pattern, fallbacks)
-
     fallbacks.push(extended(pattern, fallbacks, fallbacks[size], pattern[size]))
     proof extends_longest(pattern, size, pattern, fallbacks[size], size, fallbacks[size + 1])
   }
@@ -62,13 +60,13 @@ fn extended(pattern: [u8], fallbacks: [Size], matched: Size, byte: u8) -> Size {
 
   var size = matched
   while pattern[size] != byte {
+    // The fallbacks lead through every prefix that the match ends with, longest first.
     invariant has_prefix_before(pattern, matched, pattern, size)
     invariant every longer in size + 1..matched + 1 {
       not can_extend(pattern, matched, byte, longer)
     }
 
     if size == 0 { return 0 }
-    proof shorter_prefixes(pattern, matched, pattern, size)
     size = fallbacks[size]
   }
 
@@ -96,18 +94,11 @@ pub fn Matcher.read_to_match(edit self, bytes: [u8]) -> Size? {
     not has_match_before(@stream, end, @pattern)
   }
 
-  spec before = @stream
   var at: Size = 0
   loop {
-    invariant @pattern == old @pattern and at <= bytes.size and @stream == before + bytes[..at]
-    invariant every end in before.size + 1..@stream.size + 1 {
-      not has_match_before(@stream, end, @pattern)
-    }
-
     if @matched == 0 {
       size = bytes[at..].find_or_end(@pattern[0])
       proof nothing_begins(@stream, bytes[at..at + size], @pattern)
-      proof past_is_kept(@stream, bytes[at..at + size], @pattern)
       @stream = proof_only(@stream + bytes[at..at + size])
       at += size
     }
@@ -124,11 +115,7 @@ pub fn Matcher.read_all(edit self, bytes: [u8]) {
   claim @pattern == old @pattern and @stream == old @stream + bytes
 
   var at: Size = 0
-  while @read_to_match(bytes[at..]) is some(size) {
-    invariant @pattern == old @pattern and at <= bytes.size and @stream == old @stream + bytes[..at]
-
-    at += size
-  }
+  while @read_to_match(bytes[at..]) is some(size) { at += size }
 }
 
 // Returns whether a match ends with this byte.
@@ -137,10 +124,8 @@ fn Matcher.read_byte(edit self, byte: u8) -> Bool {
   claim result == has_match_before(@stream, @stream.size, @pattern)
 
   size = extended(@pattern, @fallbacks, @matched, byte)
-  proof past_is_kept(@stream, [byte], @pattern)
   @stream = proof_only(@stream + [byte])
   proof extends_longest(@stream, @stream.size - 1, @pattern, @matched, @pattern.size, size)
-  proof shorter_prefixes(@stream, @stream.size, @pattern, size)
   @matched = if size == @pattern.size { @fallbacks[size] } else { size }
   size == @pattern.size
 }

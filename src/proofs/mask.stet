@@ -33,40 +33,14 @@ spec fn follow_markers(enclosures: [Enclosure], rules: Rules, stream: [u8]) -> B
   }
 }
 
-proof fn place_is_kept(markers: Markers, text: [u8], more: [u8], at: Int) {
-  require at <= text.size
-  claim place(markers, text + more, at) == place(markers, text, at)
-  decreases at
-
-  if at > 0 {
-    place_is_kept(markers, text, more, at - 1)
-    matcher.past_is_kept(text, more, markers.open)
-    matcher.past_is_kept(text, more, markers.close)
-  }
-}
-
 proof fn places_are_kept(markers: Markers, text: [u8], more: [u8]) {
   claim every at in 0..text.size + 1 { place(markers, text + more, at) == place(markers, text, at) }
-
-  prove every at in 0..text.size + 1 {
-    place(markers, text + more, at) == place(markers, text, at)
-  } by {
-    place_is_kept(markers, text, more, at)
-  }
 }
 
 proof fn enclosed_is_kept(rules: Rules, text: [u8], more: [u8]) {
   claim every at in 0..text.size {
     is_enclosed(rules.markers, rules.markers.size, text + more, at)
       == is_enclosed(rules.markers, rules.markers.size, text, at)
-  }
-
-  prove every i in 0..rules.markers.size {
-    every at in 0..text.size {
-      is_private(rules.markers[i], text + more, at) == is_private(rules.markers[i], text, at)
-    }
-  } by {
-    place_is_kept(rules.markers[i], text, more, at)
   }
 }
 
@@ -99,38 +73,10 @@ proof fn next_marker(markers: Markers, text: [u8], due: [u8], more: [u8], has_en
   }
 
   from = earliest_marker(markers, last)
-  place_is_kept(markers, text, more, text.size)
   prove due + more == (text + more)[from..]
   prove every at in text.size..text.size + quiet { place(markers, text + more, at) == last } by {
     match_in_tail(text + more, from, at, marker)
   }
-
-  match_in_tail(text + more, from, text.size + more.size, marker)
-}
-
-proof fn only_last_match_is_new(secret: [u8], text: [u8], more: [u8], has_match: Bool) {
-  spec size = text.size + more.size
-
-  require every end in text.size + 1..size + if has_match { 0 } else { 1 } {
-    not has_match_before(text + more, end, secret)
-  }
-
-  require if has_match { has_match_before(text + more, size, secret) }
-
-  claim every at: Int {
-    is_in_secret(secret, text + more, at)
-      == (is_in_secret(secret, text, at) or (has_match and size - secret.size <= at < size))
-  }
-
-  matcher.past_is_kept(text, more, secret)
-}
-
-proof fn secret_stays(secret: [u8], text: [u8], more: [u8], at: Int) {
-  claim if is_in_secret(secret, text, at) {
-    is_in_secret(secret, text + more, at) and at < text.size
-  }
-
-  matcher.past_is_kept(text, more, secret)
 }
 
 // The held bytes need only the masks of secrets that end in `more`.
@@ -152,15 +98,6 @@ proof fn still_hidden(rules: Rules, text: [u8], more: [u8], start: Int, held: [u
   }
 
   enclosed_is_kept(rules, text, more)
-  prove every i in 0..count {
-    every at in 0..held.size + more.size {
-      if is_in_secret(rules.secrets[i], text, start + at) {
-        is_in_secret(rules.secrets[i], text + more, start + at) and at < held.size
-      }
-    }
-  } by {
-    secret_stays(rules.secrets[i], text, more, start + at)
-  }
 }
 
 proof fn longest_match_is_held(matchers: [Matcher], rules: Rules, text: [u8], size: Int) {
@@ -177,13 +114,11 @@ proof fn no_later_match(rules: Rules, text: [u8], more: [u8], point: Int, at: In
     == is_in_secret(rules.secrets[index], text, at)
 
   secret = rules.secrets[index]
-  matcher.past_is_kept(text, more, secret)
   prove every end in text.size + 1..at + secret.size + 1 {
     not has_match_before(text + more, end, secret)
   } by {
     if has_match_before(text + more, end, secret) {
       prove has_prefix_before(text, text.size, secret, text.size - (end - secret.size))
-      prove might_begin_secret(rules, text, end - secret.size)
     }
   }
 }

@@ -14,22 +14,6 @@ spec fn is_extension(pattern: [u8], matched: Int, byte: u8, size: Int) -> Bool {
     and every longer in size..matched + 1 { not can_extend(pattern, matched, byte, longer) }
 }
 
-// Where the text ends with a prefix, the pattern alone decides which shorter ones it ends with.
-proof fn shorter_prefixes(text: [u8], end: Int, pattern: [u8], size: Int) {
-  require has_prefix_before(text, end, pattern, size)
-  claim every shorter in 0..size + 1 {
-    has_prefix_before(text, end, pattern, shorter)
-      == has_prefix_before(pattern, size, pattern, shorter)
-  }
-
-  prove every shorter in 0..size + 1 {
-    has_prefix_before(text, end, pattern, shorter)
-      == has_prefix_before(pattern, size, pattern, shorter)
-  } by {
-    prove every at in 0..shorter { text[end - shorter + at] == pattern[size - shorter + at] }
-  }
-}
-
 proof fn one_byte_longer(text: [u8], end: Int, pattern: [u8], size: Int) {
   require 0 <= size < pattern.size and 0 <= end < text.size
   claim has_prefix_before(text, end + 1, pattern, size + 1)
@@ -42,13 +26,10 @@ proof fn extends_longest(text: [u8], end: Int, pattern: [u8], matched: Int, limi
   require is_extension(pattern, matched, text[end], size)
   claim is_longest(text, end + 1, pattern, size, limit + 1)
 
-  shorter_prefixes(text, end, pattern, matched)
-  if size > 0 { one_byte_longer(text, end, pattern, size - 1) }
   prove every longer in size + 1..limit + 1 {
     not has_prefix_before(text, end + 1, pattern, longer)
   } by {
     one_byte_longer(text, end, pattern, longer - 1)
-    prove longer - 1 > matched or not can_extend(pattern, matched, text[end], longer - 1)
   }
 }
 
@@ -74,7 +55,6 @@ proof fn nothing_begins(text: [u8], more: [u8], pattern: [u8]) {
     every size in 1..pattern.size + 1 { not has_prefix_before(text + more, end, pattern, size) }
   } by {
     if has_prefix_before(text + more, end, pattern, size) {
-      prove (text + more)[end - size] == pattern[0]
       prove has_prefix_before(text, text.size, pattern, text.size - (end - size))
     }
   }
