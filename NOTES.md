@@ -10,7 +10,23 @@
 ## Rules that must always hold
 1. No observer sees any byte of a declared secret or of marked private text, even where secrets overlap or the observer joins partway through one.
 2. Observers see the same masked text however the bytes were split, and only bytes that might begin a secret are held back.
-3. Nobody watches without an invitation and both callers' consent, or sees anything that was sent before it was given or after it was taken back.
+3. Nobody watches without an invitation and both callers' consent, or sees anything that was relayed before it was given or after it was taken back.
 4. Both callers always know who is watching.
 5. The callers' own bytes arrive unchanged and in order, and never wait for an observer.
 6. An observer who falls behind is told exactly which bytes were skipped.
+
+## Other rules that a user would notice
+- Before `ready`, a line that isn't a command or a declaration that's refused ends the session, so that it can't start without a secret. After `ready`, it's only refused.
+- A line over 8,256 bytes always closes its connection.
+- If a caller's control connection closes before the start, the session ends. After the start, the traffic goes on but watching stops for good. Observers can finish reading what came before.
+- An observer who is removed gets `removed` in place of whatever it was behind by, with no count of that. What had already been sent to it still arrives.
+- When a stream ends partway through what might be a secret, those bytes are masked.
+- Only the exact bytes of a secret are masked. A mistyped, encoded or edited copy is shown, and so is a beginning that turns into something else.
+- An opening marker may begin inside the private text before it, unless the two markers are the same.
+- Private text that's never closed stays masked to the end.
+- What a caller sends before the other's stream is attached is kept, and relayed at the start.
+- A stream's close is passed on, and the other direction stays open. A reset or a shutdown of the relay resets the streams.
+- After its first line, no connection is closed for being quiet. A control connection that takes none of its waiting output for a minute is closed, and so is an observer's after ten.
+- An observer that closes its sending side has left. Anything else that it sends is ignored.
+- Nobody can be invited while either caller has 256 notices that the relay couldn't send yet.
+- Callers and current guests all have different names.
