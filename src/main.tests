@@ -414,7 +414,16 @@ test "a bad first line closes the connection" with scenarios {
 test "a shutdown doesn't wait for idle clients" with scenarios {
   with_server(() => {
     pair()
-    start_streams()
+    match each("live", "watched", "waiting", "half closed") {
+      "waiting" => _ = send("ann-stream", send("ann", "ready\n"))
+      stage => {
+        start_streams()
+        if stage == "watched" { _ = admit("carol", 1) }
+        if stage == "half closed" { close("ann-stream") }
+      }
+    }
+
+    wait(1s)
     since = checkpoint()
     send_sigterm()
     expect since.exit_codes() == [0]

@@ -5,6 +5,7 @@ import ./backlog { Cursor }
 import ./state
 import ./token { Token }
 import ./transcript { Transcript }
+import ./waiting { wait_unless_draining }
 
 // How much of the backlog is sent at a time.
 const batch_size = 32 << 10
@@ -51,8 +52,8 @@ fn next_news(edit connection: listener.Connection, visit: Visit, position: Curso
   connection.flush()
   if not has_news(visit, position) { _ = tasks.sleep(rest_time) }
   loop {
-    connection.mark_idle()
-    outcome = connection.wait_for(state.view_changed(id), forever, () => has_news(visit, position))
+    outcome =
+      wait_unless_draining(edit connection, state.view_changed(id), () => has_news(visit, position))
     if outcome is :peer_closed { fail listener.EndReason.closed }
     if state.news(id, visit.number, position, batch_size) is some(news) { return news }
   }

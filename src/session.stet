@@ -17,14 +17,14 @@ const max_unread_notices = 256
 // A session is live from when both streams are attached until both have finished, or one breaks.
 pub type Phase = pairing(code: Token) | preparing | live | over
 
-// A stream is `finished` once its caller has closed the sending side. It may still receive.
-type Stream = not_ready | awaited(Token) | attached | finished | detached
+type Stream = not_ready | awaited(Token) | attached | detached
 
 type Caller {
   name: Name? = none,
-  is_connected: Bool = false,  // whether the control connection is open
-  rules: Rules = Rules {},
+  is_connected: Bool = false,                  // whether the control connection is open
+  rules: Frozen<Rules> = Frozen.of(Rules {}),  // so that a change to the session doesn't copy them
   stream: Stream = :not_ready,
+  has_finished: Bool = false,  // whether all of its traffic, and then its close, was passed on
   outbox: List<Notice> = [],
 }
 
@@ -75,13 +75,14 @@ fn Session.name_of(self, side: Side) -> Name {
 
 pub fn Session.declare(edit self, side: Side, declaration: Declaration) fails Refusal {
   if @is_ready(side) { fail Refusal.already_ready }
-  edit rules = @callers.of(side).rules
+  var rules: Rules = @callers.of(side).rules
   match declaration {
     :secret(secret) if rules.secrets.size < max_secrets => rules.secrets.push(secret)
     :markers(markers) if rules.markers.size < max_markers => rules.markers.push(markers)
     :secret(_) | :markers(_) => fail Refusal.too_many
   }
 
+  @callers.of(side).rules = Frozen.of(rules)
   @tell(side, :ok)
 }
 
@@ -117,8 +118,12 @@ pub fn Session.attach_stream(edit self, token: Token) -> Side fails Refusal {
 }
 
 pub fn Session.finish_stream(edit self, side: Side) {
-  @callers.of(side).stream = :finished
-  if @callers.of(side.other()).stream is :finished { @end() }
+  @callers.of(side).has_finished = true
+  if @is_complete() { @end() }
+}
+
+pub fn Session.is_complete(self) -> Bool {
+  @callers.opener.has_finished and @callers.joiner.has_finished
 }
 
 pub fn Session.detach_stream(edit self, side: Side) {
@@ -202,7 +207,7 @@ pub fn Session.is_deserted(self) -> Bool {
     and not @guests.has_connection()
 }
 
-fn Caller.has_connection(self) -> Bool { @is_connected or @stream is :attached | :finished }
+fn Caller.has_connection(self) -> Bool { @is_connected or @stream is :attached }
 
 fn Session.tell(edit self, side: Side, notice: Notice) {
   edit caller = @callers.of(side)

@@ -4,9 +4,11 @@ import net
 import tasks
 import server/listener
 import ./mask { Masker }
+import ./session { Phase }
 import ./side { Side }
 import ./state
 import ./token { Token }
+import ./waiting { wait_unless_draining }
 
 const max_chunk_size = 16 << 10
 
@@ -48,43 +50,47 @@ pub fn serve(edit connection: listener.Connection, token: Token) {
 
 fn relay(edit connection: listener.Connection, attachment: Attachment) {
   id = attachment.session_id
-  peer = wait_for_peer(edit connection, attachment)
+  if wait_past(edit connection, id, phase => phase is :pairing(_) | :preparing) is :over {
+    fail listener.EndReason.aborted
+  }
+
+  peer = Streams.get(id, attachment.side.other()) else panic("a live session has two streams")
 
   // This task may be waiting on either socket when the other caller's stream breaks.
-  tasks.cancel_when(
-    () => {
-      forward(edit connection, attachment, peer)
-      Net.shutdown(peer)
-      state.change_backlog(id, backlog => backlog.finish(attachment.side))
-      state.change(id, session => session.finish_stream(attachment.side))
-      wait_until_over(id)  // The other caller may still be sending to this socket.
-    },
-    () => wait_until_over(id),
-  )
+  tasks.cancel_when(() => forward(edit connection, attachment, peer), () => wait_until_over(id))
+  Net.shutdown(peer)
+  state.change_backlog(id, backlog => backlog.finish(attachment.side))
+  state.change(id, session => session.finish_stream(attachment.side))
+
+  // The other caller may still be sending to this socket.
+  _ = wait_past(edit connection, id, phase => phase is :live)
+
+  // Returning would close the socket cleanly, though the other caller's traffic was cut short.
+  if not state.read(id, session => session.is_complete()) { fail listener.EndReason.aborted }
 }
 
-// Whatever the caller sends in the meantime is kept, even if it then closes its sending side.
-fn wait_for_peer(edit connection: listener.Connection, attachment: Attachment) -> net.ConnId {
-  id = attachment.session_id
+// Returns the next phase that isn't `is_current`. Whatever the caller sends in the meantime is
+// kept, even if it then closes its sending side.
+fn wait_past(
+  edit connection: listener.Connection,
+  id: Int,
+  is_current: concurrent nonblocking fn(Phase) -> Bool,
+) -> Phase {
   loop {
-    connection.mark_idle()
-    _ = connection.wait_for(
+    phase = phase_of(id)
+    if not is_current(phase) { return phase }
+    _ = wait_unless_draining(
+      edit connection,
       state.session_changed(id),
-      forever,
-      () => state.read(id, session => session.phase is :live | :over),
+      () => not is_current(phase_of(id)),
     )
-    match state.read(id, session => session.phase) {
-      :live =>
-        return Streams.get(id, attachment.side.other()) else panic("a live session has two streams")
-      :over => fail listener.EndReason.aborted
-      :pairing(_) | :preparing => {}
-    }
   }
 }
 
+fn phase_of(id: Int) -> Phase { state.read(id, session => session.phase) }
+
 fn wait_until_over(id: Int) {
-  _ = state.session_changed(id)
-    .wait_until(forever, () => state.read(id, session => session.phase is :over))
+  _ = state.session_changed(id).wait_until(forever, () => phase_of(id) is :over)
 }
 
 // Returns once the caller has closed its sending side.

@@ -144,8 +144,13 @@ fn half_close(ports: Ports) {
   if call.ann_stream.end_reason() is not :closed { panic("the last close wasn't clean") }
 }
 
-fn reset(ports: Ports) {
+fn reset(ports: Ports, is_half_closed: Bool) {
   var call = start_call(ports, [])
+  if is_half_closed {
+    Net.shutdown(call.bob_stream.socket)
+    if call.ann_stream.end_reason() is not :closed { panic("a close wasn't passed on") }
+  }
+
   Net.reset_on_close(call.ann_stream.socket)
   Net.close(call.ann_stream.socket)
   if call.bob_stream.end_reason() is not :aborted { panic("a reset looked like a clean close") }
@@ -172,7 +177,7 @@ fn main() {
 
   largest_session(ports)
   half_close(ports)
-  reset(ports)
+  for is_half_closed in [false, true] { reset(ports, is_half_closed) }
 
   // On Windows, :term is a kill.
   stopped = exec.stop(server, :term, 10s)
