@@ -12,3 +12,24 @@ test "nobody is invited while a caller isn't reading its notices" {
   expect session.take_notices(:joiner).size == 257
   expect session.invite(:opener, "carol", Token.new(1)) succeeds
 }
+
+test "nothing more can begin once a caller has hung up" {
+  (code, stream, ticket) = (Token.new(1), Token.new(1), Token.new(1))
+  start = Cursor { piece: 0, offsets: Both { opener: 0, joiner: 0 } }
+  var session = Session.open("ann", code)
+  session.join(code, "bob")
+  session.ready(:opener, stream)
+  session.invite(:opener, "carol", ticket)
+  number = session.arrive(ticket, "127.0.0.1")
+  session.allow(:joiner, number, start)
+  session.hang_up(:joiner)
+  expect session.allow(:opener, number, start) fails :session_over
+  expect session.attach_stream(stream) fails :session_over
+
+  // The guest keeps the session from being forgotten, until it's removed.
+  session.hang_up(:opener)
+  expect not session.is_deserted()
+  session.remove(:opener, number)
+  expect session.is_deserted()
+  expect session.remove(:opener, number) fails :no_such_guest
+}
