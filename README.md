@@ -81,4 +81,4 @@ These hold for every input, in calls that return.
 - Parsing commands, delivering notices, and labeling and escaping the transcript.
 - That the callers' bytes arrive unchanged, and that stalled observers don't hold them up. test/run.stet sends 66 MB with the most rules and 32 observers, half of them stalled.
 
-Speed was measured by hand, on loopback with four cores and three rules. A round trip took about 45 µs with no observers and with 32, and the callers moved about 400 MB/s either way. Observers have their own thread, so give the relay at least two cores. The worst rules and data that were tried ran at 2 MB/s, watched or not.
+Speed was measured by hand, on loopback with four cores and three rules. With no observers and with 32, the median round trip was 45 to 60 µs and the callers moved 300 to 450 MB/s of text. The 99th percentile rose by up to 50 µs with 32. Observers have their own thread, so give the relay at least two cores. The worst rules and data that were tried ran at 2 MB/s.
