@@ -411,6 +411,102 @@ test "a bad first line closes the connection" with scenarios {
   })
 }
 
+test "a line of 8,257 bytes closes a control connection, even after ready" with scenarios {
+  with_server(() => {
+    pair()
+    start_streams()
+    _ = admit("carol", 1)
+    end = each("\n", "\r\n")
+    expect send("ann", "{"who".pad_end(8256)}{end}") == "watchers 1 carol\n"
+    expect send_last("ann", "{"who".pad_end(8257)}{end}who\n") == bad_line
+    expect receive("bob") == "gone ann\nleft 1 carol\n"
+    say("ann", "x".repeat(9000))
+    expect send_last("carol", "") == "ended\n"
+  })
+}
+
+test "a line that's too long before the start ends the session" with scenarios {
+  with_server(() => {
+    pair()
+    if each(false, true) { _ = send("ann", "ready\n") }
+    expect send_last("ann", "secret {"x".repeat(8250)}\nready\n") == bad_line
+    expect send_last("bob", "") == "ended\n"
+  })
+}
+
+// Bob causes more notices than Ann's connection can hold unread. Returns them.
+fn flood_with_notices() -> Text {
+  name = "x".repeat(32)
+  var commands = "", notices = ""
+  for number in 2..=700 {
+    commands.add("invite {name}\nremove {number}\n")
+    notices.add("invited {number} {name} by bob\nremoved {number} {name} by bob\n")
+  }
+
+  expect not send("bob", commands).contains("error")
+  notices
+}
+
+test "a caller may leave its notices unread for a minute, and no longer" with scenarios {
+  with_server(() => {
+    pair()
+    start_streams()
+    _ = admit("carol", 1)
+    notices = flood_with_notices()
+    wait(55s)
+    expect receive("bob") == ""
+    if each("reads", "never reads") == "reads" {
+      expect receive("ann") == notices
+      wait(2m)
+      say("ann", "hi\n")
+      expect receive("carol") == "ann> hi\n"
+    } else {
+      wait(5s)
+      expect receive("bob") == "gone ann\nleft 1 carol\n"
+      say("ann", "hi\n")
+      expect send_last("carol", "") == "ended\n"
+    }
+  })
+}
+
+test "an observer may leave its text unread for ten minutes, and no longer" with scenarios {
+  with_server(() => {
+    pair()
+    start_streams()
+    _ = admit("carol", 1)
+    line = "{"x".repeat(50_000)}\n"
+    for _ in 0..2 { say("ann", line) }
+    wait(590s)
+    expect send("ann", "who\n") == "watchers 1 carol\n"
+    if each("reads", "never reads") == "reads" {
+      expect receive("carol") == "ann> {line}".repeat(2)
+      wait(1m)
+      expect send("ann", "who\n") == "watchers 1 carol\n"
+    } else {
+      wait(10s)
+      for name in ["ann", "bob"] { expect receive(name) == "left 1 carol\n" }
+    }
+
+    say("ann", "still here")
+  })
+}
+
+test "no guest, and no caller who is still typing, is closed for being quiet" with scenarios {
+  with_server(() => {
+    pair()
+    ask_to_watch("carol")
+    expect send("ann", "wh") == ""
+    wait(24h)
+    expect send("ann", "o\nallow 1\n") == "watchers\nallowed 1 carol by ann\n"
+    _ = send("bob", "allow 1\n")
+    _ = receive("ann")
+    start_streams()
+    wait(24h)
+    say("ann", "hi\n")
+    expect receive("carol") == "watching ann 0 bob 0\nann> hi\n"
+  })
+}
+
 test "a shutdown doesn't wait for idle clients" with scenarios {
   with_server(() => {
     pair()
