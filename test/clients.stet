@@ -1,0 +1,96 @@
+// Starts the built relay, and plays its callers and observers. A script runs with the program's
+// path in PROGRAM, and two free ports from PORT on.
+import codec
+import exec
+import net
+import settings
+import unix
+import server/listener { Connection }
+
+pub data Ports { callers: net.Port, observers: net.Port }
+
+// `connection` only refers to the socket, which is closed when this is dropped.
+pub data Client { socket: net.Conn, connection: Connection }
+
+pub fn connect(port: net.Port, greeting: Str) -> Client {
+  socket = net.connect("127.0.0.1", port)
+  var client = Client { connection: listener.wrap_outgoing(socket.id(), 60s), socket }
+  client.say(greeting)
+  client
+}
+
+pub fn Client.say(edit self, line: Str) { @socket.add("{line}\n".bytes) }
+
+pub fn Client.line(edit self) -> Text { @connection.read_line(1 << 20).utf8_lossy() }
+
+// Returns the next line that begins with `prefix`.
+pub fn Client.wait_for(edit self, prefix: Str) -> Text {
+  loop {
+    line = @line()
+    if line.starts_with(prefix) { return line }
+    if line.starts_with("error") { panic("a command was refused") }
+  }
+}
+
+pub data Call { ann: Client, bob: Client, ann_stream: Client, bob_stream: Client }
+
+pub fn start_call(ports: Ports, declarations: [Text]) -> Call {
+  var ann = connect(ports.callers, "open ann")
+  var bob = connect(ports.callers, "join {ann.wait_for("code ").trim_prefix("code ")} bob")
+  for line in declarations + ["ready"] {
+    ann.say(line)
+    bob.say(line)
+  }
+
+  ann_stream = connect(ports.callers, ann.wait_for("stream "))
+  bob_stream = connect(ports.callers, bob.wait_for("stream "))
+  _ = ann.wait_for("started")
+  Call { ann, bob, ann_stream, bob_stream }
+}
+
+pub fn Call.admit(edit self, ports: Ports, number: Int) -> Client {
+  @ann.say("invite guest{number}")
+  var observer = connect(ports.observers, @ann.wait_for("watch "))
+  _ = observer.wait_for("waiting")
+  @ann.say("allow {number}")
+  @bob.say("allow {number}")
+  _ = observer.wait_for("watching ann 0 bob 0")
+  observer
+}
+
+// All that one caller may declare, at full length.
+pub const secrets: List<Text> = List.filled_by(32, i => "S{i.zero_pad(2047)}")
+pub const open_marker: Text = "<".repeat(2048)
+pub const close_marker: Text = ">".repeat(2048)
+
+pub fn most_declarations() -> List<Text> {
+  markers = "markers-hex {codec.hex(open_marker)} {codec.hex(close_marker)}"
+  secrets.map(secret => "secret {secret}") + List.filled(8, markers)
+}
+
+pub fn with_relay<E>(variables: [exec.EnvVar], check: fn(Ports) fails E) {
+  program = Env.get("PROGRAM") else panic("PROGRAM isn't set")
+  callers = settings.port("PORT") else panic("PORT isn't set")
+  ports = Ports { callers, observers: net.Port.of(Int(callers) + 1) else panic("PORT is too high") }
+  command = exec.any_program(program, [
+    "--callers",
+    "127.0.0.1:{ports.callers}",
+    "--observers",
+    "127.0.0.1:{ports.observers}",
+  ])
+  start = exec.Start { output: :pipe, error: :inherit, settings: variables }
+  :started(server) = exec.start(command, start) else panic("the relay didn't start")
+  output = Exec.stream(server, :output) else panic("the relay has no output")
+  var ready_lines = 0
+  while ready_lines < 2 {
+    ready_lines += (output.next() else panic("the relay didn't start")).count(byte => byte == '\n')
+  }
+
+  check(ports)
+
+  // On Windows, :term is a kill.
+  stopped = exec.stop(server, :term, 10s)
+  if stopped is not :exited(0) and Process.system() is not :windows {
+    panic("the relay didn't stop cleanly")
+  }
+}
