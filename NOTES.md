@@ -29,4 +29,5 @@
 - After its first line, no connection is closed for being quiet. A control connection that takes none of its waiting output for a minute is closed, and so is an observer's after ten.
 - An observer that closes its sending side has left. Anything else that it sends is ignored.
 - Nobody can be invited while either caller has 256 notices that the relay couldn't send yet.
+- Each port takes one connection for every 6 MiB of the relay's memory limit, which `STET_MEMORY` can set. One more gets `error full`, and a session that's under way isn't disturbed.
 - Callers and current guests all have different names.

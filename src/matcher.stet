@@ -25,14 +25,14 @@ pub spec fn is_longest(text: [u8], end: Int, pattern: [u8], size: Int, limit: In
     and every longer in size + 1..limit { not has_prefix_before(text, end, pattern, longer) }
 }
 
-spec fn are_fallbacks(pattern: [u8], fallbacks: [Size]) -> Bool {
+spec fn are_fallbacks(pattern: [u8], fallbacks: [u16]) -> Bool {
   every size in 1..fallbacks.size { is_longest(pattern, size, pattern, fallbacks[size], size) }
 }
 
 pub type Matcher {
   pub readonly pattern: Pattern,
   // For each prefix of the pattern, by size, the size of the longest shorter one that it ends with.
-  fallbacks: List<Size>,
+  fallbacks: List<u16>,
   // The size of the longest prefix, short of the whole pattern, that the stream ends with.
   pub readonly matched: Size = 0,
   pub readonly stream: ProofOnly<List<u8>> = proof_only([]),
@@ -43,9 +43,10 @@ pub type Matcher {
 pub fn Matcher.new(pattern: Pattern) -> Matcher {
   claim result.pattern == pattern and result.stream == []
 
-  var fallbacks: List<Size> = [0, 0]
+  var fallbacks: List<u16> = [0, 0]
+  fallbacks.reserve(pattern.size - 1)
   for size in 1..pattern.size {
-    fallbacks.push(extended(pattern, fallbacks, fallbacks[size], pattern[size]))
+    fallbacks.push(u16(extended(pattern, fallbacks, fallbacks[size], pattern[size])))
     proof extends_longest(pattern, size, pattern, fallbacks[size], size, fallbacks[size + 1])
   }
 
@@ -53,7 +54,7 @@ pub fn Matcher.new(pattern: Pattern) -> Matcher {
 }
 
 // How much of the pattern is matched after `byte`, if `matched` bytes were before it.
-fn extended(pattern: [u8], fallbacks: [Size], matched: Size, byte: u8) -> Size {
+fn extended(pattern: [u8], fallbacks: [u16], matched: Size, byte: u8) -> Size {
   proved require matched < pattern.size and matched < fallbacks.size
   proved require are_fallbacks(pattern, fallbacks)
   claim is_extension(pattern, matched, byte, result)

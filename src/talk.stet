@@ -9,11 +9,12 @@ import ./stream
 
 pub type Audience = callers | observers
 
-// A session's backlog takes 1 MiB between the callers' four connections. A stream's masker takes up
-// to 4 MiB more, but only with the most and longest patterns.
+// One connection, such as a stalled observer's, may be all that keeps a session and its backlog of
+// up to 1.5 MiB. Two streams may keep that and two maskers, of up to 600 KiB each. If a listener
+// let in more than fit, a live session's backlog couldn't grow, and its streams would be reset.
 pub const options: listener.Options = listener.Options {
   shutdown_timeout: 4s,
-  memory_per_connection: 512 << 10,
+  memory_per_connection: 1536 << 10,
   limits: tasks.Limits { cpu: :per_slice(10s), memory: 8 << 20 },
 }
 
