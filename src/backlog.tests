@@ -70,6 +70,7 @@ test "each byte is shown or reported as skipped, once and in order" (
 ) {
   var backlog = Backlog { capacity: room * (piece_overhead + 5) + 100 }, cursor = backlog.end()
   var sent = Both { opener: 0, joiner: 0 }, released = copy sent, due = copy sent, unread_cost = 0
+  var piece_ends = List<(Side, Int)>(), last_shown = -1
   for index, step in steps + [:read(255), :read(255), :read(255)] {
     match step {
       :send(side, size, held) => {
@@ -77,6 +78,7 @@ test "each byte is shown or reported as skipped, once and in order" (
         text = numbered(released.of(side), max(released.of(side), sent.of(side) - held))
         released.of(side) += text.size
         backlog.add(side, size, text)
+        piece_ends.push((side, released.of(side)))
         unread_cost += text.size + piece_overhead
         if index < joins_at {
           cursor = backlog.end()
@@ -92,6 +94,11 @@ test "each byte is shown or reported as skipped, once and in order" (
             :shown(text) => {
               expect text == numbered(span.offset, span.offset + text.size)
               due.of(span.side) += text.size
+
+              // The two directions are merged in the order that they were released.
+              piece = piece_ends.find((span.side, due.of(span.side))) else panic("not a piece")
+              expect piece > last_shown
+              last_shown = piece
             }
             :skipped(size) => {
               expect unread_cost > backlog.capacity
