@@ -161,6 +161,10 @@ pub fn Backlog.close(edit self) {
 // An observer's position: the next piece to read, and the next byte that's due from each side.
 pub data Cursor { piece: Int, offsets: Both<Int> }
 
+pub fn Cursor.has_reached(self, other: Cursor) -> Bool {
+  @offsets.opener >= other.offsets.opener and @offsets.joiner >= other.offsets.joiner
+}
+
 // The cursor is past every byte of the pieces before it, and not past any that's yet to be sent.
 pub spec fn Backlog.has_position(self, cursor: Cursor) -> Bool {
   0 <= cursor.piece <= @history.size and every side: Side {
@@ -209,7 +213,7 @@ spec fn offset_after(start: Cursor, spans: [Span], side: Side) -> Int {
 }
 
 // From `start` to the next cursor, each byte is in exactly one span, and they're in order.
-spec fn Batch.continues(self, start: Cursor) -> Bool {
+pub spec fn Batch.continues(self, start: Cursor) -> Bool {
   (every side: Side { @next.offsets.of(side) == offset_after(start, @spans, side) })
     and every at, span in @spans {
       span.size() > 0 and span.offset == offset_after(start, @spans[..at], span.side)
@@ -228,7 +232,11 @@ pub spec fn Backlog.is_true_span(self, span: Span) -> Bool {
 // they have cost `budget`.
 pub fn Backlog.read(self, cursor: Cursor, budget: Int) -> Batch {
   claim result.continues(cursor)
-  claim every span in result.spans { @is_true_span(span) }
+  claim every span in result.spans {
+    @is_true_span(span) and span.offset >= cursor.offsets.of(span.side)
+  }
+
+  claim result.next.has_reached(cursor)
 
   // Each read gets further, so an observer that keeps reading catches up.
   claim if @has_position(cursor) { @has_position(result.next) }
@@ -242,7 +250,11 @@ pub fn Backlog.read(self, cursor: Cursor, budget: Int) -> Batch {
     invariant batch.next.piece >= max(cursor.piece, @dropped_pieces)
     invariant cost == 0 or batch.next.piece > cursor.piece
     invariant batch.continues(cursor)
-    invariant every span in batch.spans { @is_true_span(span) }
+    invariant batch.next.has_reached(cursor)
+    invariant every span in batch.spans {
+      @is_true_span(span) and span.offset >= cursor.offsets.of(span.side)
+    }
+
     invariant if @has_position(cursor) { @has_position(batch.next) }
 
     piece = @pieces.at(batch.next.piece)

@@ -36,7 +36,16 @@ pub type Guests { entries: Map<Int, Guest> = Map(), last_number: Int = 0 }
     }
   }
 
-spec fn Guests.has_consent(self, number: Int, side: Side) -> Bool {
+  // The point from which a guest may watch never moves.
+  claim every method {
+    every number: Int {
+      if (old self).stage(number) is some(:watching(start)) {
+        @stage(number) is none or @stage(number) == :watching(start)
+      }
+    }
+  }
+
+pub spec fn Guests.has_consent(self, number: Int, side: Side) -> Bool {
   @entries.get(number) is some(guest) and guest.consents.of(side)
 }
 
@@ -79,6 +88,8 @@ pub fn Guests.allow(edit self, number: Int, side: Side, start: Cursor) fails Ref
     }
   }
 
+  claim if succeeds and @stage(number) is some(:watching(from)) { from == start }
+
   edit guest = @entries.get(number) else fail Refusal.no_such_guest
   if guest.stage is :invited(_) { fail Refusal.not_arrived }
   if guest.consents.of(side) { fail Refusal.already_allowed }
@@ -94,6 +105,8 @@ pub fn Guests.stage(self, number: Int) -> Stage? { @entries.get(number)?.stage }
 pub fn Guests.name(self, number: Int) -> Name { @entries[number].name }
 
 pub fn Guests.is_watching(self, number: Int) -> Bool {
+  claim result == (@has_consent(number, :opener) and @has_consent(number, :joiner))
+
   @entries.get(number) is some(guest) and guest.stage is :watching(_)
 }
 

@@ -342,6 +342,20 @@ test "a stalled observer holds nobody up, and then learns exactly what it missed
   })
 }
 
+test "an observer who is removed while behind gets nothing more than it had been sent"
+    with scenarios {
+  with_server(() => {
+    pair()
+    start_streams()
+    _ = admit("slow", 1)
+    for _ in 0..5 { say("ann", "x".repeat(30_000)) }
+    say("ann", "unsent")
+    _ = send("bob", "remove 1\n")
+    say("ann", "later")
+    expect send_last("slow", "").replace("x", "") == "ann> \\\nremoved\n"
+  })
+}
+
 test "when a consent races a removal, everyone ends up agreeing" with scenarios {
   with_server(() => {
     pair()

@@ -1,7 +1,7 @@
 // An observer's connection. Its task reads the backlog at its own pace, and nothing waits for it.
 import tasks
 import server/listener
-import ./backlog { Cursor }
+import ./backlog { Batch, Cursor }
 import ./state
 import ./token { Token }
 import ./transcript { Transcript }
@@ -21,6 +21,19 @@ const stall_timeout = 10m
 unique type Visit { session_id: Int, number: Int } cleanup state.leave(session_id, number)
 
 pub fn serve(edit connection: listener.Connection, ticket: Token) {
+  // Each read starts where the last one ended, and only once that one has been sent.
+  claim before next_news(_, _, position) {
+    match position {
+      none => next_news never called
+      some(cursor) => (last next_news returned :admitted(start) and cursor == start)
+        or (last next_news returned :text(batch) and cursor == batch.next and is_written(batch))
+    }
+  }
+
+  claim before Transcript.spans(_, spans) {
+    last next_news returned :text(batch) and spans == batch.spans
+  }
+
   id = ticket.session_id
   address = connection.address().map(address => "{address}") else "unknown"
   (number, names) =
@@ -46,8 +59,23 @@ pub fn serve(edit connection: listener.Connection, ticket: Token) {
   }
 }
 
+spec fn is_written(batch: Batch) -> Bool {
+  last Transcript.spans(_, spans) returned text
+    and spans == batch.spans
+    and last listener.Connection.send(_, sent) returned _
+    and sent == text
+}
+
 // What an observer sends is never read, so a flood of it costs the callers nothing.
 fn next_news(edit connection: listener.Connection, visit: Visit, position: Cursor?) -> state.News {
+  claim if succeeds {
+    last state.news(id, number, from, _) returned some(news)
+      and id == visit.session_id
+      and number == visit.number
+      and from == position
+      and news == result
+  }
+
   id = visit.session_id
   connection.flush()
   if not has_news(visit, position) { _ = tasks.sleep(rest_time) }

@@ -3,6 +3,7 @@
 import shared_state { SharedState, Table, Tx, Visitor }
 import tasks
 import ./backlog { Backlog, Batch, Cursor }
+import ./guests { Stage }
 import ./protocol { Name, Refusal }
 import ./session { Session }
 import ./side { Side }
@@ -48,24 +49,29 @@ pub fn open_session(name: Name) -> Int {
 pub fn enter<R: Owned>(token: Token, admit: fn(edit Session) -> R fails Refusal) -> R
     fails Refusal {
   shared_state.change(Shared, (state, tx) => {
-    edit session = state.sessions.get_to_edit(token.session_id) else fail Refusal.bad_token
-    outcome = admit(edit session)
-    state.settle(edit tx, token.session_id)
-    outcome
+    if not state.sessions.has(token.session_id) { fail Refusal.bad_token }
+    state.change_session(edit tx, token.session_id, admit)
   })
 }
 
 // The connection has to be in the session, which then can't have been forgotten.
 pub fn change<R: Owned, E>(id: Int, apply: fn(edit Session) -> R fails E) -> R fails E {
-  shared_state.change(Shared, (state, tx) => {
-    outcome = apply(edit state.sessions.at_to_edit(id))
-    state.settle(edit tx, id)
-    outcome
-  })
+  shared_state.change(Shared, (state, tx) => state.change_session(edit tx, id, apply))
 }
 
-// Follows every change to a session.
-fn State.settle(edit self, edit tx: Tx, id: Int) {
+// Every change to a session goes through here.
+fn State.change_session<R, E>(
+  edit self,
+  edit tx: Tx,
+  id: Int,
+  apply: fn(edit Session) -> R fails E,
+) -> R fails E {
+  // The backlog is closed in the same change that ends the watching.
+  claim if succeeds and @sessions.get(id) is some(session) and not session.can_be_watched() {
+    @backlogs.get(id) is some(log) and log.is_closed
+  }
+
+  outcome = apply(edit @sessions.at_to_edit(id))
   if not @sessions.at(id).can_be_watched() { @backlogs.at_to_edit(id).close() }
   if @sessions.at(id).is_deserted() {
     @sessions.remove(id)
@@ -74,6 +80,7 @@ fn State.settle(edit self, edit tx: Tx, id: Int) {
 
   tx.wake_all(session_changed(id))
   tx.wake_all(view_changed(id))
+  outcome
 }
 
 // The connection has to be in the session.
@@ -90,19 +97,31 @@ pub fn change_backlog(id: Int, apply: fn(edit Backlog)) {
 }
 
 pub fn allow(id: Int, side: Side, number: Int) fails Refusal {
-  shared_state.change(Shared, (state, tx) => {
-    start = state.backlogs.at(id).end()
-    state.sessions.at_to_edit(id).allow(side, number, start)
-    state.settle(edit tx, id)
-  })
+  shared_state.change(Shared, (state, tx) => state.allow(edit tx, id, side, number))
+}
+
+fn State.allow(edit self, edit tx: Tx, id: Int, side: Side, number: Int) fails Refusal {
+  // If this is the second consent, the guest starts just past all that has been relayed.
+  claim if succeeds and @stage(id, number) is some(:watching(start)) {
+    (old @backlogs).get(id) is some(log)
+      and start.offsets == log.relayed
+      and log.has_position(start)
+  }
+
+  start = @backlogs.at(id).end()
+  @change_session(edit tx, id, session => session.allow(side, number, start))
+}
+
+spec fn State.stage(self, id: Int, number: Int) -> Stage? {
+  if @sessions.get(id) is some(session) { session.guests.stage(number) } else { none }
 }
 
 pub fn leave(id: Int, number: Int) {
   shared_state.change(Shared, (state, tx) => {
     // A guest who was removed doesn't keep the session from being forgotten.
-    edit session = state.sessions.get_to_edit(id) else return
-    session.leave(number)
-    state.settle(edit tx, id)
+    if state.sessions.has(id) {
+      state.change_session(edit tx, id, session => session.leave(number))
+    }
   })
 }
 
@@ -119,11 +138,37 @@ fn State.news(self, id: Int, number: Int, position: Cursor?, budget: Int) -> New
     @sessions.get(id) is some(session) and session.guests.is_watching(number)
   }
 
+  claim if result is some(:admitted(start)) { @stage(id, number) == :watching(start) }
+
+  // The text is this session's. It carries on from the position, and none of it is from before the
+  // second consent, whatever position is passed.
+  claim if result is some(:text(batch)) {
+    position is some(cursor)
+      and batch.continues(cursor)
+      and @stage(id, number) is some(:watching(start))
+      and @backlogs.get(id) is some(log)
+      and batch.next.has_reached(start)
+      and every span in batch.spans {
+        log.is_true_span(span) and span.offset >= start.offsets.of(span.side)
+      }
+  }
+
+  // A guest who is watching isn't kept waiting, or told of the end, while there's text to read.
+  claim if @stage(id, number) is some(:watching(_)) and @backlogs.get(id) is some(log) {
+    match position {
+      none => result is some(:admitted(_))
+      some(cursor) => (result is some(:text(_))) == log.has_more(cursor)
+    }
+  }
+
+  claim (result is some(:removed)) == (@stage(id, number) is none)
+
   session = @sessions.get(id) else return :removed
   stage = session.guests.stage(number) else return :removed
   log = @backlogs.at(id)
   if stage is :watching(start) {
     cursor = position else return :admitted(start)
+    if not cursor.has_reached(start) { panic("an observer's position is before its consent") }
     if log.has_more(cursor) { return :text(log.read(cursor, budget)) }
   }
 

@@ -1,0 +1,35 @@
+import sim
+
+// Ann has sent "before" by the time that Carol, who is guest 1 of session 1, is admitted.
+fn watched_state() -> State {
+  (code, ticket) = (Token.new(1), Token.new(1))
+  var state = State {}, tx = Tx.for_test(), session = Session.open("ann", code)
+  session.join(code, "bob")
+  session.invite(:opener, "carol", ticket)
+  _ = session.arrive(ticket, "127.0.0.1")
+  state.sessions.put(1, session)
+  state.backlogs.put(1, Backlog())
+  state.allow(edit tx, 1, :opener, 1)
+  state.backlogs.at_to_edit(1).add(:opener, 6, "before")
+  state.allow(edit tx, 1, :joiner, 1)
+  state
+}
+
+test "a position from before the second consent is never served" {
+  state = watched_state()
+  expect state.news(1, 1, none, 100) is some(:admitted(start)) and start.offsets.opener == 6
+  sim.allow_panics(1)
+  expect tasks.isolated(() => state.news(1, 1, Backlog().end(), 100)) fails tasks.StopReport(_)
+}
+
+test "a session is forgotten with its last connection, and its guests are then removed" {
+  var state = watched_state(), tx = Tx.for_test()
+  for side in Side.all {
+    state.change_session(edit tx, 1, session => session.hang_up(side))
+  }
+
+  expect state.backlogs.at(1).is_closed
+  state.change_session(edit tx, 1, session => session.leave(1))
+  expect state.sessions.is_empty() and state.backlogs.is_empty()
+  expect state.news(1, 1, none, 100) is some(:removed)
+}
