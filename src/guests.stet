@@ -110,8 +110,20 @@ pub fn Guests.is_watching(self, number: Int) -> Bool {
   @entries.get(number) is some(guest) and guest.stage is :watching(_)
 }
 
+// The list has the number and name of each guest who is watching, and of nobody else.
+pub spec fn Guests.are_watchers(self, listed: [(Int, Name)]) -> Bool {
+  (every entry in listed { @is_watching(entry.0) and @entries[entry.0].name == entry.1 })
+    and every number: Int {
+      if @is_watching(number) {
+        any entry in listed { entry.0 == number }
+      }
+    }
+}
+
 // Each one's number and name, oldest first.
 pub fn Guests.watchers(self) -> List<(Int, Name)> {
+  claim @are_watchers(result)
+
   numbers = @entries.keys().filter(number => @is_watching(number))
   numbers.sorted().map(number => (number, @name(number)))
 }

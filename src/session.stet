@@ -26,6 +26,7 @@ type Caller {
   stream: Stream = :not_ready,
   has_finished: Bool = false,  // whether all of its traffic, and then its close, was passed on
   outbox: List<Notice> = [],
+  taken: ProofOnly<List<Notice>> = proof_only([]),  // all that has left the outbox to be sent
 }
 
 pub type Session {
@@ -42,6 +43,48 @@ pub type Session {
       }
     }
   }
+
+  // A connected caller who goes by its notices knows exactly who is watching.
+  claim every side: Side {
+    every number: Int {
+      if @is_connected(side) {
+        is_announced(@told(side), number) == @guests.is_watching(number)
+      }
+    }
+  }
+
+  claim if @phase is :pairing(_) {
+    not @is_connected(:joiner)
+      and @told(:joiner) == []
+      and every number: Int { not @guests.is_watching(number) }
+  }
+
+  // No notice is lost or reordered, and none leaves an outbox but by being taken.
+  claim every method {
+    every side: Side { (old self).told(side).is_prefix_of(@told(side)) }
+  }
+
+  claim every method except [take_notices] {
+    every side: Side { @callers.of(side).taken == (old @callers).of(side).taken }
+  }
+
+pub spec fn Session.is_connected(self, side: Side) -> Bool { @callers.of(side).is_connected }
+
+// Every notice that has been queued for the caller, in order.
+pub spec fn Session.told(self, side: Side) -> [Notice] {
+  @callers.of(side).taken + @callers.of(side).outbox
+}
+
+// The notices say that this guest has started to watch, and not that it has stopped since.
+spec fn is_announced(notices: [Notice], number: Int) -> Bool {
+  latest = notices.last() else return false
+  if latest is :guest(subject, _, event) and subject == number {
+    if event is :watching { return true }
+    if event is :removed(_) | :left { return false }
+  }
+
+  is_announced(notices[..notices.size - 1], number)
+}
 
 // The caller's latest notice says whether this guest is watching. A caller that has gone needn't
 // hear that one has stopped, but then none may start.
@@ -61,8 +104,9 @@ pub fn Session.join(edit self, code: Token, name: Name) fails Refusal {
   if not (@phase is :pairing(expected) and expected.matches(code)) { fail Refusal.bad_token }
   if @name_of(:opener) == name { fail Refusal.name_taken }
   @phase = :preparing
-  @callers.joiner = Caller { name, is_connected: true }
-  for side in Side.all { @tell(side, :paired(@name_of(side.other()))) }
+  @callers.joiner.name = name
+  @callers.joiner.is_connected = true
+  for side in Side.all { @callers.of(side).tell(:paired(@name_of(side.other()))) }
 }
 
 pub fn Session.names(self) -> Both<Name> {
@@ -83,7 +127,7 @@ pub fn Session.declare(edit self, side: Side, declaration: Declaration) fails Re
   }
 
   @callers.of(side).rules = Frozen.of(rules)
-  @tell(side, :ok)
+  @callers.of(side).tell(:ok)
 }
 
 // What either caller declares is masked in both directions, since the other may echo it.
@@ -99,7 +143,7 @@ pub fn Session.is_ready(self, side: Side) -> Bool { @callers.of(side).stream is 
 pub fn Session.ready(edit self, side: Side, token: Token) fails Refusal {
   if @is_ready(side) { fail Refusal.already_ready }
   @callers.of(side).stream = :awaited(token)
-  @tell(side, :stream(token))
+  @callers.of(side).tell(:stream(token))
 }
 
 // Returns whose stream it is.
@@ -111,7 +155,7 @@ pub fn Session.attach_stream(edit self, token: Token) -> Side fails Refusal {
   @callers.of(side).stream = :attached
   if @callers.of(side.other()).stream is :attached {
     @phase = :live
-    @tell_both(:started)
+    tell_both(edit @callers, :started)
   }
 
   side
@@ -133,14 +177,16 @@ pub fn Session.detach_stream(edit self, side: Side) {
 
 // The caller's control connection has closed. That doesn't disturb traffic that's already flowing.
 pub fn Session.hang_up(edit self, side: Side) {
+  claim not @is_connected(side) and not @can_be_watched()
+
   @callers.of(side).is_connected = false
-  if @phase is :live { @tell(side.other(), :gone(@name_of(side))) } else { @end() }
+  if @phase is :live { @callers.of(side.other()).tell(:gone(@name_of(side))) } else { @end() }
 }
 
 fn Session.end(edit self) {
   if @phase is :over { return }
   @phase = :over
-  @tell_both(:ended)
+  tell_both(edit @callers, :ended)
 }
 
 // Watching needs both callers to be there, to be told of it and to be able to stop it.
@@ -157,7 +203,15 @@ fn Session.refusal_to_show(self) -> Refusal? {
 }
 
 // Once this is false, it stays false.
-pub fn Session.can_be_watched(self) -> Bool { @refusal_to_show() is none | some(:not_paired) }
+pub fn Session.can_be_watched(self) -> Bool {
+  claim result == match @phase {
+    :pairing(_) => true
+    :preparing | :live => @is_connected(:opener) and @is_connected(:joiner)
+    :over => false
+  }
+
+  @refusal_to_show() is none | some(:not_paired)
+}
 
 pub fn Session.invite(edit self, side: Side, name: Name, ticket: Token) fails Refusal {
   if @refusal_to_show() is some(refusal) { fail refusal }
@@ -167,38 +221,49 @@ pub fn Session.invite(edit self, side: Side, name: Name, ticket: Token) fails Re
   }
 
   number = @guests.invite(name, ticket)
-  @tell_both(:guest(number, name, :invited(@name_of(side))))
-  @tell(side, :ticket(ticket))
+  tell_both(edit @callers, :guest(number, name, :invited(@name_of(side))))
+  @callers.of(side).tell(:ticket(ticket))
 }
 
 // Returns the guest's number.
 pub fn Session.arrive(edit self, ticket: Token, address: Str) -> Int fails Refusal {
   number = @guests.arrive(ticket)
   if @refusal_to_show() is some(refusal) { fail refusal }
-  @tell_both(:guest(number, @guests.name(number), :asking(address)))
+  tell_both(edit @callers, :guest(number, @guests.name(number), :asking(address)))
   number
 }
 
 pub fn Session.allow(edit self, side: Side, number: Int, start: Cursor) fails Refusal {
   if @refusal_to_show() is some(refusal) { fail refusal }
+  by = @name_of(side)
   @guests.allow(number, side, start)
   name = @guests.name(number)
-  @tell_both(:guest(number, name, :allowed(@name_of(side))))
-  if @guests.is_watching(number) { @tell_both(:guest(number, name, :watching)) }
+  tell_both(edit @callers, :guest(number, name, :allowed(by)))
+  if @guests.is_watching(number) { tell_both(edit @callers, :guest(number, name, :watching)) }
 }
 
 // Either caller can do this alone, at any stage.
 pub fn Session.remove(edit self, side: Side, number: Int) fails Refusal {
+  claim not @guests.is_watching(number)
+  claim succeeds == (old @guests.stage(number) is not none)
+
+  by = @name_of(side)
   name = @guests.remove(number) else fail Refusal.no_such_guest
-  @tell_both(:guest(number, name, :removed(@name_of(side))))
+  tell_both(edit @callers, :guest(number, name, :removed(by)))
 }
 
 // The guest's connection has closed, perhaps because it was removed.
 pub fn Session.leave(edit self, number: Int) {
-  if @guests.remove(number) is some(name) { @tell_both(:guest(number, name, :left)) }
+  if @guests.remove(number) is some(name) { tell_both(edit @callers, :guest(number, name, :left)) }
 }
 
-pub fn Session.list_watchers(edit self, side: Side) { @tell(side, :watchers(@guests.watchers())) }
+pub fn Session.list_watchers(edit self, side: Side) {
+  claim if @is_connected(side) {
+    @told(side).last() is some(:watchers(listed)) and @guests.are_watchers(listed)
+  }
+
+  @callers.of(side).tell(:watchers(@guests.watchers()))
+}
 
 // Whether every connection has left, so that the session can be forgotten.
 pub fn Session.is_deserted(self) -> Bool {
@@ -209,18 +274,28 @@ pub fn Session.is_deserted(self) -> Bool {
 
 fn Caller.has_connection(self) -> Bool { @is_connected or @stream is :attached }
 
-fn Session.tell(edit self, side: Side, notice: Notice) {
-  edit caller = @callers.of(side)
-  if caller.is_connected { caller.outbox.push(notice) }
+fn Caller.tell(edit self, notice: Notice) {
+  if @is_connected { @outbox.push(notice) }
 }
 
-fn Session.tell_both(edit self, notice: Notice) {
-  @tell(:opener, notice)
-  @tell(:joiner, notice)
+fn tell_both(edit callers: Both<Caller>, notice: Notice) {
+  callers.opener.tell(notice)
+  callers.joiner.tell(notice)
 }
 
-pub fn Session.has_notices(self, side: Side) -> Bool { not @callers.of(side).outbox.is_empty() }
+pub fn Session.has_notices(self, side: Side) -> Bool {
+  claim result == (@told(side).size > @callers.of(side).taken.size)
+
+  not @callers.of(side).outbox.is_empty()
+}
 
 pub fn Session.take_notices(edit self, side: Side) -> List<Notice> {
-  replace(edit @callers.of(side).outbox, [])
+  // It returns all of this caller's notices that it hasn't returned before, and no others.
+  claim (old @callers).of(side).taken + result == @told(side)
+  claim @callers.of(side).taken == @told(side) and @told(side) == (old self).told(side)
+  claim identical(@callers.of(side.other()), (old @callers).of(side.other()))
+
+  edit caller = @callers.of(side)
+  caller.taken = proof_only(caller.taken + caller.outbox)
+  replace(edit caller.outbox, [])
 }
