@@ -1,7 +1,8 @@
 // A caller's control connection, which carries commands and notices but none of the traffic.
 import server/config
 import server/listener
-import ./protocol { Command, Name, Refusal, max_line_size }
+import ./protocol { Command, Name, Notice, Refusal, max_line_size }
+import ./session { Session }
 import ./side { Side }
 import ./state
 import ./token { Token }
@@ -14,6 +15,8 @@ fn hang_up(session_id: Int, side: Side) {
 }
 
 pub fn open(edit connection: listener.Connection, name: Name) {
+  claim before state.open_session(_) { last config.has_memory_for_growth returned true }
+
   if not config.has_memory_for_growth() { fail Refusal.full }
   serve(edit connection, Seat { session_id: state.open_session(name), side: :opener })
 }
@@ -24,10 +27,14 @@ pub fn join(edit connection: listener.Connection, code: Token, name: Name) {
 }
 
 fn serve(edit connection: listener.Connection, seat: Seat) {
+  // Whatever it takes from the outbox is sent, unless the connection ends in a failure.
+  claim before take_notices(_) { take_notices never called or has_sent_notices() }
+  claim if succeeds { has_sent_notices() }
+
   connection.idle_timeout = forever  // A caller may only listen. TCP keepalive drops a dead one.
   loop {
-    notices = state.change(seat.session_id, session => session.take_notices(seat.side))
-    connection.send(notices.map(notice => notice.line()).join(""))
+    notices = take_notices(seat)
+    send_notices(edit connection, notices)
     if notices.any(notice => notice is :ended) { return }
 
     connection.mark_idle()
@@ -47,7 +54,26 @@ fn serve(edit connection: listener.Connection, seat: Seat) {
   }
 }
 
+spec fn has_sent_notices() -> Bool {
+  last take_notices returned taken and last send_notices(_, sent) returned _ and sent == taken
+}
+
+fn take_notices(seat: Seat) -> List<Notice> {
+  claim before Session.take_notices(_, side) { side == seat.side }
+
+  state.change(seat.session_id, session => session.take_notices(seat.side))
+}
+
+fn send_notices(edit connection: listener.Connection, notices: [Notice]) {
+  connection.send(notices.map(notice => notice.line()).join(""))
+}
+
 fn obey(seat: Seat, command: Command?) fails Refusal {
+  // A caller consents only for itself, and only to the guest that it named.
+  claim before state.allow(session_id, side, number) {
+    session_id == seat.session_id and side == seat.side and command == :allow(number)
+  }
+
   id = seat.session_id
   match command else fail Refusal.bad_line {
     :declare(declaration) => state.change(id, session => session.declare(seat.side, declaration))

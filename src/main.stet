@@ -8,9 +8,20 @@ import cores
 import net
 import tasks
 import server/listener
+import ./backlog { Backlog }
+import ./control
+import ./guests { Guests }
+import ./session { Session }
 import ./state { Shared }
 import ./stream { SocketTable, Streams }
 import ./talk { Audience }
+
+// Each of these has one way in, whose claims say what it may do.
+claim never uses Guests.allow except [state.allow]
+claim never uses state.allow except [control.obey]
+claim never uses Session.take_notices except [control.take_notices]
+claim never uses control.take_notices except [control.serve]
+claim never uses Backlog.read except [state.State.news]
 
 data Options is cli.Cli {
   callers: net.Address,    // where the two callers of a session connect

@@ -3,7 +3,7 @@
 import shared_state { SharedState, Table, Tx, Visitor }
 import tasks
 import ./backlog { Backlog, Batch, Cursor }
-import ./guests { Stage }
+import ./guests { Guests, Stage }
 import ./protocol { Name, Refusal }
 import ./session { Session }
 import ./side { Side }
@@ -97,6 +97,8 @@ pub fn change_backlog(id: Int, apply: fn(edit Backlog)) {
 }
 
 pub fn allow(id: Int, side: Side, number: Int) fails Refusal {
+  claim before Guests.allow(_, guest, caller, _) { guest == number and caller == side }
+
   shared_state.change(Shared, (state, tx) => state.allow(edit tx, id, side, number))
 }
 
