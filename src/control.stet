@@ -74,6 +74,10 @@ fn obey(seat: Seat, command: Command?) fails Refusal {
     session_id == seat.session_id and side == seat.side and command == :allow(number)
   }
 
+  claim before Session.declare(_, side, declaration) {
+    side == seat.side and command == :declare(declaration)
+  }
+
   id = seat.session_id
   match command else fail Refusal.bad_line {
     :declare(declaration) => state.change(id, session => session.declare(seat.side, declaration))

@@ -237,6 +237,29 @@ test "an observer gets a merged, labeled copy, masked by both callers' rules" wi
   })
 }
 
+test "all that either caller declares is masked both ways, even after the other is ready"
+    with scenarios {
+  with_server(() => {
+    pair()
+    (early, late) = each(("ann", "bob"), ("bob", "ann"))
+    expect send(early, "secret one two\r\nmarkers-hex 50494e3a 0a\n") == "ok\nok\n"
+    expect send("{early}-stream", "{send(early, "ready\n")}three\n") == ""
+    _ = admit("carol", 1)
+    expect send(late, "secret three\nsecret-hex 00ff00\nsecret-hex 0d0a\nmarkers < >\n")
+      == "ok\n".repeat(4)
+    expect send("{late}-stream", send(late, "ready\n")) == "three\n"
+    expect receive("carol") == "{early}> *****\n"
+    for name in ["ann", "bob"] {
+      _ = write_bytes(
+        "{name}-stream",
+        concat(["one two,three,", [0, 255, 0], "<4>PIN:5\n\r\n\n"]),
+        1s,
+      )
+      expect receive("carol") == "{name}> *******,*****,***<**PIN:****\n"
+    }
+  })
+}
+
 test "a guest sees nothing from before the second consent, even if it was held" with scenarios {
   with_server(() => {
     pair()

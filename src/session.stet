@@ -68,6 +68,34 @@ pub type Session {
     every side: Side { @callers.of(side).taken == (old @callers).of(side).taken }
   }
 
+  // Only `declare` says ok, and what it has accepted is kept.
+  claim every method except [declare] {
+    every side: Side {
+      @declared_by(side) == (old self).declared_by(side)
+        and @told(side).count_of(:ok) == (old self).told(side).count_of(:ok)
+    }
+  }
+
+  // Once a caller is ready, its rules are final.
+  claim every method {
+    every side: Side {
+      if (old self).is_ready(side) {
+        @is_ready(side) and @declared_by(side) == (old self).declared_by(side)
+      }
+    }
+  }
+
+  claim if @phase is :live { @is_ready(:opener) and @is_ready(:joiner) }
+
+pub spec fn Session.declared_by(self, side: Side) -> Rules { @callers.of(side).rules }
+
+pub spec fn includes(rules: Rules, declaration: Declaration) -> Bool {
+  match declaration {
+    :secret(secret) => rules.secrets.has(secret)
+    :markers(markers) => rules.markers.has(markers)
+  }
+}
+
 pub spec fn Session.is_connected(self, side: Side) -> Bool { @callers.of(side).is_connected }
 
 // Every notice that has been queued for the caller, in order.
@@ -118,6 +146,23 @@ fn Session.name_of(self, side: Side) -> Name {
 }
 
 pub fn Session.declare(edit self, side: Side, declaration: Declaration) fails Refusal {
+  spec before = (old self).declared_by(side)
+  claim succeeds
+    == (not (old self).is_ready(side) and match declaration {
+      :secret(_) => before.secrets.size < 32
+      :markers(_) => before.markers.size < 8
+    })
+
+  claim if fails { identical(self, old self) }
+  claim if succeeds {
+    every other: Declaration {
+      includes(@declared_by(side), other) == (other == declaration or includes(before, other))
+    }
+  }
+
+  claim if succeeds and @is_connected(side) { @told(side) == (old self).told(side) + [:ok] }
+  claim identical(@callers.of(side.other()), (old @callers).of(side.other()))
+
   if @is_ready(side) { fail Refusal.already_ready }
   var rules: Rules = @callers.of(side).rules
   match declaration {
@@ -132,6 +177,13 @@ pub fn Session.declare(edit self, side: Side, declaration: Declaration) fails Re
 
 // What either caller declares is masked in both directions, since the other may echo it.
 pub fn Session.rules(self) -> Rules {
+  require @is_ready(:opener) and @is_ready(:joiner)  // Until then, there may be more to come.
+  claim every declaration: Declaration {
+    includes(result, declaration)
+      == (includes(@declared_by(:opener), declaration)
+        or includes(@declared_by(:joiner), declaration))
+  }
+
   Rules {
     secrets: @callers.opener.rules.secrets + @callers.joiner.rules.secrets,
     markers: @callers.opener.rules.markers + @callers.joiner.rules.markers,
