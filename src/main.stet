@@ -21,6 +21,10 @@ claim never uses Guests.allow except [state.allow]
 claim never uses state.allow except [control.obey]
 claim never uses Session.take_notices except [control.take_notices]
 claim never uses control.take_notices except [control.serve]
+claim never uses Backlog.add except [state.add_text, Backlog.finish]
+claim never uses state.add_text except [stream.forward]
+claim never uses Session.rules except [state.rules]
+claim never uses state.rules except [stream.forward]
 claim never uses Backlog.read except [state.State.news]
 
 data Options is cli.Cli {

@@ -26,8 +26,8 @@ pub type Masker {
   enclosures: List<Enclosure>,
   // The last bytes of the stream, as masked so far, from the first that might begin a secret.
   held: List<u8> = [],
-  rules: ProofOnly<Rules>,
-  stream: ProofOnly<List<u8>> = proof_only([]),
+  pub readonly rules: ProofOnly<Rules>,
+  pub readonly stream: ProofOnly<List<u8>> = proof_only([]),
 }
   claim follow_secrets(@secrets, @rules, @stream) and follow_markers(@enclosures, @rules, @stream)
   claim @held.size <= @stream.size

@@ -4,6 +4,7 @@ import shared_state { SharedState, Table, Tx, Visitor }
 import tasks
 import ./backlog { Backlog, Batch, Cursor }
 import ./guests { Guests, Stage }
+import ./mask { Rules }
 import ./protocol { Name, Refusal }
 import ./session { Session }
 import ./side { Side }
@@ -88,8 +89,26 @@ pub fn read<R: Owned>(id: Int, look: fn(Session) -> R) -> R {
   shared_state.read(Shared, state => look(state.sessions.at(id)))
 }
 
+// Both callers have to be ready.
+pub fn rules(id: Int) -> Rules {
+  claim last Session.rules returned found and found == result
+
+  read(id, session => session.rules())
+}
+
+// Records that a side has sent `size` more bytes, which released this masked text.
+pub fn add_text(id: Int, side: Side, size: Size, text: [u8]) {
+  claim before Backlog.add(_, sender, relayed, added) {
+    sender == side and relayed == size and added == text
+  }
+
+  change_backlog(id, backlog => backlog.add(side, size, text))
+}
+
+pub fn finish_text(id: Int, side: Side) { change_backlog(id, backlog => backlog.finish(side)) }
+
 // The connection has to be in the session.
-pub fn change_backlog(id: Int, apply: fn(edit Backlog)) {
+fn change_backlog(id: Int, apply: fn(edit Backlog)) {
   shared_state.change(Shared, (state, tx) => {
     apply(edit state.backlogs.at_to_edit(id))
     tx.wake_all(view_changed(id))

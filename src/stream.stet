@@ -2,7 +2,7 @@
 // reads straight to the other caller's socket, so only that caller can hold it up.
 import net
 import tasks
-import server/listener
+import server/listener { Connection }
 import ./mask { Masker }
 import ./session { Phase }
 import ./side { Side }
@@ -35,7 +35,7 @@ fn detach(session_id: Int, side: Side) {
   Streams.remove(session_id, side)
 }
 
-pub fn serve(edit connection: listener.Connection, token: Token) {
+pub fn serve(edit connection: Connection, token: Token) {
   side = state.enter(token, session => session.attach_stream(token))
   attachment = Attachment { session_id: token.session_id, side }
   Streams.put(token.session_id, side, connection.socket)
@@ -48,7 +48,7 @@ pub fn serve(edit connection: listener.Connection, token: Token) {
   relay(edit connection, attachment) catch _ { fail listener.EndReason.aborted }
 }
 
-fn relay(edit connection: listener.Connection, attachment: Attachment) {
+fn relay(edit connection: Connection, attachment: Attachment) {
   id = attachment.session_id
   if wait_past(edit connection, id, phase => phase is :pairing(_) | :preparing) is :over {
     fail listener.EndReason.aborted
@@ -59,7 +59,7 @@ fn relay(edit connection: listener.Connection, attachment: Attachment) {
   // This task may be waiting on either socket when the other caller's stream breaks.
   tasks.cancel_when(() => forward(edit connection, attachment, peer), () => wait_until_over(id))
   Net.shutdown(peer)
-  state.change_backlog(id, backlog => backlog.finish(attachment.side))
+  state.finish_text(id, attachment.side)
   state.change(id, session => session.finish_stream(attachment.side))
 
   // The other caller may still be sending to this socket.
@@ -72,7 +72,7 @@ fn relay(edit connection: listener.Connection, attachment: Attachment) {
 // Returns the next phase that isn't `is_current`. Whatever the caller sends in the meantime is
 // kept, even if it then closes its sending side.
 fn wait_past(
-  edit connection: listener.Connection,
+  edit connection: Connection,
   id: Int,
   is_current: concurrent nonblocking fn(Phase) -> Bool,
 ) -> Phase {
@@ -94,21 +94,61 @@ fn wait_until_over(id: Int) {
 }
 
 // Returns once the caller has closed its sending side.
-fn forward(edit connection: listener.Connection, attachment: Attachment, peer_socket: net.ConnId) {
+fn forward(edit connection: Connection, attachment: Attachment, peer_socket: net.ConnId) {
+  // One masker, which has this session's rules, is fed each chunk that's read, once.
+  claim Masker.new.calls.size <= 1
+  claim before Masker.feed(masker, _) {
+    last state.rules(session_id) returned rules
+      and session_id == attachment.session_id
+      and masker.rules == rules
+  }
+
+  claim before Masker.feed(_, bytes) {
+    Connection.read_some.calls.size == Masker.feed.calls.size + 1
+      and last Connection.read_some returned chunk
+      and bytes == chunk
+  }
+
+  // What it returns goes to this side of this session's backlog, once, and nothing else does.
+  claim before state.add_text(session_id, side, size, text) {
+    session_id == attachment.session_id
+      and side == attachment.side
+      and Masker.feed.calls.size == state.add_text.calls.size + 1
+      and last Masker.feed(_, chunk) returned masked
+      and text == masked
+      and size == chunk.size
+  }
+
+  // Each chunk is sent on once, unchanged, before the next is read.
+  claim before Connection.send(_, bytes) {
+    Connection.read_some.calls.size == Connection.send.calls.size + 1
+      and state.add_text.calls.size == Connection.read_some.calls.size
+      and last Connection.read_some returned chunk
+      and bytes == chunk
+  }
+
+  claim before Connection.read_some(_, _) {
+    Connection.send.calls.size == Connection.read_some.calls.size
+  }
+
   id = attachment.session_id
 
   // This runs from the first byte even with nobody watching, since an observer may arrive in the
   // middle of a secret.
-  var masker = Masker(state.read(id, session => session.rules()))
+  var masker = Masker(state.rules(id))
   var peer = listener.wrap_outgoing(peer_socket, forever)
   loop {
+    invariant Masker.feed.calls.size == Connection.read_some.calls.size
+    invariant state.add_text.calls.size == Connection.read_some.calls.size
+    invariant Connection.send.calls.size == Connection.read_some.calls.size
+
     connection.mark_idle()
     chunk = connection.read_some(max_chunk_size) catch :closed { return }
 
     // This never waits. It comes before the write so that no answer can be shown before its
     // question.
     text = masker.feed(chunk)
-    state.change_backlog(id, backlog => backlog.add(attachment.side, chunk.size, text))
+    state.add_text(id, attachment.side, chunk.size, text)
     peer.send(chunk)
     peer.flush()
   }
