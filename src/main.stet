@@ -11,6 +11,7 @@ import server/listener
 import ./backlog { Backlog }
 import ./control
 import ./guests { Guests }
+import ./privacy
 import ./session { Session }
 import ./state { Shared }
 import ./stream { SocketTable, Streams }

@@ -34,7 +34,7 @@ pub type Masker {
   claim is_masked_from(@rules, @stream, @released_size(), @held)
   claim is_release_point(@rules, @stream, @released_size())
 
-spec fn Masker.released_size(self) -> Int { @stream.size - @held.size }
+pub spec fn Masker.released_size(self) -> Int { @stream.size - @held.size }
 
 pub fn Masker.new(rules: Rules) -> Masker {
   claim result.rules == rules and result.stream == []

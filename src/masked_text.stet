@@ -46,13 +46,13 @@ spec fn is_enclosed(pairs: [Markers], count: Int, text: [u8], at: Int) -> Bool {
   any i in 0..min(count, pairs.size) { is_private(pairs[i], text, at) }
 }
 
-spec fn is_hidden(rules: Rules, text: [u8], at: Int) -> Bool {
+pub spec fn is_hidden(rules: Rules, text: [u8], at: Int) -> Bool {
   is_in_secrets(rules.secrets, rules.secrets.size, text, at)
     or is_enclosed(rules.markers, rules.markers.size, text, at)
 }
 
 // `shown` is the masked form of the text's bytes from `start` on, as far as it goes.
-spec fn is_masked_from(rules: Rules, text: [u8], start: Int, shown: [u8]) -> Bool {
+pub spec fn is_masked_from(rules: Rules, text: [u8], start: Int, shown: [u8]) -> Bool {
   0 <= start <= text.size - shown.size and every at in 0..shown.size {
     shown[at] == if is_hidden(rules, text, start + at) { '*' } else { text[start + at] }
   }
@@ -67,7 +67,7 @@ spec fn might_begin_secret(rules: Rules, text: [u8], at: Int) -> Bool {
 }
 
 // `point` is the first byte that might begin a secret, or the end of the text if there's none.
-spec fn is_release_point(rules: Rules, text: [u8], point: Int) -> Bool {
+pub spec fn is_release_point(rules: Rules, text: [u8], point: Int) -> Bool {
   0 <= point <= text.size
     and (point == text.size or might_begin_secret(rules, text, point))
     and every at in 0..point { not might_begin_secret(rules, text, at) }
