@@ -441,6 +441,33 @@ test "the whole transcript is the same however packets are split" (packets: Pack
   })
 }
 
+// All that Bob and Carol are sent, apart from tokens and Bob's stream, if Bob guesses that Ann's
+// secret is "hunter2".
+fn learned(secret: Str, pin: Str) -> List<Text> {
+  pair()
+  _ = send("ann", "secret {secret}\nmarkers [[ ]]\n")
+  guesses = send("bob", "invite hunter2\nsecret hunter2\nmarkers hunter2 hunter2\nwho\n")
+  var replies =
+    guesses.lines().filter(line => not line.starts_with("watch ")).map(line => copy line)
+  _ = receive("ann")
+  start_streams()
+  replies.push(admit("carol", 2))
+  replies.push(send("bob", "secret hunter2\nhunter2\nwho\n"))
+  say("ann", "pin [[{pin}]]\n")
+  say("ann", "try {secret.first_bytes(3)}")
+  replies.push(receive("carol"))
+  for name in ["ann-stream", "bob-stream"] { close(name) }
+  for name in ["bob", "carol"] { replies.push(send_last(name, "")) }
+  for name in ["ann", "bob", "carol"] { close(name) }
+  replies
+}
+
+test "nothing that the other caller or an observer is told depends on a secret" with scenarios {
+  with_server(() => {
+    expect learned("hunter2", "1234") == learned("opensez", "\n]\\\r")
+  })
+}
+
 test "a bad first line closes the connection" with scenarios {
   with_server(() => {
     expect send_last("a", "hello\nopen ann\n") == bad_line

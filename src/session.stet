@@ -1,7 +1,10 @@
 // The rules of one session: who is in it, and what each caller is told.
+part proofs/session
+
 import ./backlog { Cursor }
 import ./guests { Guests }
-import ./mask { Rules }
+import ./mask { Markers, Rules }
+import ./matcher { Pattern }
 import ./protocol { Declaration, Name, Notice, Refusal }
 import ./side { Both, Side }
 import ./token { Token }
