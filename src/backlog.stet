@@ -120,7 +120,6 @@ pub fn Backlog.add(edit self, side: Side, relayed: Size, text: [u8]) {
   @pieces.put(@added_pieces, piece)
   @added_pieces += 1
   while @cost > @capacity {
-    invariant 0 <= @dropped_pieces <= @added_pieces
     invariant every number in @dropped_pieces..@added_pieces {
       @pieces.get(number) is some(kept) and kept == @history[number]
     }
@@ -130,7 +129,6 @@ pub fn Backlog.add(edit self, side: Side, relayed: Size, text: [u8]) {
     }
 
     invariant @cost == cost_from(@history, @dropped_pieces)
-    invariant @dropped_pieces == 0 or cost_from(@history, @dropped_pieces - 1) > @capacity
 
     oldest = @pieces.at(@dropped_pieces)
     @cost -= oldest.cost()
@@ -247,8 +245,6 @@ pub fn Backlog.read(self, cursor: Cursor, budget: Int) -> Batch {
   batch.skip_to(:joiner, @dropped.joiner)
   batch.next.piece = max(cursor.piece, @dropped_pieces)
   while cost < budget and batch.next.piece < @added_pieces {
-    invariant batch.next.piece >= max(cursor.piece, @dropped_pieces)
-    invariant cost == 0 or batch.next.piece > cursor.piece
     invariant batch.continues(cursor)
     invariant batch.next.has_reached(cursor)
     invariant every span in batch.spans {

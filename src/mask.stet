@@ -77,8 +77,6 @@ pub fn Masker.feed(edit self, chunk: [u8]) -> List<u8> {
 
   spec without_secrets = text
   for index, edit enclosure in @enclosures {
-    invariant @enclosures.size == rules.markers.size and text.size == unmasked.size
-
     invariant every at in 0..text.size {
       text[at]
         == if base + at >= before.size and is_enclosed(rules.markers, index, whole, base + at) {
@@ -91,6 +89,7 @@ pub fn Masker.feed(edit self, chunk: [u8]) -> List<u8> {
     mask_private(edit enclosure, chunk, edit text)
   }
 
+  // All of the text is masked now, and only the longest unfinished secret has to be held.
   prove is_masked_from(rules, whole, base, text)
   proof longest_match_is_held(@secrets, rules, whole, held_size)
   @stream = proof_only(whole)

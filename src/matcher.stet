@@ -63,6 +63,8 @@ fn extended(pattern: [u8], fallbacks: [u16], matched: Size, byte: u8) -> Size {
   while pattern[size] != byte {
     // The fallbacks lead through every prefix that the match ends with, longest first.
     invariant has_prefix_before(pattern, matched, pattern, size)
+
+    // So none that's longer than this one can take the byte.
     invariant every longer in size + 1..matched + 1 {
       not can_extend(pattern, matched, byte, longer)
     }

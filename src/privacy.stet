@@ -21,7 +21,6 @@ pub fn relaying_keeps_copy(edit log: Backlog, side: Side, edit masker: Masker, c
   spec was_copy = is_copy(log, side, masker)
   spec before = masker.stream
   spec point = log.text(side).size
-  prove if was_copy { point == masker.released_size() }
   text = masker.feed(chunk)
   prove every at in 0..point {
     if was_copy {
