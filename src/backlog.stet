@@ -184,6 +184,8 @@ pub fn Backlog.end(self) -> Cursor {
 }
 
 pub fn Backlog.has_more(self, cursor: Cursor) -> Bool {
+  claim result == (cursor.piece < @history.size)
+
   // An observer is only left waiting once it has had all the text.
   claim if @has_position(cursor) and not result {
     every side: Side { cursor.offsets.of(side) >= @text(side).size }
