@@ -4,6 +4,7 @@
 - **Are the markers themselves shown?** The spec lets the relay hold back only what might begin a secret. So the opening marker is shown, and the closing one is masked with the text before it. Showing it would mean holding back bytes that might begin a marker.
 - **Do markers nest?** Here they don't: private text ends at the first closing marker. Nor do they span directions, so a prompt from one caller doesn't hide the other's answer. Declare that answer as a secret.
 - **May an observer learn a secret's length?** Here each hidden byte becomes one `*`, so that offsets in a notice of skipped bytes are the sender's own.
+- **May an observer learn how a secret begins?** Holding back only what might begin a secret shows that: the text pauses there. A caller who can also see an observer's screen could guess a secret a byte at a time. Hiding that would mean holding back more than the spec allows.
 - **May a secret be added during a session?** Here it's refused, since its first bytes may already have been shown.
 - **Who may open a session?** Anyone who can reach the port. The spec has no accounts and no encryption, so a name is only what a caller typed.
 
@@ -17,7 +18,7 @@
 
 ## Other rules that a user would notice
 - Before `ready`, a line that isn't a command or a declaration that's refused ends the session, so that it can't start without a secret. After `ready`, it's only refused.
-- A line over 8,256 bytes always closes its connection.
+- A first line or a command of over 8,256 bytes closes its connection, even after `ready`.
 - If a caller's control connection closes before the start, the session ends. After the start, the traffic goes on but watching stops for good. Observers can finish reading what came before.
 - An observer who is removed gets `removed` in place of whatever it was behind by, with no count of that. What had already been sent to it still arrives.
 - When a stream ends partway through what might be a secret, those bytes are masked.
