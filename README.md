@@ -93,7 +93,7 @@ A failure of one of these would be a bug, and would end just that connection.
 
 - That sessions are kept apart, that tokens work once, and that a connection's end is noticed. The whole relay is compared with a plain model of its guests, beside a second session.
 - That the two directions are merged in the order they were released, and that waiting connections are woken.
-- Parsing commands, writing notices, and labeling and escaping the transcript.
+- Parsing commands and passing each to the session, writing notices, and labeling and escaping the transcript.
 - The limits on a line's length and on unread output, and that quiet connections stay open.
 - That the callers' bytes arrive, and that stalled observers don't hold them up. test/run.stet sends 66 MB with the most rules and 32 observers, half of them stalled.
 - That a full relay refuses newcomers on both ports, and disturbs no session. test/full.stet fills one that has 96 MB with stalled observers and the largest sessions. The ports fill before memory does, so no test reaches the refusal of `open` for lack of memory, though it's proved that `open` checks for that first.
