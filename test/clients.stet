@@ -34,8 +34,8 @@ pub fn Client.wait_for(edit self, prefix: Str) -> Text {
 
 pub data Call { ann: Client, bob: Client, ann_stream: Client, bob_stream: Client }
 
-pub fn start_call(ports: Ports, declarations: [Text]) -> Call {
-  var ann = connect(ports.callers, "open ann")
+pub fn start_call(ports: Ports, declarations: [Text], opener: Str = "ann") -> Call {
+  var ann = connect(ports.callers, "open {opener}")
   var bob = connect(ports.callers, "join {ann.wait_for("code ").trim_prefix("code ")} bob")
   for line in declarations + ["ready"] {
     ann.say(line)

@@ -1,5 +1,5 @@
 // Fills both ports of a relay that has little memory, with the connections that hold the most.
-// Newcomers have to be refused, and no session that it let in may be disturbed.
+// Newcomers have to be refused, and no session or observer that it let in may be disturbed.
 import exec
 import tasks
 import ./clients { Call, Client, Ports, connect, most_declarations, start_call }
@@ -15,9 +15,15 @@ fn pass_on(edit call: Call, text: Str) {
   if call.bob_stream.line() != text { panic("the traffic was altered") }
 }
 
-// Overfills the backlog, with bytes that take an observer four times the room.
+// Overfills the backlog with blank lines, whose labels take an observer the most room.
 fn flood(edit call: Call) {
-  for _ in 0..50 { pass_on(edit call, "\u{1}".repeat(25_000)) }
+  lines = "\n".repeat(16_000)
+  for _ in 0..80 {
+    call.ann_stream.socket.add(lines.bytes)
+    if call.bob_stream.connection.read_exact(lines.size) != lines {
+      panic("the traffic was altered")
+    }
+  }
 }
 
 // Small packets take a backlog the most memory.
@@ -27,7 +33,7 @@ fn chatter(edit call: Call) {
 
 // Returns an observer who is all that's left of a session, or none if it was refused.
 fn stall_observer(ports: Ports) -> Client? {
-  var call = start_call(ports, most_declarations())
+  var call = start_call(ports, most_declarations(), opener: "a".repeat(32))
   call.ann.say("invite carol")
   var observer = connect(ports.observers, call.ann.wait_for("watch "))
   if observer.line() == refusal { return none }
@@ -42,6 +48,17 @@ fn stall_observer(ports: Ports) -> Client? {
   observer
 }
 
+fn fill_observers_port(ports: Ports) -> List<Client> {
+  var observers = List<Client>()
+  while take stall_observer(ports) is some(observer) {
+    observers.push(observer)
+    if observers.size > most_connections { panic("no observer was refused") }
+  }
+
+  if observers.size < least_connections { panic("an observer was refused too soon") }
+  observers
+}
+
 // A client that leaves gives up its place a moment later.
 fn has_room_for_caller(ports: Ports) -> Bool {
   _ = tasks.sleep(500ms)
@@ -52,15 +69,10 @@ fn has_room_for_caller(ports: Ports) -> Bool {
 }
 
 fn fill(ports: Ports) {
-  var observers = List<Client>(), calls = List<Call>()
-  while take stall_observer(ports) is some(observer) {
-    observers.push(observer)
-    if observers.size > most_connections { panic("no observer was refused") }
-  }
-
-  if observers.size < least_connections { panic("an observer was refused too soon") }
+  _observers = fill_observers_port(ports)
 
   // The observers' port is full, and that mustn't take any room from the callers.
+  var calls = List<Call>()
   while has_room_for_caller(ports) {
     _ = tasks.sleep(500ms)
     calls.push(start_call(ports, most_declarations()))
@@ -77,6 +89,37 @@ fn fill(ports: Ports) {
   if not has_room_for_caller(ports) { panic("a session that ended left no room") }
 }
 
+// Two streams are all that's left of it, so it holds the most that two connections can.
+fn busy_call(ports: Ports) -> Call {
+  var call = start_call(ports, most_declarations())
+  chatter(edit call)
+  Net.close(call.ann.socket)
+  Net.close(call.bob.socket)
+  _ = tasks.sleep(100ms)
+  call
+}
+
+fn read_to_end(edit observer: Client) {
+  var tail = List<u8>()
+  while not tail.ends_with("\nended\n") {
+    more = observer.connection.read_some(1 << 16) catch _ { panic("an observer was cut off") }
+    tail = tail.last_items(8) + more
+  }
+}
+
+// The observers stall while the callers already hold all that they can. If memory then ran low, the
+// listener would give them only two seconds to read.
+fn keep_stalled_observers(ports: Ports) {
+  var calls = List<Call>()
+  for _ in 0..6 { calls.push(busy_call(ports)) }
+  var observers = fill_observers_port(ports)
+  _ = tasks.sleep(3s)
+  for edit observer in observers { read_to_end(edit observer) }
+  for edit call in calls { flood(edit call) }
+}
+
 fn main() {
-  clients.with_relay([exec.EnvVar { name: "STET_MEMORY", value: "96M" }], fill)
+  variables = [exec.EnvVar { name: "STET_MEMORY", value: "96M" }]
+  clients.with_relay(variables, fill)
+  clients.with_relay(variables, keep_stalled_observers)
 }
