@@ -34,6 +34,9 @@ pub fn serve(edit connection: listener.Connection, ticket: Token) {
     last next_news returned :text(batch) and spans == batch.spans
   }
 
+  // A stalled observer holds whatever it's being sent, and talk.options has room for this much.
+  claim before listener.Connection.send(_, bytes) { bytes.size <= 64 << 10 }
+
   id = ticket.session_id
   address = connection.address().map(address => "{address}") else "unknown"
   (number, names) =
