@@ -1,7 +1,7 @@
 // An observer's connection. Its task reads the backlog at its own pace, and nothing waits for it.
 import tasks
 import server/listener
-import ./backlog { Batch, Cursor }
+import ./backlog { Batch, Cursor, Span }
 import ./state
 import ./token { Token }
 import ./transcript { Transcript }
@@ -30,7 +30,7 @@ pub fn serve(edit connection: listener.Connection, ticket: Token) {
     }
   }
 
-  claim before Transcript.spans(_, spans) {
+  claim before send_spans(_, _, spans) {
     last next_news returned :text(batch) and spans == batch.spans
   }
 
@@ -54,7 +54,7 @@ pub fn serve(edit connection: listener.Connection, ticket: Token) {
       }
       :text(batch) => {
         position = batch.next
-        connection.send(transcript.spans(batch.spans))
+        send_spans(edit connection, edit transcript, batch.spans)
       }
       :removed => return connection.send(transcript.notice("removed"))
       :ended => return connection.send(transcript.notice("ended"))
@@ -63,10 +63,32 @@ pub fn serve(edit connection: listener.Connection, ticket: Token) {
 }
 
 spec fn is_written(batch: Batch) -> Bool {
-  last Transcript.spans(_, spans) returned text
-    and spans == batch.spans
-    and last listener.Connection.send(_, sent) returned _
-    and sent == text
+  last send_spans(_, _, spans) returned _ and spans == batch.spans
+}
+
+fn send_spans(
+  edit connection: listener.Connection,
+  edit transcript: Transcript,
+  take spans: List<Span>,
+) {
+  // Each part is sent once, before the next is written, until there are no more.
+  claim before listener.Connection.send(_, bytes) {
+    Transcript.next_part.calls.size == listener.Connection.send.calls.size + 1
+      and last Transcript.next_part returned some(part)
+      and bytes == part
+  }
+
+  claim before Transcript.next_part(_, _) {
+    listener.Connection.send.calls.size == Transcript.next_part.calls.size
+  }
+
+  claim if succeeds { last Transcript.next_part returned none }
+
+  while transcript.next_part(edit spans) is some(part) {
+    invariant listener.Connection.send.calls.size == Transcript.next_part.calls.size
+
+    connection.send(part)
+  }
 }
 
 // What an observer sends is never read, so a flood of it costs the callers nothing.

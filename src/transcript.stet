@@ -8,6 +8,12 @@ import ./side { Both, Side }
 // Every other byte is escaped, so that a caller can't send commands to an observer's terminal.
 const plain_bytes = ascii_set_where(c => c is '\t' | ' '..='~' and c != '\\')
 
+// Labels and escapes can make text 35 times as long, so it's written in parts of about this size.
+const part_size = 32 << 10
+
+// A part may end with a label and an escape, or with a notice, that's past that size.
+const max_overshoot = 128
+
 pub type Transcript {
   names: Both<Name>,
   unfinished_line: Side? = none,  // whose line the output is in the middle of
@@ -15,16 +21,35 @@ pub type Transcript {
 
 pub fn Transcript.new(names: Both<Name>) -> Transcript { Transcript { names } }
 
-pub fn Transcript.spans(edit self, spans: [Span]) -> List<u8> {
-  var out = List<u8>()
-  for span in spans {
-    match span.content {
-      :shown(text) => @add_text(span.side, text, edit out)
+// Writes the next part of `spans`, and removes what it wrote from them. Returns none once they're
+// all written.
+pub fn Transcript.next_part(edit self, edit spans: List<Span>) -> List<u8>? {
+  claim (result is none) == (old spans).is_empty()
+  claim if result is some(part) { part.size <= part_size + max_overshoot }
+
+  if spans.is_empty() { return none }
+  var out = List<u8>(), done: Size = 0
+  while done < spans.size and out.size < part_size {
+    invariant out.size <= part_size + max_overshoot
+
+    edit span = spans[done]
+    match edit span.content {
+      :shown(text) => {
+        size = @add_text(span.side, text, edit out)
+        if size < text.size {
+          text.remove_range(0, size)
+          span.offset += size
+          break
+        }
+      }
       :skipped(size) =>
         out.extend(@notice("skipped {@names.of(span.side)} {size} from {span.offset}"))
     }
+
+    done += 1
   }
 
+  spans.remove_range(0, done)
   out
 }
 
@@ -35,9 +60,13 @@ fn Transcript.break_line(edit self) -> Text {
   if @unfinished_line.take() is none { "" } else { "\\\n" }
 }
 
-fn Transcript.add_text(edit self, side: Side, text: [u8], edit out: List<u8>) {
-  var at = 0
-  while at < text.size {
+// Stops once `out` is a whole part, and returns how much of the text it added.
+fn Transcript.add_text(edit self, side: Side, text: [u8], edit out: List<u8>) -> Size {
+  claim out.size <= max(old out.size, part_size + max_overshoot)
+
+  var at: Size = 0
+  while at < text.size and out.size < part_size {
+    limit = min(text.size, at + part_size - out.size)
     if @unfinished_line != side {
       out.extend(@break_line())
       out.extend(@names.of(side))
@@ -45,13 +74,15 @@ fn Transcript.add_text(edit self, side: Side, text: [u8], edit out: List<u8>) {
       @unfinished_line = side
     }
 
-    end = text.skip(at, plain_bytes)
+    end = text[..limit].skip(at, plain_bytes)
     out.extend(text[at..end])
-    byte = text.get(end) else return
-    add_special(byte, edit out)
-    if byte == '\n' { @unfinished_line = none }
+    if end == limit { return end }
+    add_special(text[end], edit out)
+    if text[end] == '\n' { @unfinished_line = none }
     at = end + 1
   }
+
+  at
 }
 
 fn add_special(byte: u8, edit out: List<u8>) {

@@ -2,7 +2,9 @@ fn shown(side: Side, text: [u8]) -> Span { Span { side, offset: 0, content: :sho
 
 fn written(spans: [Span]) -> Text {
   var transcript = Transcript(Both { opener: "ann", joiner: "bob" })
-  transcript.spans(spans).utf8_lossy()
+  var rest = copy spans, out = List<u8>()
+  while transcript.next_part(edit rest) is some(part) { out.extend(part) }
+  out.utf8_lossy()
 }
 
 test "each line is labeled, and one that's interrupted is marked" {
@@ -24,4 +26,16 @@ test "a caller can't forge a label or control the terminal" {
 test "a split doesn't show" (first: List<u8>, second: List<u8>) {
   expect written([shown(:opener, first), shown(:opener, second)])
     == written([shown(:opener, first + second)])
+}
+
+test "nothing is lost or repeated where one part ends and the next begins" {
+  start = "x".repeat(each(part_size - 40..part_size + 1))
+  gap = Span { side: :opener, offset: 7, content: :skipped(3) }
+  expect written([shown(:opener, "{start}\n\ra"), gap, shown(:joiner, "b"), shown(:opener, "c")])
+    == "ann> {start}\nann> \\ra\\\nskipped ann 3 from 7\nbob> b\\\nann> c"
+}
+
+test "a span may take many parts" {
+  expect written([shown(:opener, "\n".repeat(20_000)), shown(:joiner, "x".repeat(100_000))])
+    == "{"ann> \n".repeat(20_000)}bob> {"x".repeat(100_000)}"
 }
