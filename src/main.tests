@@ -1,7 +1,10 @@
 // These tests run the real main on a simulated network and clock, so a wait takes no time and a
 // race can be repeated.
+import fake_net
 import tasks
-import server/scenarios { checkpoint, close, connect_to, send_sigterm, wait, write_bytes }
+import server/scenarios {
+  checkpoint, close, connect_to, send_sigterm, wait, write_bytes, write_bytes_until,
+}
 
 const bad_line = "error bad_line: that isn't a command\n"
 const bad_token = "error bad_token: that token is unknown or has been used\n"
@@ -362,6 +365,30 @@ test "a stalled observer holds nobody up, and then learns exactly what it missed
     }
 
     expect at == sent.size and skips == 1
+  })
+}
+
+// Sends text, and reads until `size` bytes have arrived or a second has passed.
+fn exchange(connection: Str, text: Str, size: Int) -> Text {
+  write_bytes_until(connection, text, 1s, reply => reply.bytes().size >= size).bytes().utf8_lossy()
+}
+
+test "an observer who keeps reading misses none of a burst that's larger than the backlog"
+    with scenarios {
+  with_server(() => {
+    fake_net.Network.set_faults(fake_net.Faults { ..fake_net.no_faults, buffer_bytes: 4 << 20 })
+    pair()
+    start_streams()
+    _ = admit("carol", 1)
+    text = "{"x".repeat(1_500_000)}\n"
+    (_, relayed, seen) = tasks.all(
+      () => send("ann-stream", text),
+      () => exchange("bob-stream", "", text.size),
+      () => exchange("carol", "", text.size + 5),
+    )
+    expect relayed == text
+    expect not seen.contains("skipped")
+    expect seen == "ann> {text}"
   })
 }
 
