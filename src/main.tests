@@ -368,28 +368,47 @@ test "a stalled observer holds nobody up, and then learns exactly what it missed
   })
 }
 
-// Sends text, and reads until `size` bytes have arrived or a second has passed.
-fn exchange(connection: Str, text: Str, size: Int) -> Text {
-  write_bytes_until(connection, text, 1s, reply => reply.bytes().size >= size).bytes().utf8_lossy()
+// Reads until `size` bytes have arrived or a second has passed.
+fn receive_all(connection: Str, size: Int) -> Text {
+  write_bytes_until(connection, "", 1s, reply => reply.bytes().size >= size).bytes().utf8_lossy()
+}
+
+type Burst { pause_ms: Int, size_in_100k: Int }
+  where 0 <= pause_ms <= 12 and 0 <= size_in_100k <= 15
+
+type Bursts = List<Burst> where it.size <= 3
+
+// Carol reads as fast as she's sent anything, on a network that takes no time.
+fn expect_nothing_skipped(sender: Who, bursts: [Burst]) {
+  fake_net.Network.set_faults(fake_net.Faults { ..fake_net.no_faults, buffer_bytes: 8 << 20 })
+  pair()
+  start_streams()
+  _ = admit("carol", 1)
+  lines = bursts.map(burst => "{"x".repeat(burst.size_in_100k * 100_000)}\n")
+  sent = lines.join("")
+  due = lines.map(line => "{sender.name}> {line}").join("")
+  (_, relayed, seen) = tasks.all(
+    () => for index, burst in bursts {
+      _ = tasks.sleep(Duration.from_ms(burst.pause_ms))
+      _ = write_bytes_until("{sender.name}-stream", lines[index], 0s, _ => true)
+    },
+    () => receive_all(if sender is :ann { "bob-stream" } else { "ann-stream" }, sent.size),
+    () => receive_all("carol", due.size),
+  )
+  expect not seen.contains("skipped")
+  expect relayed == sent and seen == due
 }
 
 test "an observer who keeps reading misses none of a burst that's larger than the backlog"
     with scenarios {
-  with_server(() => {
-    fake_net.Network.set_faults(fake_net.Faults { ..fake_net.no_faults, buffer_bytes: 4 << 20 })
-    pair()
-    start_streams()
-    _ = admit("carol", 1)
-    text = "{"x".repeat(1_500_000)}\n"
-    (_, relayed, seen) = tasks.all(
-      () => send("ann-stream", text),
-      () => exchange("bob-stream", "", text.size),
-      () => exchange("carol", "", text.size + 5),
-    )
-    expect relayed == text
-    expect not seen.contains("skipped")
-    expect seen == "ann> {text}"
-  })
+  with_server(() => expect_nothing_skipped(:ann, [Burst { pause_ms: 0, size_in_100k: 15 }]))
+}
+
+test "an observer who keeps reading misses nothing, whatever the callers' pace" (
+  sender: Who,
+  bursts: Bursts,
+) with scenarios {
+  with_server(() => expect_nothing_skipped(sender, bursts))
 }
 
 test "an observer who is removed while behind gets nothing more than it had been sent"
