@@ -95,6 +95,11 @@ pub fn Backlog.new() -> Backlog {
 
 pub fn Backlog.visit_tables(edit self, edit visitor: Visitor) { @pieces.visit(edit visitor) }
 
+// The cost of every piece that was ever added.
+pub fn Backlog.total_cost(self) -> Int {
+  @released.opener + @released.joiner + @added_pieces * piece_overhead
+}
+
 // Records that a side has sent `relayed` more bytes, which released this masked text.
 pub fn Backlog.add(edit self, side: Side, relayed: Size, text: [u8]) {
   require @is_closed or @released.of(side) + text.size <= @relayed.of(side) + relayed

@@ -11,7 +11,8 @@ import ./waiting { wait_unless_draining }
 const batch_size = 32 << 10
 
 // An observer that has caught up rests for this long, so that a burst of small packets doesn't have
-// to wake it for each one.
+// to wake it for each one. The rest ends sooner if the backlog is filling, or text would be
+// dropped.
 const rest_time = 10ms
 
 // An observer that has read nothing for this long is taken to have left.
@@ -103,7 +104,7 @@ fn next_news(edit connection: listener.Connection, visit: Visit, position: Curso
 
   id = visit.session_id
   connection.flush()
-  if not has_news(visit, position) { _ = tasks.sleep(rest_time) }
+  if not has_news(visit, position) { _ = state.backlog_filling(id).wait(rest_time) }
   loop {
     outcome =
       wait_unless_draining(edit connection, state.view_changed(id), () => has_news(visit, position))

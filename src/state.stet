@@ -2,7 +2,7 @@
 // state stays as it was and the other connections carry on.
 import shared_state { SharedState, Table, Tx, Visitor }
 import tasks
-import ./backlog { Backlog, Batch, Cursor }
+import ./backlog { Backlog, Batch, Cursor, default_capacity }
 import ./guests { Guests, Stage }
 import ./mask { Rules }
 import ./protocol { Name, Refusal }
@@ -29,12 +29,18 @@ pub fn new() -> SharedState<State> { shared_state.new(State {}, State.visit_tabl
 
 const session_changes = tasks.Notify.new()
 const view_changes = tasks.Notify.new()
+const backlog_fills = tasks.Notify.new()
+
+const fill_step = default_capacity / 16
 
 // This is woken by every change to the session.
 pub fn session_changed(id: Int) -> tasks.Notify { session_changes.derive(id) }
 
 // This is woken by those, and by each addition to the backlog.
 pub fn view_changed(id: Int) -> tasks.Notify { view_changes.derive(id) }
+
+// This is woken each time that another `fill_step` of the backlog has been filled.
+pub fn backlog_filling(id: Int) -> tasks.Notify { backlog_fills.derive(id) }
 
 // Returns the new session's id.
 pub fn open_session(name: Name) -> Int {
@@ -110,7 +116,10 @@ pub fn finish_text(id: Int, side: Side) { change_backlog(id, backlog => backlog.
 // The connection has to be in the session.
 fn change_backlog(id: Int, apply: fn(edit Backlog)) {
   shared_state.change(Shared, (state, tx) => {
-    apply(edit state.backlogs.at_to_edit(id))
+    edit log = state.backlogs.at_to_edit(id)
+    steps = log.total_cost() / fill_step
+    apply(edit log)
+    if log.total_cost() / fill_step > steps { tx.wake_all(backlog_filling(id)) }
     tx.wake_all(view_changed(id))
   })
 }
