@@ -72,6 +72,16 @@ fn say(name: Str, text: Str) {
   expect receive(if name == "ann" { "bob-stream" } else { "ann-stream" }) == text
 }
 
+fn start_relay(callers: Str, observers: Str) -> scenarios.HostProcess {
+  scenarios.start_command("--callers {callers} --observers {observers}")
+}
+
+test "callers and observers can't be given the same address" with scenarios {
+  scenarios.run(main, autostart: false, () => {
+    expect start_relay("127.0.0.1:8090", "127.0.0.1:8090").wait_for_exit(1s) == 2
+  })
+}
+
 test "a code pairs two callers, once" with scenarios {
   with_server(() => {
     code = token_in(send("ann", "open ann\n"))
