@@ -82,6 +82,19 @@ test "callers and observers can't be given the same address" with scenarios {
   })
 }
 
+test "two addresses are refused unless they're sure to be apart, however they're spelled"
+    with scenarios {
+  // Each spelling has a number for the interface that it means, or 0 if that's all of them.
+  hosts = [("127.0.0.1", 1), ("localhost", 1), ("127.0.0.2", 2), ("0.0.0.0", 0), ("", 0)]
+  ((first, here), (second, there)) = (each(hosts), each(hosts))
+  (callers, observers) = each((8090, 8090), (8090, 9000), (0, 0))
+  scenarios.run(main, autostart: false, () => {
+    code = start_relay("{first}:{callers}", "{second}:{observers}").wait_for_exit(1s)
+    are_apart = here != there and here * there != 0 and not [first, second].has("localhost")
+    expect code == if callers != observers or callers == 0 or are_apart { none } else { 2 }
+  })
+}
+
 test "a code pairs two callers, once" with scenarios {
   with_server(() => {
     code = token_in(send("ann", "open ann\n"))
