@@ -5,7 +5,7 @@ A TCP relay that pairs two callers and lets invited colleagues watch. The caller
     stet build
     tmp/main --callers 127.0.0.1:7000 --observers 127.0.0.1:7001
 
-Nothing is saved, and nothing is encrypted, so use a trusted network or a tunnel. Any plain TCP client, such as netcat, will do for every role.
+The two port numbers have to differ, unless the hosts are two distinct IP addresses. Nothing is saved, and nothing is encrypted, so use a trusted network or a tunnel. Any plain TCP client, such as netcat, will do for every role.
 
 ## A session
 

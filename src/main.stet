@@ -3,6 +3,7 @@
 // Relays bytes between two callers, and shows a masked copy to the observers that both allow.
 // README.md describes the protocol.
 
+import addr
 import cli
 import cores
 import net
@@ -36,6 +37,9 @@ data Options is cli.Cli {
 // The exit code is 2 for a bad option, and 1 for any other failure.
 fn main() {
   options = cli.read<Options>("relay")
+  if may_share_port(options.callers, options.observers) {
+    fail cli.invalid("relay", "--callers and --observers each need a port of their own")
+  }
 
   // Observers have a thread and a listener of their own, so that they can't take the callers' time
   // or their connections.
@@ -50,6 +54,20 @@ fn main() {
       }
     })
   }
+}
+
+// Two threads can listen at one address without an error, and each then gets half of its clients.
+fn may_share_port(first: net.Address, second: net.Address) -> Bool {
+  if first.port != second.port or first.port.number() == 0 { return false }
+  one = only_interface(first.host) else return true
+  other = only_interface(second.host) else return true
+  one == other
+}
+
+// Returns none for a name, which could mean any interface, or for an address that means them all.
+fn only_interface(host: Str) -> addr.Addr? {
+  address = (try addr.parse(host)).unmapped()
+  if address.scope() is :unspecified { none } else { address }
 }
 
 fn listen(address: net.Address, audience: Audience) {
