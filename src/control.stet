@@ -60,6 +60,8 @@ spec fn has_sent_notices() -> Bool {
 
 fn take_notices(seat: Seat) -> List<Notice> {
   claim before Session.take_notices(_, side) { side == seat.side }
+  claim state.change.calls.size == 1
+  claim last Session.take_notices returned taken and taken == result
 
   state.change(seat.session_id, session => session.take_notices(seat.side))
 }
@@ -76,6 +78,11 @@ fn obey(seat: Seat, command: Command?) fails Refusal {
 
   claim before Session.declare(_, side, declaration) {
     side == seat.side and command == :declare(declaration)
+  }
+
+  // A `remove` that isn't refused has removed the guest that it named.
+  claim if succeeds and command is some(:remove(number)) {
+    last Session.remove(_, _, removed) returned _ and removed == number
   }
 
   id = seat.session_id

@@ -108,6 +108,8 @@ pub fn add_text(id: Int, side: Side, size: Size, text: [u8]) {
     sender == side and relayed == size and added == text
   }
 
+  claim change_backlog.calls.size == 1 and Backlog.add called
+
   change_backlog(id, backlog => backlog.add(side, size, text))
 }
 
@@ -160,6 +162,10 @@ pub type News = admitted(start: Cursor) | text(Batch) | removed | ended
 // The only way to read a backlog. It asks each time whether the guest may still watch. `position`
 // is none until the guest has been told that it's admitted.
 pub fn news(id: Int, number: Int, position: Cursor?, budget: Int) -> News? {
+  claim last State.news(_, session_id, guest, from, limit) returned found
+    and (session_id, guest, from, limit) == (id, number, position, budget)
+    and found == result
+
   shared_state.read(Shared, state => state.news(id, number, position, budget))
 }
 

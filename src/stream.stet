@@ -103,6 +103,12 @@ fn forward(edit connection: Connection, attachment: Attachment, peer_socket: net
       and masker.rules == rules
   }
 
+  // It remembers all of the earlier chunks, or it would miss a secret that's split between two.
+  claim before Masker.feed(masker, _) {
+    Masker.feed never called
+      or (last Masker.feed(fed, _) returned _ and masker.stream == fed.stream)
+  }
+
   claim before Masker.feed(_, bytes) {
     Connection.read_some.calls.size == Masker.feed.calls.size + 1
       and last Connection.read_some returned chunk
