@@ -85,7 +85,14 @@ fn send_spans(
 
   claim if succeeds { last Transcript.next_part returned none }
 
-  while transcript.next_part(edit spans) is some(part) {
+  // The transcript is given all of the spans, and then all that it left of them.
+  claim before Transcript.next_part(_, given) {
+    (Transcript.next_part never called and given == spans)
+      or (last Transcript.next_part(_, left) returned _ and given == left)
+  }
+
+  var rest = take spans
+  while transcript.next_part(edit rest) is some(part) {
     invariant listener.Connection.send.calls.size == Transcript.next_part.calls.size
 
     connection.send(part)
