@@ -2,11 +2,13 @@
 
 ## Open questions about the spec
 - **Are the markers themselves shown?** The spec lets the relay hold back only what might begin a secret. So the opening marker is shown, and the closing one is masked with the text before it. Showing it would mean holding back bytes that might begin a marker.
-- **Do markers nest?** Here they don't: private text ends at the first closing marker. Nor do they span directions, so a prompt from one caller doesn't hide the other's answer. Declare that answer as a secret.
+- **Do markers nest?** Here they don't: private text ends at the first closing marker, so `[[a [[b]] c]]` shows ` c]]`. Markers that overlap can end it early too: with `/*` and `*/`, the text `/*a*/*2 /*/pw*/` shows `pw`. Counting depth would hide the rest of the session after one stray opening marker. And markers don't span directions, so a prompt from one caller doesn't hide the other's answer. Declare that answer as a secret.
 - **May an observer learn a secret's length?** Here each hidden byte becomes one `*`, so that offsets in a notice of skipped bytes are the sender's own.
-- **May an observer learn how a secret begins?** Holding back only what might begin a secret shows that: the text pauses there. A caller who can also see an observer's screen could guess a secret a byte at a time. Hiding that would mean holding back more than the spec allows.
+- **May an observer learn how a secret begins?** Holding back only what might begin a secret shows that: the text pauses there. A caller who can also see an observer's screen could guess a secret a byte at a time: `hunter2` took 115 guesses. Hiding that would mean holding back more than the spec allows.
 - **May a secret be added during a session?** Here it's refused, since its first bytes may already have been shown.
 - **Who may open a session?** Anyone who can reach the port. The spec has no accounts and no encryption, so a name is only what a caller typed.
+- **Must sessions be protected from each other?** Here they aren't. Quiet connections stay open, so one client can fill the callers' port with `open`s for as long as it likes. A deadline for starting would stop only the simplest form of that. And one thread masks for every session, so while one floods text that matches 64 secrets, another's round trip takes about 20 ms. Masking on other threads would stop that, but would slow every packet.
+- **Does consent cover text that was sent earlier but is still queued?** Here it does. A guest sees what's relayed after the second consent, which includes what a caller sent before the start, or while the other wasn't reading.
 
 ## Rules that must always hold
 1. No observer sees any byte of a declared secret or of marked private text, even where secrets overlap or the observer joins partway through one.

@@ -71,12 +71,13 @@ These hold for every input, in calls that return. They trust Stet's libraries, a
 
 - **Rules.** Only a declaration that's accepted is answered `ok`, and one within the quota is always accepted before `ready`. It's then kept, and a caller's rules can't change once it's ready. Each stream's masker has exactly what the two callers declared.
 - **Masking.** However a stream is split, the masker's output is the stream with exactly its secrets and private text masked, overlapping secrets included. It holds back only from the first byte that might begin a secret, and nothing that arrives later could change what it has released.
-- **From the masker to an observer.** A stream's masker is fed each chunk once. Nothing is added to a backlog but a masker's output, and `*` for what's held at the end. Whatever is read from a backlog that was filled in that way has a `*` for each hidden byte.
+- **From the masker to an observer.** A stream's masker is fed each chunk once, and remembers the earlier ones. Nothing is added to a backlog but a masker's output, once, and `*` for what's held at the end. Whatever is read from a backlog that was filled in that way has a `*` for each hidden byte.
 - **Consent.** A guest counts as watching exactly when both callers have allowed that guest, and consent comes only from that caller's own `allow` of that number. The one function that reads a backlog gives no text to any other guest. A guest's start is set just past all that was relayed before the second consent, and never moves.
 - **Stopping.** Either caller's `remove` stops a guest. When a caller hangs up or the session ends, the same change closes the backlog, and a closed backlog gets no more text.
 - **Announcements.** For each connected caller, the notices so far say exactly who is watching, and `who` lists exactly those guests. None is lost or reordered in the outbox, and all that are taken from it are passed on for sending, unless the connection fails.
 - **Skipping.** Each read for an observer starts where its last one ended. It covers each caller's bytes in order, and each byte is either shown, with the text that was released at that offset, or reported as skipped, once. A byte is skipped only if it was dropped, and the backlog keeps as much of the latest text as fits in 1 MiB, counting 64 bytes more for each packet. A read gets further whenever there's more, and there's more until the observer has had it all.
-- **Guessing.** The answers, refusals and notices of a session don't depend on the text that was declared. That covers the changes that src/proofs/session.stet lists, which today are all of them.
+- **Guessing.** The answers, refusals and notices of a session don't depend on the text that was declared. That covers the changes that src/proofs/session.stet lists, which today are all of them. When an observer's text pauses does depend on it (see NOTES.md).
+- **Size.** An observer's copy is sent at most 64 KiB at a time, whatever the labels and escapes add.
 - **Traffic.** Each chunk that's read from a stream is sent once, unchanged, before the next is read.
 
 The proofs stop at each connection's task, and at each change to the shared state. That the tasks of one session all reach that session's rows, and the right sockets, is only tested.
@@ -93,9 +94,11 @@ A failure of one of these would be a bug, and would end just that connection.
 
 - That sessions are kept apart, that tokens work once, and that a connection's end is noticed. The whole relay is compared with a plain model of its guests, beside a second session.
 - That the two directions are merged in the order they were released, and that waiting connections are woken.
-- Parsing commands and passing each to the session, writing notices, and labeling and escaping the transcript.
+- Parsing commands and passing each to the session, writing notices, and labeling, escaping and cutting the transcript into parts.
+- That an observer who keeps up misses none of a burst.
+- That the relay refuses to start with one port for callers and observers.
 - The limits on a line's length and on unread output, and that quiet connections stay open.
 - That the callers' bytes arrive, and that stalled observers don't hold them up. test/run.stet sends 66 MB with the most rules and 32 observers, half of them stalled.
-- That a full relay refuses newcomers on both ports, and disturbs no session. test/full.stet fills one that has 96 MB with stalled observers and the largest sessions. The ports fill before memory does, so no test reaches the refusal of `open` for lack of memory, though it's proved that `open` checks for that first.
+- That a full relay refuses newcomers on both ports, and disturbs no session or stalled observer. test/full.stet fills one that has 96 MB with stalled observers and the largest sessions. The ports fill before memory does, so no test reaches the refusal of `open` for lack of memory, though it's proved that `open` checks for that first.
 
-Speed was measured by hand, on loopback with four cores and three rules. With no observers and with 32, the median round trip was 45 to 60 µs and the callers moved 300 to 450 MB/s of text. The 99th percentile rose by up to 50 µs with 32. Observers have their own thread, so give the relay at least two cores. The worst rules and data that were tried ran at 2 MB/s.
+Speed was measured by hand, on loopback with four cores and three rules. With no observers and with 32, the median round trip was about 50 µs and the callers moved 400 to 650 MB/s of text. The 99th percentile rose by up to 50 µs with 32. One observer missed nothing at that speed, but 32 missed most of it, since all observers share one thread. Callers share another, so give the relay at least two cores. The worst rules and data that were tried ran at 1.4 MB/s.
