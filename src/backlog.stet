@@ -252,6 +252,7 @@ pub fn Backlog.read(self, cursor: Cursor, budget: Int) -> Batch {
   batch.skip_to(:joiner, @dropped.joiner)
   batch.next.piece = max(cursor.piece, @dropped_pieces)
   while cost < budget and batch.next.piece < @added_pieces {
+    // After each piece, the batch so far is one that could be returned.
     invariant batch.continues(cursor)
     invariant batch.next.has_reached(cursor)
     invariant every span in batch.spans {

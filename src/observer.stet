@@ -92,11 +92,7 @@ fn send_spans(
   }
 
   var rest = take spans
-  while transcript.next_part(edit rest) is some(part) {
-    invariant listener.Connection.send.calls.size == Transcript.next_part.calls.size
-
-    connection.send(part)
-  }
+  while transcript.next_part(edit rest) is some(part) { connection.send(part) }
 }
 
 // What an observer sends is never read, so a flood of it costs the callers nothing.

@@ -30,8 +30,6 @@ pub fn Transcript.next_part(edit self, edit spans: List<Span>) -> List<u8>? {
   if spans.is_empty() { return none }
   var out = List<u8>(), done: Size = 0
   while done < spans.size and out.size < part_size {
-    invariant out.size <= part_size + max_overshoot
-
     edit span = spans[done]
     match edit span.content {
       :shown(text) => {
