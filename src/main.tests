@@ -286,6 +286,68 @@ test "all that either caller declares is masked both ways, even after the other 
   })
 }
 
+// Starts a session that has one rule, with carol watching.
+fn start_watched(declaration: Str) {
+  pair()
+  expect send("ann", "{declaration}\n") == "ok\n"
+  start_streams()
+  expect admit("carol", 1) == "watching ann 0 bob 0\n"
+}
+
+// The quote that would close the first `pw="` is part of the second.
+const grep_output = "grep pw=\" app.conf\npw=\"hunter2\"\nok\n"
+const masked_grep_output: Text = "bob> grep pw=\"{"*".repeat(22)}\nbob> ok\n"
+
+test "a stray opening marker doesn't uncover the next password" with scenarios {
+  with_server(() => {
+    start_watched(`markers pw=" "`)
+    say("bob", grep_output)
+    expect receive("carol") == masked_grep_output
+  })
+}
+
+test "a password after a stray marker is hidden a byte at a time, and from a latecomer"
+    with scenarios {
+  with_server(() => {
+    start_watched(`markers pw=" "`)
+    for at in 0..grep_output.size {
+      if at == 23 { expect admit("dave", 2) == "watching ann 0 bob 23\n" }
+      say("bob", grep_output[at..at + 1])
+    }
+
+    expect receive("carol") == masked_grep_output
+    expect receive("dave") == "bob> ********\nbob> ok\n"
+  })
+}
+
+fn check_masking(declaration: Str, sent: Str, seen: Str) {
+  with_server(() => {
+    start_watched(declaration)
+    say("ann", "{sent}\n")
+    expect receive("carol") == "{seen}\n"
+  })
+}
+
+test "a closing marker that overlaps an opening one doesn't end private text" with scenarios {
+  (declaration, sent, seen) = each(
+    ("markers /* */", "/*a*/*2 /*/pw*/ ok", "ann> /*{"*".repeat(13)} ok"),
+    ("markers /# #/", "/#a/#/ b#/ ok", "ann> /#******** ok"),
+  )
+  check_masking(declaration, sent, seen)
+}
+
+test "a closing marker ends private text even if it's nested, or holds or begins an opening one"
+    with scenarios {
+  (declaration, sent, seen) = each(
+    ("markers [[ ]]", "[[a [[b]] c]]", "ann> [[******* c]]"),
+    (`markers " "`, `"a" b "c" d`, `ann> "** b "** d`),
+    ("markers KEY ENDKEY", "KEY a ENDKEY ok", "ann> KEY********* ok"),
+    ("markers KEY KEYEND", "KEY a KEYEND ok", "ann> KEY********* ok"),
+    ("markers-hex 0a4b3d 0a", "x\nK=a\nK=b\nok", "ann> x\nann> K=**K=**ok"),
+  )
+  check_masking(declaration, sent, seen)
+}
+
 test "a guest sees nothing from before the second consent, even if it was held" with scenarios {
   with_server(() => {
     pair()
