@@ -70,7 +70,13 @@ fn plain_masked(rules: Rules, text: [u8]) -> List<u8> {
       end = text[start..].find_bytes(pair.close).map(at => start + at + pair.close.size)
         else text.size
       for at in start..end { shown[at] = '*' }
-      from = if pair.open == pair.close { end } else { end - pair.open.size + 1 }
+      from = if not pair.close.contains(pair.open) {
+        from + found + 1
+      } else if pair.open == pair.close {
+        end
+      } else {
+        end - pair.open.size + 1
+      }
     }
   }
 
@@ -114,5 +120,23 @@ test "after each piece, it has released what the plain version would" (
     text.extend(spelled(piece))
     shown.extend(masker.feed(spelled(piece)))
     expect shown == plain_masked(rules, text)[..plain_released_size(rules, text)]
+  }
+}
+
+// Every text of that size that has only the letters a and b.
+fn spellings(size: Int) -> List<List<u8>> {
+  List.filled_by(1 << size, bits => List.filled_by(size, at => "ab"[(bits >> at) & 1]))
+}
+
+test "short markers hide what the plain version says, in every way that they can overlap" {
+  words = spellings(1) + spellings(2) + spellings(3)
+  rules = Rules { markers: [Markers { open: each(words), close: each(words) }] }
+  for text in spellings(9) {
+    expected = plain_masked(rules, text)
+    for piece_size in [1, 4, 9] {
+      var masker = Masker(rules), shown = List<u8>()
+      for piece in text.chunks(piece_size) { shown.extend(masker.feed(piece)) }
+      expect shown == expected
+    }
   }
 }

@@ -7,6 +7,23 @@ spec fn is_in_secret(secret: [u8], text: [u8], at: Int) -> Bool {
   any end in at + 1..at + secret.size + 1 { has_match_before(text, end, secret) }
 }
 
+// An opening marker ends at `start`, and no closing one lies wholly between there and `at`.
+spec fn is_open_since(markers: Markers, text: [u8], start: Int, at: Int) -> Bool {
+  has_match_before(text, start, markers.open) and every end in start + markers.close.size..at + 1 {
+    not has_match_before(text, end, markers.close)
+  }
+}
+
+// Every opening marker hides what follows it. But a closing marker that contains the opening one
+// could then never close anything, so the markers of such a pair take turns.
+spec fn is_private(markers: Markers, text: [u8], at: Int) -> Bool {
+  if markers.close.contains(markers.open) {
+    place(markers, text, at).is_inside
+  } else {
+    any start in 0..at + 1 { is_open_since(markers, text, start, at) }
+  }
+}
+
 // Whether a position is in private text, and where the last marker before it ended.
 spec data Place { is_inside: Bool, since: Int }
 
@@ -19,6 +36,7 @@ spec fn due_marker(markers: Markers, last: Place) -> [u8] {
   if last.is_inside { markers.close } else { markers.open }
 }
 
+// The place of `at` if the markers take turns, so that only the one that's due counts.
 spec fn place(markers: Markers, text: [u8], at: Int) -> Place {
   claim 0 <= result.since <= max(at, 0)
 
@@ -30,10 +48,6 @@ spec fn place(markers: Markers, text: [u8], at: Int) -> Place {
   } else {
     last
   }
-}
-
-spec fn is_private(markers: Markers, text: [u8], at: Int) -> Bool {
-  place(markers, text, at).is_inside
 }
 
 // One of the first `count` secrets hides the byte at `at`.
@@ -113,4 +127,39 @@ pub proof fn no_secret_is_shown(
   } by {
     released_text_is_final(rules, text, more, point, start + at)
   }
+}
+
+// No byte is shown between an opening marker and the end of the next closing one, whatever came
+// before it, unless the closing marker contains the opening one.
+pub proof fn no_private_text_is_shown(
+  rules: Rules,
+  text: [u8],
+  start: Int,
+  shown: [u8],
+  index: Int,
+  open_start: Int,
+  at: Int,
+) {
+  spec pair = rules.markers[index]
+  spec open_end = open_start + pair.open.size
+
+  require is_masked_from(rules, text, start, shown) and start <= at < start + shown.size
+  require 0 <= index < rules.markers.size and not pair.close.contains(pair.open)
+  require appears_at(text, pair.open, open_start) and open_end <= at
+  require not text[open_end..at].contains(pair.close)
+
+  claim shown[at - start] == '*'
+
+  prove every end in open_end + pair.close.size..at + 1 {
+    not has_match_before(text, end, pair.close)
+  } by {
+    prove not appears_at(text[open_end..at], pair.close, end - pair.close.size - open_end)
+  }
+
+  prove is_open_since(pair, text, open_end, at)
+}
+
+// Counting every opening marker never shows a byte that taking turns would hide.
+pub proof fn taking_turns_hides_no_more(markers: Markers, text: [u8], at: Int) {
+  claim if place(markers, text, at).is_inside { is_private(markers, text, at) }
 }
