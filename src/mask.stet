@@ -2,12 +2,12 @@
 // no rule can uncover what another has hidden, or keep another from matching.
 part masked_text, proofs/mask
 
-import ./matcher { Matcher, Pattern, has_match_before, has_prefix_before }
+import ./matcher { Matcher, Pattern, has_match_before, has_prefix_before, is_last_match }
 
 // Each hidden byte becomes one of these, so the copy keeps the original's offsets.
 pub const mask_byte: u8 = '*'
 
-// These hide what follows `open`, up to the end of the next `close`. They don't nest.
+// These hide what follows each `open`, up to the end of the next `close`. They don't nest.
 pub data Markers { open: Pattern, close: Pattern }
 
 pub data Rules { secrets: List<Pattern> = [], markers: List<Markers> = [] }
@@ -16,10 +16,15 @@ pub data Rules { secrets: List<Pattern> = [], markers: List<Markers> = [] }
 type Enclosure {
   open: Matcher,
   close: Matcher,
+  // `close` contains `open`, so an opening marker in private text can't count.
+  takes_turns: Bool,
   is_inside: Bool = false,
+  // In private text, how many bytes have followed the last opening marker.
+  since_open: Size = 0,
   stream: ProofOnly<List<u8>> = proof_only([]),
 }
-  claim is_following(self)
+  claim @takes_turns == @close.pattern.contains(@open.pattern)
+  claim if @takes_turns { follows_turns(self) } else { follows_every_opening(self) }
 
 pub type Masker {
   secrets: List<Matcher>,
@@ -163,42 +168,78 @@ fn mask_private(edit enclosure: Enclosure, chunk: [u8], edit text: [u8]) {
 
     spec before = enclosure.stream
     was_inside = enclosure.is_inside
-    size = enclosure.read_to_marker(chunk[at..])
-    proof places_are_kept(markers, before, chunk[at..at + size])
+    rest = chunk[at..]
+    size = if was_inside { enclosure.read_to_close(rest) } else { enclosure.read_to_open(rest) }
+    proof private_is_kept(markers, before, chunk[at..at + size])
     if was_inside { mask_range(edit text, held_size + at, held_size + at + size) }
     at += size
   }
 }
 
 fn Enclosure.new(markers: Markers) -> Enclosure {
-  Enclosure { open: Matcher(markers.open), close: Matcher(markers.close) }
+  Enclosure {
+    open: Matcher(markers.open),
+    close: Matcher(markers.close),
+    takes_turns: markers.close.contains(markers.open),
+  }
 }
 
-// Reads up to the end of the marker that's due next, or all of `bytes`. Returns how many it read.
-fn Enclosure.read_to_marker(edit self, bytes: [u8]) -> Size {
+// Reads up to the end of the next opening marker, or all of `bytes`. Returns how many it read.
+fn Enclosure.read_to_open(edit self, bytes: [u8]) -> Size {
+  proved require not @is_inside
   claim @has_markers((old self).markers())
   claim result <= bytes.size and @stream == old @stream + bytes[..result]
-  claim every at in old @stream.size..@stream.size {
-    is_private(@markers(), @stream, at) == old @is_inside
-  }
+  claim every at in old @stream.size..@stream.size { not is_private(@markers(), @stream, at) }
 
-  spec markers = @markers()
-  spec due = if @is_inside { @close.stream } else { @open.stream }
-  end = if @is_inside { @close.read_to_match(bytes) } else { @open.read_to_match(bytes) }
+  end = @open.read_to_match(bytes)
   size = end else bytes.size
-  proof next_marker(markers, @stream, due, bytes[..size], end is not none)
-  @stream = proof_only(@stream + bytes[..size])
-  if not @is_inside {
-    @is_inside = end is not none
-    @close.restart()
-    return size
+  if @takes_turns {
+    proof next_marker(@markers(), @stream, old @open.stream, bytes[..size], end is not none)
+  } else {
+    proof stays_closed(@markers(), @stream, bytes[..size], end is not none)
   }
 
-  @is_inside = end is none
+  @stream = proof_only(@stream + bytes[..size])
+  @is_inside = end is not none
+  @since_open = 0
+  @close.restart()
+  size
+}
+
+// The same for the next closing marker, after which the text may still be private.
+fn Enclosure.read_to_close(edit self, bytes: [u8]) -> Size {
+  proved require @is_inside
+  claim @has_markers((old self).markers())
+  claim result <= bytes.size and @stream == old @stream + bytes[..result]
+  claim every at in old @stream.size..@stream.size { is_private(@markers(), @stream, at) }
+
+  spec due = @close.stream
+  spec start = @stream.size - @since_open
+  end = @close.read_to_match(bytes)
+  size = end else bytes.size
+  if @takes_turns {
+    proof next_marker(@markers(), @stream, due, bytes[..size], end is not none)
+  } else {
+    proof stays_open(@markers(), @stream, due, bytes[..size], start, end is not none)
+  }
+
+  proof matcher.past_is_kept(@stream, bytes[..size], @open.pattern)
+  @stream = proof_only(@stream + bytes[..size])
 
   // An opening marker may begin inside private text, as "\nPIN " does in a closing "\n". But if the
   // two markers are the same, that would take part of a closing one for an opening one.
-  if @open.pattern == @close.pattern { @open.restart() } else { @open.read_all(bytes[..size]) }
+  if @takes_turns and @open.pattern == @close.pattern {
+    @open.restart()
+  } else if @open.read_all(bytes[..size]) is some(open_end) {
+    @since_open = size - open_end
+  } else {
+    @since_open += size
+  }
+
+  // A closing marker has to lie wholly after the last opening one, or that one is still open.
+  is_closed = end is not none and (@takes_turns or @since_open >= @close.pattern.size)
+  @is_inside = not is_closed
+  proof last_opening_decides(@markers(), @stream, @stream.size - @since_open)
   size
 }
 

@@ -48,6 +48,10 @@ test "markers that share bytes" {
   expect masked(markers([("%%", "%%")]), "%%a%%%5 %%b%%c") == "%%***%5 %%***c"
 }
 
+test "if the closing marker contains the opening one, a stray marker can leave text showing" {
+  expect masked(markers([("'", "'")]), "it's 'pw' ok") == "it'***pw'***"
+}
+
 test "a secret can cross a marker, and a marker inside a secret still counts" {
   rules = Rules { ..markers([("<", ">")]), secrets: secrets(["a<b", "d>e"]).secrets }
   expect masked(rules, "-a<bcd>ef") == "-*******f"

@@ -14,13 +14,17 @@ spec fn is_open_since(markers: Markers, text: [u8], start: Int, at: Int) -> Bool
   }
 }
 
+spec fn is_open(markers: Markers, text: [u8], at: Int) -> Bool {
+  any start in 0..at + 1 { is_open_since(markers, text, start, at) }
+}
+
 // Every opening marker hides what follows it. But a closing marker that contains the opening one
 // could then never close anything, so the markers of such a pair take turns.
 spec fn is_private(markers: Markers, text: [u8], at: Int) -> Bool {
   if markers.close.contains(markers.open) {
     place(markers, text, at).is_inside
   } else {
-    any start in 0..at + 1 { is_open_since(markers, text, start, at) }
+    is_open(markers, text, at)
   }
 }
 

@@ -18,6 +18,11 @@ pub spec fn has_match_before(text: [u8], end: Int, pattern: [u8]) -> Bool {
   has_prefix_before(text, end, pattern, pattern.size)
 }
 
+pub spec fn is_last_match(text: [u8], end: Int, pattern: [u8]) -> Bool {
+  has_match_before(text, end, pattern)
+    and every later in end + 1..text.size + 1 { not has_match_before(text, later, pattern) }
+}
+
 // `size` is the largest number under `limit` for which `has_prefix_before` holds.
 pub spec fn is_longest(text: [u8], end: Int, pattern: [u8], size: Int, limit: Int) -> Bool {
   size < limit
@@ -113,12 +118,20 @@ pub fn Matcher.read_to_match(edit self, bytes: [u8]) -> Size? {
   }
 }
 
-// Reads all of `bytes`, and ignores any matches.
-pub fn Matcher.read_all(edit self, bytes: [u8]) {
+// Reads all of `bytes`, and returns where in them the last match ends, if any does.
+pub fn Matcher.read_all(edit self, bytes: [u8]) -> Size? {
   claim @pattern == old @pattern and @stream == old @stream + bytes
+  claim if result is some(end) {
+    1 <= end <= bytes.size and is_last_match(@stream, old @stream.size + end, @pattern)
+  } else {
+    every end in old @stream.size + 1..@stream.size + 1 {
+      not has_match_before(@stream, end, @pattern)
+    }
+  }
 
   var at: Size = 0
-  while @read_to_match(bytes[at..]) is some(size) { at += size }
+  while at < bytes.size and @read_to_match(bytes[at..]) is some(size) { at += size }
+  if at == 0 { none } else { at }
 }
 
 // Returns whether a match ends with this byte.

@@ -28,6 +28,13 @@ test "a match is found after a false start, across pieces and over another match
   expect matcher.read_to_match("ab") is none
 }
 
+test "reading everything gives the end of the last match" {
+  var matcher = Matcher(copy "aba".bytes)
+  expect matcher.read_all("xab") is none
+  expect matcher.read_all("abab") == 3
+  expect matcher.read_all("a") == 1
+}
+
 test "it agrees with a plain search" (word: Word, pieces: List<List<Letter>>) {
   pattern = spelled(word)
   text = pieces.flat_map(piece => spelled(piece))

@@ -65,6 +65,30 @@ fn largest_session(ports: Ports) {
   }
 }
 
+// The most and longest markers, with an opening and a closing one ending at nearly every byte.
+fn overlapping_markers(ports: Ports) {
+  (open, close) = ("a".repeat(2048), "a".repeat(2047))
+  var call = start_call(ports, List.filled(8, "markers {open} {close}"))
+  var observer = call.admit(ports, 1)
+  private = "{"a".repeat(500_000)} pin {close}"
+  text = "{open}{private} ok"
+  sender = call.ann_stream.socket.id()
+  _ = tasks.all(
+    () => {
+      if call.bob_stream.line() != text { panic("the traffic was altered") }
+      Net.shutdown(call.bob_stream.socket)
+    },
+    () => {
+      var connection = listener.wrap_outgoing(sender, 60s)
+      connection.send("{text}\n")
+      Net.shutdown(sender)
+    },
+  )
+
+  masked = "{open}{"*".repeat(private.size)} ok\n"
+  if check_transcript(edit observer, masked, 1) != 0 { panic("some text was skipped") }
+}
+
 fn end_reason(edit client: Client) -> listener.EndReason {
   _ = client.connection.read_some(1) catch reason { return reason }
   panic("the stream had more bytes than were sent")
@@ -102,6 +126,7 @@ fn reset(ports: Ports, is_half_closed: Bool) {
 fn main() {
   clients.with_relay([], ports => {
     largest_session(ports)
+    overlapping_markers(ports)
     half_close(ports)
     for is_half_closed in [false, true] { reset(ports, is_half_closed) }
   })

@@ -9,7 +9,7 @@ spec fn Enclosure.has_markers(self, markers: Markers) -> Bool {
 }
 
 // Each matcher that's in use has read the stream from where its marker may begin.
-spec fn is_following(enclosure: Enclosure) -> Bool {
+spec fn follows_turns(enclosure: Enclosure) -> Bool {
   stream = enclosure.stream
   here = place(enclosure.markers(), stream, stream.size)
   enclosure.is_inside == here.is_inside
@@ -18,6 +18,23 @@ spec fn is_following(enclosure: Enclosure) -> Bool {
       here.is_inside or enclosure.open.stream == stream[here.since..]
     } else {
       enclosure.open.stream == stream
+    }
+}
+
+// `open` has read the whole stream. In private text, `close` has read at least all that follows the
+// last opening marker.
+spec fn follows_every_opening(enclosure: Enclosure) -> Bool {
+  stream = enclosure.stream
+  start = stream.size - enclosure.since_open
+  from = stream.size - enclosure.close.stream.size
+  enclosure.open.stream == stream
+    and if enclosure.is_inside {
+      is_last_match(stream, start, enclosure.open.pattern)
+        and is_open_since(enclosure.markers(), stream, start, stream.size)
+        and 0 <= from <= start
+        and enclosure.close.stream == stream[from..]
+    } else {
+      not is_open(enclosure.markers(), stream, stream.size)
     }
 }
 
@@ -37,10 +54,38 @@ proof fn places_are_kept(markers: Markers, text: [u8], more: [u8]) {
   claim every at in 0..text.size + 1 { place(markers, text + more, at) == place(markers, text, at) }
 }
 
+proof fn private_is_kept(markers: Markers, text: [u8], more: [u8]) {
+  claim every at in 0..text.size + 1 {
+    is_private(markers, text + more, at) == is_private(markers, text, at)
+  }
+
+  places_are_kept(markers, text, more)
+  openings_are_kept(markers, text, more)
+}
+
+proof fn openings_are_kept(markers: Markers, text: [u8], more: [u8]) {
+  claim every at in 0..text.size + 1 {
+    every start in 0..at + 1 {
+      is_open_since(markers, text + more, start, at) == is_open_since(markers, text, start, at)
+    }
+  }
+
+  matcher.past_is_kept(text, more, markers.open)
+  matcher.past_is_kept(text, more, markers.close)
+}
+
 proof fn enclosed_is_kept(rules: Rules, text: [u8], more: [u8]) {
   claim every at in 0..text.size {
     is_enclosed(rules.markers, rules.markers.size, text + more, at)
       == is_enclosed(rules.markers, rules.markers.size, text, at)
+  }
+
+  prove every i in 0..rules.markers.size {
+    every at in 0..text.size {
+      is_private(rules.markers[i], text + more, at) == is_private(rules.markers[i], text, at)
+    }
+  } by {
+    private_is_kept(rules.markers[i], text, more)
   }
 }
 
@@ -76,6 +121,71 @@ proof fn next_marker(markers: Markers, text: [u8], due: [u8], more: [u8], has_en
   prove due + more == (text + more)[from..]
   prove every at in text.size..text.size + quiet { place(markers, text + more, at) == last } by {
     match_in_tail(text + more, from, at, marker)
+  }
+}
+
+// Nothing is open until an opening marker has ended.
+proof fn stays_closed(markers: Markers, text: [u8], more: [u8], has_ended: Bool) {
+  spec limit = text.size + more.size + if has_ended { 0 } else { 1 }
+
+  require not is_open(markers, text, text.size)
+  require every end in text.size + 1..limit { not has_match_before(text + more, end, markers.open) }
+
+  claim every at in text.size..limit { not is_open(markers, text + more, at) }
+
+  openings_are_kept(markers, text, more)
+  prove every at in text.size..limit {
+    every start in 0..at + 1 { not is_open_since(markers, text + more, start, at) }
+  } by {
+    if start <= text.size {
+      prove not is_open_since(markers, text + more, start, text.size)
+    }
+  }
+}
+
+// The marker that ended at `start` stays open until a closing one has ended. `due` is what the
+// closing one's matcher had read.
+proof fn stays_open(
+  markers: Markers,
+  text: [u8],
+  due: [u8],
+  more: [u8],
+  start: Int,
+  has_ended: Bool,
+) {
+  spec from = text.size - due.size
+  spec quiet = more.size + if has_ended { 0 } else { 1 }
+
+  require 0 <= from <= start <= text.size and due == text[from..]
+  require is_open_since(markers, text, start, text.size)
+  require every end in due.size + 1..due.size + quiet {
+    not has_match_before(due + more, end, markers.close)
+  }
+
+  require if has_ended {
+    has_match_before(due + more, due.size + more.size, markers.close)
+  }
+
+  claim every at in text.size..text.size + quiet { is_open_since(markers, text + more, start, at) }
+  claim if has_ended {
+    has_match_before(text + more, text.size + more.size, markers.close)
+  }
+
+  openings_are_kept(markers, text, more)
+  prove is_open_since(markers, text + more, start, text.size)
+  prove due + more == (text + more)[from..]
+  match_in_tail(text + more, from, text.size + more.size, markers.close)
+  prove every end in max(text.size + 1, start + markers.close.size)..text.size + quiet {
+    not has_match_before(text + more, end, markers.close)
+  } by {
+    match_in_tail(text + more, from, end, markers.close)
+  }
+}
+
+// What closes the last opening marker closes all of the earlier ones too.
+proof fn last_opening_decides(markers: Markers, text: [u8], start: Int) {
+  claim if is_last_match(text, start, markers.open) {
+    is_open(markers, text, text.size) == is_open_since(markers, text, start, text.size)
   }
 }
 
