@@ -5,7 +5,14 @@ A TCP relay that pairs two callers and lets invited colleagues watch. The caller
     stet build
     tmp/main --callers 127.0.0.1:7000 --observers 127.0.0.1:7001
 
-The two port numbers have to differ, unless the hosts are two distinct IP addresses. Nothing is saved, and nothing is encrypted, so use a trusted network or a tunnel. Any plain TCP client, such as netcat, will do for every role.
+The two port numbers have to differ, unless the hosts are two distinct IP addresses. Nothing is saved. There are no accounts, so a name is only what someone typed, and nothing is encrypted. Use a trusted network or a tunnel. Any plain TCP client, such as netcat, will do for every role.
+
+## Before you trust it
+
+- **Nested markers end at the first closing one.** With `markers [[ ]]`, the text `[[a [[b]] c]]` shows ` c]]`.
+- **A caller who can see an observer's screen can guess a secret a byte at a time.** The observer's text pauses wherever a secret might begin, which gives away each right guess.
+- **A new observer sees text that was still queued.** Consent covers all that's relayed after it, whenever it was sent. That includes what you sent before the start, or while the other caller wasn't reading.
+- **One client can fill a port or slow other sessions.** Quiet connections stay open, and one thread masks for every session.
 
 ## A session
 
@@ -43,9 +50,9 @@ A line ends with LF or CR LF. A name is 1 to 32 of `a-z 0-9 - _ .`.
 | On a control connection | Meaning |
 |-|-|
 | `secret TEXT` | Mask the rest of this line, taken literally, wherever it appears. It can't begin or end with whitespace |
-| `markers OPEN CLOSE` | Mask what follows `OPEN`, up to the end of the next `CLOSE` from the same sender |
+| `markers OPEN CLOSE` | Mask what follows each `OPEN`, up to the end of the next `CLOSE` from the same sender (see [Markers](#markers)) |
 | `secret-hex HEX`, `markers-hex HEX HEX` | The same for any bytes. `markers-hex 50494e3a 0a` masks from `PIN:` to the end of the line |
-| `ready` | Finish declaring, and get the first line for your stream |
+| `ready` | Finish declaring, and get the first line for your stream. A later declaration is refused |
 | `invite NAME` | Get the first line for a guest. Both callers have to have joined |
 | `allow N` | Consent to guest N, once it has connected |
 | `remove N` | Withdraw an invitation, refuse a guest or stop an observer. Either caller can, alone |
@@ -54,6 +61,12 @@ A line ends with LF or CR LF. A name is 1 to 32 of `a-z 0-9 - _ .`.
 Both callers' declarations apply to both directions. Each caller may declare 32 secrets and 8 pairs of markers, each text being 1 to 2,048 bytes. A session has up to 32 guests at a time. A refusal is `error CODE: message`.
 
 Both callers are sent `paired NAME`, `started`, `gone NAME` (the other's control connection has closed) and `ended`. For each guest they get `invited N NAME by CALLER`, `asking N NAME from ADDRESS`, `allowed N NAME by CALLER`, `watching N NAME`, and `removed N NAME by CALLER` or `left N NAME`.
+
+## Markers
+
+Every appearance of `OPEN` in a sender's text counts, even one that's inside private text or overlaps another marker. Each hides what follows it, up to the end of the first `CLOSE` from that sender that lies wholly after it, or to the end of the stream if there's none. A byte is masked if any appearance hides it. So an opening marker is shown, unless something else hides it, and the one that closes it is masked. Markers don't span directions, so one caller's prompt doesn't hide the other's answer. Declare that answer as a secret.
+
+There's one exception. A pair whose `CLOSE` contains its `OPEN`, such as `"` and `"`, or `KEY` and `ENDKEY`, could never close under that rule. Its markers take turns: an `OPEN` that ends in the pair's private text, which includes the `CLOSE`, doesn't count. **With such a pair, a stray marker can leave later private text showing.** With `markers ' '`, the text `it's 'pw' ok` is shown as `it'***pw'***`.
 
 ## What an observer reads
 
@@ -71,12 +84,13 @@ These hold for every input, in calls that return. They trust Stet's libraries, a
 
 - **Rules.** Only a declaration that's accepted is answered `ok`, and one within the quota is always accepted before `ready`. It's then kept, and a caller's rules can't change once it's ready. Each stream's masker has exactly what the two callers declared.
 - **Masking.** However a stream is split, the masker's output is the stream with exactly its secrets and private text masked, overlapping secrets included. It holds back only from the first byte that might begin a secret, and nothing that arrives later could change what it has released.
+- **Markers.** Unless a pair's closing marker contains its opening one, every byte between any opening marker and the end of the next closing one is masked, whatever came before it. Every pair hides at least what it would if its markers took turns.
 - **From the masker to an observer.** A stream's masker is fed each chunk once, and remembers the earlier ones. Nothing is added to a backlog but a masker's output, once, and `*` for what's held at the end. Whatever is read from a backlog that was filled in that way has a `*` for each hidden byte.
 - **Consent.** A guest counts as watching exactly when both callers have allowed that guest, and consent comes only from that caller's own `allow` of that number. The one function that reads a backlog gives no text to any other guest. A guest's start is set just past all that was relayed before the second consent, and never moves.
 - **Stopping.** Either caller's `remove` stops a guest. When a caller hangs up or the session ends, the same change closes the backlog, and a closed backlog gets no more text.
 - **Announcements.** For each connected caller, the notices so far say exactly who is watching, and `who` lists exactly those guests. None is lost or reordered in the outbox, and all that are taken from it are passed on for sending, unless the connection fails.
 - **Skipping.** Each read for an observer starts where its last one ended. It covers each caller's bytes in order, and each byte is either shown, with the text that was released at that offset, or reported as skipped, once. A byte is skipped only if it was dropped, and the backlog keeps as much of the latest text as fits in 1 MiB, counting 64 bytes more for each packet. A read gets further whenever there's more, and there's more until the observer has had it all.
-- **Guessing.** The answers, refusals and notices of a session don't depend on the text that was declared. That covers the changes that src/proofs/session.stet lists, which today are all of them. When an observer's text pauses does depend on it (see NOTES.md).
+- **Guessing.** The answers, refusals and notices of a session don't depend on the text that was declared. That covers the changes that src/proofs/session.stet lists, which today are all of them. When an observer's text pauses does depend on it (see [Before you trust it](#before-you-trust-it)).
 - **Size.** An observer's copy is sent at most 64 KiB at a time, whatever the labels and escapes add.
 - **Traffic.** Each chunk that's read from a stream is sent once, unchanged, before the next is read.
 
