@@ -255,6 +255,8 @@ pub fn Backlog.read(self, cursor: Cursor, budget: Int) -> Batch {
     // After each piece, the batch so far is one that could be returned.
     invariant batch.continues(cursor)
     invariant batch.next.has_reached(cursor)
+
+    // Its spans are true to the text, and none begins before the cursor.
     invariant every span in batch.spans {
       @is_true_span(span) and span.offset >= cursor.offsets.of(span.side)
     }

@@ -94,8 +94,10 @@ pub fn Masker.feed(edit self, chunk: [u8]) -> List<u8> {
     mask_private(edit enclosure, chunk, edit text)
   }
 
-  // All of the text is masked now, and only the longest unfinished secret has to be held.
+  // All of the text is masked now.
   prove is_masked_from(rules, whole, base, text)
+
+  // Only the longest unfinished secret has to be held.
   proof longest_match_is_held(@secrets, rules, whole, held_size)
   @stream = proof_only(whole)
   @held = text.split_off(text.size - held_size)
@@ -195,8 +197,6 @@ fn Enclosure.read_to_open(edit self, bytes: [u8]) -> Size {
   size = end else bytes.size
   if @takes_turns {
     proof next_marker(@markers(), @stream, old @open.stream, bytes[..size], end is not none)
-  } else {
-    proof stays_closed(@markers(), @stream, bytes[..size], end is not none)
   }
 
   @stream = proof_only(@stream + bytes[..size])
@@ -223,7 +223,6 @@ fn Enclosure.read_to_close(edit self, bytes: [u8]) -> Size {
     proof stays_open(@markers(), @stream, due, bytes[..size], start, end is not none)
   }
 
-  proof matcher.past_is_kept(@stream, bytes[..size], @open.pattern)
   @stream = proof_only(@stream + bytes[..size])
 
   // An opening marker may begin inside private text, as "\nPIN " does in a closing "\n". But if the
@@ -239,6 +238,8 @@ fn Enclosure.read_to_close(edit self, bytes: [u8]) -> Size {
   // A closing marker has to lie wholly after the last opening one, or that one is still open.
   is_closed = end is not none and (@takes_turns or @since_open >= @close.pattern.size)
   @is_inside = not is_closed
+
+  // So the earlier opening markers needn't be remembered.
   proof last_opening_decides(@markers(), @stream, @stream.size - @since_open)
   size
 }

@@ -50,42 +50,16 @@ spec fn follow_markers(enclosures: [Enclosure], rules: Rules, stream: [u8]) -> B
   }
 }
 
-proof fn places_are_kept(markers: Markers, text: [u8], more: [u8]) {
-  claim every at in 0..text.size + 1 { place(markers, text + more, at) == place(markers, text, at) }
-}
-
 proof fn private_is_kept(markers: Markers, text: [u8], more: [u8]) {
   claim every at in 0..text.size + 1 {
     is_private(markers, text + more, at) == is_private(markers, text, at)
   }
-
-  places_are_kept(markers, text, more)
-  openings_are_kept(markers, text, more)
-}
-
-proof fn openings_are_kept(markers: Markers, text: [u8], more: [u8]) {
-  claim every at in 0..text.size + 1 {
-    every start in 0..at + 1 {
-      is_open_since(markers, text + more, start, at) == is_open_since(markers, text, start, at)
-    }
-  }
-
-  matcher.past_is_kept(text, more, markers.open)
-  matcher.past_is_kept(text, more, markers.close)
 }
 
 proof fn enclosed_is_kept(rules: Rules, text: [u8], more: [u8]) {
   claim every at in 0..text.size {
     is_enclosed(rules.markers, rules.markers.size, text + more, at)
       == is_enclosed(rules.markers, rules.markers.size, text, at)
-  }
-
-  prove every i in 0..rules.markers.size {
-    every at in 0..text.size {
-      is_private(rules.markers[i], text + more, at) == is_private(rules.markers[i], text, at)
-    }
-  } by {
-    private_is_kept(rules.markers[i], text, more)
   }
 }
 
@@ -124,25 +98,6 @@ proof fn next_marker(markers: Markers, text: [u8], due: [u8], more: [u8], has_en
   }
 }
 
-// Nothing is open until an opening marker has ended.
-proof fn stays_closed(markers: Markers, text: [u8], more: [u8], has_ended: Bool) {
-  spec limit = text.size + more.size + if has_ended { 0 } else { 1 }
-
-  require not is_open(markers, text, text.size)
-  require every end in text.size + 1..limit { not has_match_before(text + more, end, markers.open) }
-
-  claim every at in text.size..limit { not is_open(markers, text + more, at) }
-
-  openings_are_kept(markers, text, more)
-  prove every at in text.size..limit {
-    every start in 0..at + 1 { not is_open_since(markers, text + more, start, at) }
-  } by {
-    if start <= text.size {
-      prove not is_open_since(markers, text + more, start, text.size)
-    }
-  }
-}
-
 // The marker that ended at `start` stays open until a closing one has ended. `due` is what the
 // closing one's matcher had read.
 proof fn stays_open(
@@ -171,10 +126,7 @@ proof fn stays_open(
     has_match_before(text + more, text.size + more.size, markers.close)
   }
 
-  openings_are_kept(markers, text, more)
-  prove is_open_since(markers, text + more, start, text.size)
   prove due + more == (text + more)[from..]
-  match_in_tail(text + more, from, text.size + more.size, markers.close)
   prove every end in max(text.size + 1, start + markers.close.size)..text.size + quiet {
     not has_match_before(text + more, end, markers.close)
   } by {
