@@ -5,13 +5,16 @@ None.
 
 ## Rules that must always hold
 1. No observer sees any byte of a declared secret or of marked private text, even where secrets overlap or the observer joins partway through one.
-2. Observers see the same masked text however the bytes were split, and only bytes that might begin a secret are held back.
+2. Given the same order of bytes and switches, observers see the same masked text however the bytes were split, and only bytes that might begin a secret are held back.
 3. Nobody watches without an invitation and both callers' consent, or sees anything that was relayed before it was given or after it was taken back.
 4. Both callers always know who is watching.
 5. The callers' own bytes arrive unchanged and in order, and never wait for an observer.
 6. An observer who falls behind is told exactly which bytes were skipped.
 7. Unless a pair's closing marker contains its opening one, no observer sees a byte between any opening marker and the end of the next closing one, whatever came before it.
 8. No byte is shown that would be masked if a pair's opening and closing markers simply took turns.
+9. No observer sees a byte of a prompt's answer, however quickly it follows the prompt, or of anything relayed while either caller is hiding.
+10. Only a caller's own `show` turns its switch off.
+11. Prompts and switches only add masks: no byte that secrets and markers mask is shown.
 
 ## Other rules that a user would notice
 - Before `ready`, a line that isn't a command or a declaration that's refused ends the session, so that it can't start without a secret. After `ready`, it's only refused.
@@ -21,10 +24,14 @@ None.
 - When a stream ends partway through what might be a secret, those bytes are masked.
 - Only the exact bytes of a secret are masked. A mistyped, encoded or edited copy is shown, and so is a beginning that turns into something else.
 - Where a pair's markers take turns, an opening one counts if it ends after the private text before it, even if it began inside. If the two markers are the same, it has to begin after that text too.
+- A byte counts as relayed once the relay has taken it to pass on, even if the other caller has yet to read it. That's the moment that prompts and switches go by.
+- A prompt that ends with a CR or an LF hides its sender's next line, since its own bytes don't end what it hides.
+- One appearance of a prompt masks the bytes of a later one on the same line, which still counts.
+- `hide` or `show` gets `session_over`, as `invite` does, if it arrives just as the session ends.
 - What a caller sends before the other's stream is attached is kept, and relayed at the start.
 - A stream's close is passed on, and the other direction stays open. A reset or a shutdown of the relay resets the streams.
 - After its first line, no connection is closed for being quiet. A control connection that takes none of its waiting output for a minute is closed, and so is an observer's after ten.
 - An observer that closes its sending side has left. Anything else that it sends is ignored.
-- Nobody can be invited while either caller has 256 notices that the relay couldn't send yet.
+- Nobody can be invited, and `show` is refused, while either caller has 256 notices that the relay couldn't send yet.
 - Each port takes one connection for every 6 MiB of the relay's memory limit, which `STET_MEMORY` can set. One more gets `error full`, and a session that's under way isn't disturbed.
 - Callers and current guests all have different names.
