@@ -12,7 +12,7 @@ fn markers(pairs: [(Str, Str)]) -> Rules {
 // What each piece releases.
 fn released(rules: Rules, pieces: [Str]) -> List<Text> {
   var masker = Masker(rules), texts = List<Text>()
-  for piece in pieces { texts.push(masker.feed(piece).utf8_lossy()) }
+  for piece in pieces { texts.push(masker.feed(piece, piece).utf8_lossy()) }
   texts
 }
 
@@ -55,6 +55,14 @@ test "if the closing marker contains the opening one, a stray marker can leave t
 test "a secret can cross a marker, and a marker inside a secret still counts" {
   rules = Rules { ..markers([("<", ">")]), secrets: secrets(["a<b", "d>e"]).secrets }
   expect masked(rules, "-a<bcd>ef") == "-*******f"
+}
+
+test "a covered byte stays covered while it's held, and is still read for secrets and markers" {
+  var masker = Masker(Rules { ..markers([("<", ">")]), secrets: secrets(["hunter2"]).secrets })
+  expect masker.feed("a hu", "a h*") == "a "
+  expect masker.feed("g hun", "g ***") == "h*g "
+  expect masker.feed("ter2 <", "ter2 *") == "******* *"
+  expect masker.feed("pin> ok", "pin> ok") == "**** ok"
 }
 
 // A slow, plain version of the spec, which sees the whole text at once.
@@ -122,7 +130,7 @@ test "after each piece, it has released what the plain version would" (
   var masker = Masker(rules), text = List<u8>(), shown = List<u8>()
   for piece in pieces {
     text.extend(spelled(piece))
-    shown.extend(masker.feed(spelled(piece)))
+    shown.extend(masker.feed(spelled(piece), spelled(piece)))
     expect shown == plain_masked(rules, text)[..plain_released_size(rules, text)]
   }
 }
@@ -139,7 +147,7 @@ test "short markers hide what the plain version says, in every way that they can
     expected = plain_masked(rules, text)
     for piece_size in [1, 4, 9] {
       var masker = Masker(rules), shown = List<u8>()
-      for piece in text.chunks(piece_size) { shown.extend(masker.feed(piece)) }
+      for piece in text.chunks(piece_size) { shown.extend(masker.feed(piece, piece)) }
       expect shown == expected
     }
   }

@@ -69,10 +69,17 @@ pub spec fn is_hidden(rules: Rules, text: [u8], at: Int) -> Bool {
     or is_enclosed(rules.markers, rules.markers.size, text, at)
 }
 
-// `shown` is the masked form of the text's bytes from `start` on, as far as it goes.
-pub spec fn is_masked_from(rules: Rules, text: [u8], start: Int, shown: [u8]) -> Bool {
-  0 <= start <= text.size - shown.size and every at in 0..shown.size {
-    shown[at] == if is_hidden(rules, text, start + at) { '*' } else { text[start + at] }
+// `shown` is the masked form of the text's bytes from `start` on, as far as it goes. A byte that
+// the rules don't hide is as it is in `covered`.
+pub spec fn is_masked_from(
+  rules: Rules,
+  text: [u8],
+  covered: [u8],
+  start: Int,
+  shown: [u8],
+) -> Bool {
+  covered.size == text.size and 0 <= start <= text.size - shown.size and every at in 0..shown.size {
+    shown[at] == if is_hidden(rules, text, start + at) { '*' } else { covered[start + at] }
   }
 }
 
@@ -109,6 +116,7 @@ pub proof fn released_text_is_final(rules: Rules, text: [u8], more: [u8], point:
 pub proof fn no_secret_is_shown(
   rules: Rules,
   text: [u8],
+  covered: [u8],
   more: [u8],
   point: Int,
   start: Int,
@@ -116,7 +124,7 @@ pub proof fn no_secret_is_shown(
   index: Int,
   secret_start: Int,
 ) {
-  require is_masked_from(rules, text, start, shown)
+  require is_masked_from(rules, text, covered, start, shown)
   require is_release_point(rules, text, point) and start + shown.size <= point
   require 0 <= index < rules.secrets.size
   require appears_at(text + more, rules.secrets[index], secret_start)
@@ -138,6 +146,7 @@ pub proof fn no_secret_is_shown(
 pub proof fn no_private_text_is_shown(
   rules: Rules,
   text: [u8],
+  covered: [u8],
   start: Int,
   shown: [u8],
   index: Int,
@@ -147,7 +156,7 @@ pub proof fn no_private_text_is_shown(
   spec pair = rules.markers[index]
   spec open_end = open_start + pair.open.size
 
-  require is_masked_from(rules, text, start, shown) and start <= at < start + shown.size
+  require is_masked_from(rules, text, covered, start, shown) and start <= at < start + shown.size
   require 0 <= index < rules.markers.size and not pair.close.contains(pair.open)
   require appears_at(text, pair.open, open_start) and open_end <= at
   require not text[open_end..at].contains(pair.close)

@@ -7,7 +7,7 @@ import ./side { Side }
 // The side's text is the masked form of the masker's stream, up to the bytes that are held.
 pub spec fn is_copy(log: Backlog, side: Side, masker: Masker) -> Bool {
   log.relayed.of(side) == masker.stream.size
-    and is_masked_from(masker.rules, masker.stream, 0, log.text(side))
+    and is_masked_from(masker.rules, masker.stream, masker.covered, 0, log.text(side))
     and is_release_point(masker.rules, masker.stream, log.text(side).size)
 }
 
@@ -15,13 +15,20 @@ pub proof fn starts_as_copy(rules: Rules, side: Side) {
   claim is_copy(Backlog(), side, Masker(rules))
 }
 
-pub fn relaying_keeps_copy(edit log: Backlog, side: Side, edit masker: Masker, chunk: [u8]) {
+pub fn relaying_keeps_copy(
+  edit log: Backlog,
+  side: Side,
+  edit masker: Masker,
+  chunk: [u8],
+  covered: [u8],
+) {
+  proved require covered.size == chunk.size
   claim if is_copy(old log, side, old masker) and not log.is_closed { is_copy(log, side, masker) }
 
   spec was_copy = is_copy(log, side, masker)
   spec before = masker.stream
   spec point = log.text(side).size
-  text = masker.feed(chunk)
+  text = masker.feed(chunk, covered)
   prove every at in 0..point {
     if was_copy {
       is_hidden(masker.rules, before + chunk, at) == is_hidden(masker.rules, before, at)

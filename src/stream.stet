@@ -97,19 +97,19 @@ fn wait_until_over(id: Int) {
 fn forward(edit connection: Connection, attachment: Attachment, peer_socket: net.ConnId) {
   // One masker, which has this session's rules, is fed each chunk that's read, once.
   claim Masker.new.calls.size <= 1
-  claim before Masker.feed(masker, _) {
+  claim before Masker.feed(masker, _, _) {
     last state.rules(session_id) returned rules
       and session_id == attachment.session_id
       and masker.rules == rules
   }
 
   // It remembers all of the earlier chunks, or it would miss a secret that's split between two.
-  claim before Masker.feed(masker, _) {
+  claim before Masker.feed(masker, _, _) {
     Masker.feed never called
-      or (last Masker.feed(fed, _) returned _ and masker.stream == fed.stream)
+      or (last Masker.feed(fed, _, _) returned _ and masker.stream == fed.stream)
   }
 
-  claim before Masker.feed(_, bytes) {
+  claim before Masker.feed(_, bytes, _) {
     Connection.read_some.calls.size == Masker.feed.calls.size + 1
       and last Connection.read_some returned chunk
       and bytes == chunk
@@ -120,7 +120,7 @@ fn forward(edit connection: Connection, attachment: Attachment, peer_socket: net
     session_id == attachment.session_id
       and side == attachment.side
       and Masker.feed.calls.size == state.add_text.calls.size + 1
-      and last Masker.feed(_, chunk) returned masked
+      and last Masker.feed(_, chunk, _) returned masked
       and text == masked
       and size == chunk.size
   }
@@ -153,7 +153,7 @@ fn forward(edit connection: Connection, attachment: Attachment, peer_socket: net
 
     // This never waits. It comes before the write so that no answer can be shown before its
     // question.
-    text = masker.feed(chunk)
+    text = masker.feed(chunk, chunk)
     state.add_text(id, attachment.side, chunk.size, text)
     peer.send(chunk)
     peer.flush()

@@ -142,20 +142,20 @@ proof fn last_opening_decides(markers: Markers, text: [u8], start: Int) {
 }
 
 // The held bytes need only the masks of secrets that end in `more`.
-proof fn still_hidden(rules: Rules, text: [u8], more: [u8], start: Int, held: [u8]) {
+proof fn still_hidden(rules: Rules, text: [u8], covered: [u8], more: [u8], start: Int, held: [u8]) {
   spec count = rules.secrets.size
 
-  require is_masked_from(rules, text, start, held) and start + held.size == text.size
+  require is_masked_from(rules, text, covered, start, held) and start + held.size == text.size
 
   claim every i in 0..count {
-    every at in 0..held.size + more.size {
-      if is_in_secret(rules.secrets[i], text, start + at) { (held + more)[at] == '*' }
+    every at in 0..held.size {
+      if is_in_secret(rules.secrets[i], text, start + at) { held[at] == '*' }
     }
   }
 
   claim every at in 0..held.size {
     if not is_in_secrets(rules.secrets, count, text + more, start + at) {
-      held[at] == if is_hidden(rules, text + more, start + at) { '*' } else { text[start + at] }
+      held[at] == if is_hidden(rules, text + more, start + at) { '*' } else { covered[start + at] }
     }
   }
 
