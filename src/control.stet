@@ -93,5 +93,7 @@ fn obey(seat: Seat, command: Command?) fails Refusal {
     :allow(number) => state.allow(id, seat.side, number)
     :remove(number) => state.change(id, session => session.remove(seat.side, number))
     :who => state.change(id, session => session.list_watchers(seat.side))
+    :hide => state.change(id, session => session.hide(seat.side))
+    :show => state.change(id, session => session.show(seat.side))
   }
 }

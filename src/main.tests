@@ -348,6 +348,120 @@ test "a closing marker ends private text even if it's nested, or holds or begins
   check_masking(declaration, sent, seen)
 }
 
+// Gives a command, and checks that both callers get just this notice.
+fn switch(name: Str, command: Str, notice: Str) {
+  expect send(name, "{command}\n") == "{notice}\n"
+  expect receive(if name == "ann" { "bob" } else { "ann" }) == "{notice}\n"
+}
+
+test "text is hidden both ways while either caller's switch is on" with scenarios {
+  with_server(() => {
+    pair()
+    start_streams()
+    expect admit("carol", 1) == "watching ann 0 bob 0\n"
+    say("ann", "a\n")
+    switch("ann", "hide", "hiding ann")
+    say("bob", "b\n")
+    expect send("bob", "show\n") == "error not_hiding: you aren't hiding\n"
+    switch("bob", "hide", "hiding ann bob")
+    expect send("ann", "hide\n") == "error already_hiding: you are already hiding\n"
+    switch("ann", "show", "hiding bob")
+    say("ann", "c\n")
+    switch("bob", "show", "showing")
+    say("ann", "d\n")
+    expect receive("carol") == "ann> a\nbob> **\\\nann> **d\n"
+  })
+}
+
+test "the switch works before ready, once both callers have joined" with scenarios {
+  with_server(() => {
+    code = token_in(send("ann", "open ann\n"))
+    expect send("ann", "hide\nshow\n")
+      == "error not_paired: the other caller hasn't joined yet\n".repeat(2)
+    expect send("bob", "join {code} bob\n") == "paired ann\n"
+    expect receive("ann") == "paired bob\n"
+    expect admit("carol", 1) == "watching ann 0 bob 0\n"
+    expect send("ann", "show\n").starts_with("error not_hiding")
+    switch("ann", "hide", "hiding ann")
+    start_streams()
+    say("ann", "ab")
+    switch("ann", "show", "showing")
+    say("ann", "c\n")
+    expect receive("carol") == "ann> **c\n"
+  })
+}
+
+test "guests come and go as usual while a caller is hiding" with scenarios {
+  with_server(() => {
+    pair()
+    start_streams()
+    _ = admit("carol", 1)
+    switch("bob", "hide", "hiding bob")
+    switch("ann", "hide", "hiding ann bob")
+    say("ann", "pw\r\n")
+    expect admit("dave", 2) == "watching ann 4 bob 0\n"
+    expect send("ann", "who\nremove 1\n") == "watchers 1 carol 2 dave\nremoved 1 carol by ann\n"
+    expect send_last("carol", "") == "ann> ****\\\nremoved\n"
+    say("bob", "pw\n")
+    expect receive("dave") == "bob> ***"
+  })
+}
+
+test "a caller who hangs up while hiding uncovers nothing" with scenarios {
+  with_server(() => {
+    start_watched("secret hunter2")
+    switch("bob", "hide", "hiding bob")
+    say("ann", "hun")
+    close("bob")
+    _ = receive("ann")
+    expect send("ann", "hide\nshow\n")
+      == "error caller_gone: nobody can watch once a caller has gone\n".repeat(2)
+    say("ann", "gry\n")
+    expect send_last("carol", "") == "ann> ***\\\nended\n"
+  })
+}
+
+test "a slow observer gets each byte as it stood when it was relayed" with scenarios {
+  with_server(() => {
+    pair()
+    start_streams()
+    _ = admit("slow", 1)
+    filler = "x".repeat(30_000)
+    for _ in 0..5 { say("ann", filler) }
+    say("ann", "seen")
+    switch("bob", "hide", "hiding bob")
+    say("ann", "pw")
+    switch("bob", "show", "showing")
+    say("ann", "ok\n")
+    switch("ann", "hide", "hiding ann")
+    expect receive("slow") == "ann> {filler.repeat(5)}seen**ok\n"
+  })
+}
+
+test "callers who switch at the same time are told the same, and a hide is in force once it's told"
+    with scenarios {
+  with_server(() => {
+    pair()
+    start_streams()
+    _ = admit("carol", 1)
+    switch("bob", "hide", "hiding bob")
+    (ann_heard, bob_heard) = simulate(
+      only: [],
+      () => tasks.all(
+        () => {
+          reply = write_bytes_until("ann", "hide\n", 1s, heard => heard.bytes().contains("ann"))
+          say("ann", "pw\n")
+          reply.bytes().utf8_lossy() + receive("ann")
+        },
+        () => send("bob", "show\n"),
+      ),
+    )
+    expect ann_heard == bob_heard
+    expect ["hiding ann bob\nhiding ann\n", "showing\nhiding ann\n"].has(ann_heard)
+    expect receive("carol") == "ann> ***"
+  })
+}
+
 test "a guest sees nothing from before the second consent, even if it was held" with scenarios {
   with_server(() => {
     pair()

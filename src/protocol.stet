@@ -15,7 +15,16 @@ pub type Name = Text
 pub type Greeting = open(Name) | join(Token, Name) | stream(Token) | watch(Token)
 
 // The later lines on a caller's control connection.
-pub type Command = declare(Declaration) | ready | invite(Name) | allow(Int) | remove(Int) | who
+pub type Command =
+  | declare(Declaration)
+  | ready
+  | invite(Name)
+  | allow(Int)
+  | remove(Int)
+  | who
+  | hide
+  | show
+
 pub type Declaration = secret(Pattern) | markers(Markers)
 
 // What the relay tells a caller. All of them go through the caller's outbox, so they stay in order.
@@ -28,6 +37,8 @@ pub type Notice =
   | ticket(Token)
   | guest(number: Int, name: Name, event: GuestEvent)
   | watchers(List<(Int, Name)>)
+  | hiding(List<Name>)
+  | showing
   | gone(Name)
   | ended
 
@@ -53,6 +64,8 @@ pub table Refusal | message: Str {
   no_such_guest   | "no guest has that number"
   not_arrived     | "that guest hasn't asked to watch yet"
   already_allowed | "you have already allowed that guest"
+  already_hiding  | "you are already hiding"
+  not_hiding      | "you aren't hiding"
   full            | "the relay is full"
 }
 
@@ -87,6 +100,8 @@ pub fn parse_command(line: [u8]) -> Command? {
     ["allow", number] => :allow(try number.to_int())
     ["remove", number] => :remove(try number.to_int())
     ["who"] => :who
+    ["hide"] => :hide
+    ["show"] => :show
     else => none
   }
 }
@@ -108,6 +123,8 @@ pub fn Notice.line(self) -> Text {
     :guest(number, name, event) => "{event.describe("{number} {name}")}\n"
     :watchers(watchers) =>
       "watchers{watchers.map(((number, name)) => " {number} {name}").join("")}\n"
+    :hiding(names) => "hiding {names.join(" ")}\n"
+    :showing => "showing\n"
     :gone(name) => "gone {name}\n"
     :ended => "ended\n"
   }

@@ -13,8 +13,8 @@ import ./token { Token }
 const max_secrets = 32
 const max_markers = 8
 
-// No notice is ever dropped. Instead, nobody is invited while a caller has this many unread, and
-// each guest can cause only a few more.
+// No notice is ever dropped. Instead, `invite` and `show` are refused while a caller has this many
+// unread. Each guest can then cause only a few more, and each caller's switch only one.
 const max_unread_notices = 256
 
 // A session is live from when both streams are attached until both have finished, or one breaks.
@@ -28,6 +28,7 @@ type Caller {
   rules: Frozen<Rules> = Frozen.of(Rules {}),  // so that a change to the session doesn't copy them
   stream: Stream = :not_ready,
   has_finished: Bool = false,  // whether all of its traffic, and then its close, was passed on
+  is_hiding: Bool = false,     // whether its own switch is on
   outbox: List<Notice> = [],
   taken: ProofOnly<List<Notice>> = proof_only([]),  // all that has left the outbox to be sent
 }
@@ -245,7 +246,7 @@ fn Session.end(edit self) {
 }
 
 // Watching needs both callers to be there, to be told of it and to be able to stop it.
-fn Session.refusal_to_show(self) -> Refusal? {
+fn Session.refusal_to_watch(self) -> Refusal? {
   match @phase {
     :pairing(_) => :not_paired
     :over => :session_over
@@ -265,14 +266,14 @@ pub fn Session.can_be_watched(self) -> Bool {
     :over => false
   }
 
-  @refusal_to_show() is none | some(:not_paired)
+  @refusal_to_watch() is none | some(:not_paired)
 }
 
 pub fn Session.invite(edit self, side: Side, name: Name, ticket: Token) fails Refusal {
-  if @refusal_to_show() is some(refusal) { fail refusal }
+  if @refusal_to_watch() is some(refusal) { fail refusal }
   for each in Side.all {
     if @name_of(each) == name { fail Refusal.name_taken }
-    if @callers.of(each).outbox.size >= max_unread_notices { fail Refusal.unread_notices }
+    if @callers.of(each).is_behind() { fail Refusal.unread_notices }
   }
 
   number = @guests.invite(name, ticket)
@@ -283,13 +284,13 @@ pub fn Session.invite(edit self, side: Side, name: Name, ticket: Token) fails Re
 // Returns the guest's number.
 pub fn Session.arrive(edit self, ticket: Token, address: Str) -> Int fails Refusal {
   number = @guests.arrive(ticket)
-  if @refusal_to_show() is some(refusal) { fail refusal }
+  if @refusal_to_watch() is some(refusal) { fail refusal }
   tell_both(edit @callers, :guest(number, @guests.name(number), :asking(address)))
   number
 }
 
 pub fn Session.allow(edit self, side: Side, number: Int, start: Cursor) fails Refusal {
-  if @refusal_to_show() is some(refusal) { fail refusal }
+  if @refusal_to_watch() is some(refusal) { fail refusal }
   by = @name_of(side)
   @guests.allow(number, side, start)
   name = @guests.name(number)
@@ -320,6 +321,32 @@ pub fn Session.list_watchers(edit self, side: Side) {
   @callers.of(side).tell(:watchers(@guests.watchers()))
 }
 
+pub fn Session.hide(edit self, side: Side) fails Refusal {
+  if @refusal_to_watch() is some(refusal) { fail refusal }
+  if @is_hiding(side) { fail Refusal.already_hiding }
+  @callers.of(side).is_hiding = true
+  tell_both(edit @callers, @switch_notice())
+}
+
+pub fn Session.show(edit self, side: Side) fails Refusal {
+  if @refusal_to_watch() is some(refusal) { fail refusal }
+  if not @is_hiding(side) { fail Refusal.not_hiding }
+  if @callers.opener.is_behind() or @callers.joiner.is_behind() { fail Refusal.unread_notices }
+  @callers.of(side).is_hiding = false
+  tell_both(edit @callers, @switch_notice())
+}
+
+pub fn Session.is_hiding(self, side: Side) -> Bool { @callers.of(side).is_hiding }
+
+fn Session.switch_notice(self) -> Notice {
+  match (@is_hiding(:opener), @is_hiding(:joiner)) {
+    (true, true) => :hiding([@name_of(:opener), @name_of(:joiner)])
+    (true, false) => :hiding([@name_of(:opener)])
+    (false, true) => :hiding([@name_of(:joiner)])
+    (false, false) => :showing
+  }
+}
+
 // Whether every connection has left, so that the session can be forgotten.
 pub fn Session.is_deserted(self) -> Bool {
   not @callers.opener.has_connection()
@@ -328,6 +355,8 @@ pub fn Session.is_deserted(self) -> Bool {
 }
 
 fn Caller.has_connection(self) -> Bool { @is_connected or @stream is :attached }
+
+fn Caller.is_behind(self) -> Bool { @outbox.size >= max_unread_notices }
 
 fn Caller.tell(edit self, notice: Notice) {
   if @is_connected { @outbox.push(notice) }

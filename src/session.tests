@@ -24,6 +24,7 @@ test "nothing more can begin once a caller has hung up" {
   session.allow(:joiner, number, start)
   session.hang_up(:joiner)
   expect session.allow(:opener, number, start) fails :session_over
+  expect session.hide(:opener) fails :session_over
   expect session.attach_stream(stream) fails :session_over
 
   // The guest keeps the session from being forgotten, until it's removed.
@@ -32,4 +33,25 @@ test "nothing more can begin once a caller has hung up" {
   session.remove(:opener, number)
   expect session.is_deserted()
   expect session.remove(:opener, number) fails :no_such_guest
+}
+
+test "a caller who isn't reading its notices stops a show, but never a hide" {
+  code = Token.new(1)
+  var session = Session.open("ann", code)
+  session.join(code, "bob")
+  (switcher, sleeper) = (each(Side.all), each(Side.all))
+  for side in Side.all { _ = session.take_notices(side) }
+  for _ in 0..128 {
+    session.hide(switcher)
+    session.show(switcher)
+    _ = session.take_notices(sleeper.other())
+  }
+
+  expect session.show(switcher) fails :not_hiding
+  for side in Side.all { session.hide(side) }
+  expect session.hide(switcher) fails :already_hiding
+  expect session.show(switcher) fails :unread_notices
+  expect session.is_hiding(switcher)
+  expect session.take_notices(sleeper).size == 258
+  expect session.show(switcher) succeeds
 }

@@ -3,6 +3,7 @@
 import shared_state { SharedState, Table, Tx, Visitor }
 import tasks
 import ./backlog { Backlog, Batch, Cursor, default_capacity }
+import ./cover { Cues }
 import ./guests { Guests, Stage }
 import ./mask { Rules }
 import ./protocol { Name, Refusal }
@@ -100,6 +101,11 @@ pub fn rules(id: Int) -> Rules {
   claim last Session.rules returned found and found == result
 
   read(id, session => session.rules())
+}
+
+// The connection has to be in the session.
+pub fn cues(id: Int) -> Cues {
+  read(id, session => Cues { is_hiding: session.is_hiding(:opener) or session.is_hiding(:joiner) })
 }
 
 // Records that a side has sent `size` more bytes, which released this masked text.

@@ -3,6 +3,7 @@
 import net
 import tasks
 import server/listener { Connection }
+import ./cover
 import ./mask { Masker }
 import ./session { Phase }
 import ./side { Side }
@@ -153,7 +154,7 @@ fn forward(edit connection: Connection, attachment: Attachment, peer_socket: net
 
     // This never waits. It comes before the write so that no answer can be shown before its
     // question.
-    text = masker.feed(chunk, chunk)
+    text = masker.feed(chunk, cover.covered(chunk, state.cues(id)))
     state.add_text(id, attachment.side, chunk.size, text)
     peer.send(chunk)
     peer.flush()

@@ -18,6 +18,8 @@ pub type Action =
   | remove(Side, Int)
   | leave(Int)
   | list_watchers(Side)
+  | hide(Side)
+  | show(Side)
   | take_notices(Side)
 
 type Outcome = done | attached(Side) | arrived(Int) | notices(List<Notice>) | refused(Refusal)
@@ -39,6 +41,8 @@ fn act(edit session: Session, action: Action) -> Outcome {
       :remove(side, number) => session.remove(side, number)
       :leave(number) => session.leave(number)
       :list_watchers(side) => session.list_watchers(side)
+      :hide(side) => session.hide(side)
+      :show(side) => session.show(side)
       :take_notices(side) => return :notices(session.take_notices(side))
     }
   } catch refusal {
