@@ -202,7 +202,11 @@ test "a declaration that's refused ends the session before it can start" with sc
   with_server(() => {
     pair()
     expect send("ann", "secret x\n".repeat(32) + "markers < >\n".repeat(8)) == "ok\n".repeat(40)
-    line = each("secret y", "markers ( )", "secert y")
+    for name in ["ann", "bob"] {
+      expect send(name, "prompt :\n".repeat(8)) == "ok\n".repeat(8)
+    }
+
+    line = each("secret y", "markers ( )", "prompt y", "prompt-hex 3a", "secert y")
     reply = send_last("ann", "{line}\nready\n")
     expect reply.starts_with(if line == "secert y" { bad_line } else { "error too_many" })
     expect reply.lines().size == 1
@@ -459,6 +463,21 @@ test "callers who switch at the same time are told the same, and a hide is in fo
     expect ann_heard == bob_heard
     expect ["hiding ann bob\nhiding ann\n", "showing\nhiding ann\n"].has(ann_heard)
     expect receive("carol") == "ann> ***"
+  })
+}
+
+test "either caller's prompt hides the rest of its line, in both directions" with scenarios {
+  with_server(() => {
+    pair()
+    expect send("ann", "prompt Enter PIN:\n") == "ok\n"
+    expect send("bob", "prompt-hex 3f20\n") == "ok\n"
+    start_streams()
+    _ = admit("carol", 1)
+    expect send("ann", "prompt x\n") == "error already_ready: you have already said ready\n"
+    name = each("ann", "bob")
+    say(name, "Enter PIN: 1234\nkey? abc\nx ok\n")
+    expect receive("carol") == "{name}> Enter PIN:*****\n{name}> key? ***\n{name}> x ok\n"
+    for caller in ["ann", "bob"] { expect receive(caller) == "" }
   })
 }
 

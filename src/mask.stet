@@ -11,7 +11,12 @@ pub const mask_byte: u8 = '*'
 // These hide what follows each `open`, up to the end of the next `close`. They don't nest.
 pub data Markers { open: Pattern, close: Pattern }
 
-pub data Rules { secrets: List<Pattern> = [], markers: List<Markers> = [] }
+// All that was declared. The prompts are for a Cover, and a Masker ignores them.
+pub data Rules {
+  secrets: List<Pattern> = [],
+  markers: List<Markers> = [],
+  prompts: List<Pattern> = [],
+}
 
 // Follows one pair of markers. `close` reads only the private text.
 type Enclosure {

@@ -25,7 +25,7 @@ pub type Command =
   | hide
   | show
 
-pub type Declaration = secret(Pattern) | markers(Markers)
+pub type Declaration = secret(Pattern) | markers(Markers) | prompt(Pattern)
 
 // What the relay tells a caller. All of them go through the caller's outbox, so they stay in order.
 pub type Notice =
@@ -84,14 +84,17 @@ pub fn parse_greeting(line: [u8]) -> Greeting? {
 }
 
 pub fn parse_command(line: [u8]) -> Command? {
-  if line.strip_prefix("secret ") is some(secret) {
-    // A stray space would make it a different secret, and leave the real one showing.
-    if secret.trim().size != secret.size { return none }
-    return :declare(:secret(try Pattern.of(secret)))
+  if line.strip_prefix("secret ") is some(text) {
+    return :declare(:secret(try parse_literal(text)))
+  }
+
+  if line.strip_prefix("prompt ") is some(text) {
+    return :declare(:prompt(try parse_literal(text)))
   }
 
   match (try line.utf8()).words().list() {
     ["secret-hex", secret] => :declare(:secret(try parse_hex(secret)))
+    ["prompt-hex", prompt] => :declare(:prompt(try parse_hex(prompt)))
     ["markers", open, close] =>
       declare_markers(try Pattern.of(open.bytes), try Pattern.of(close.bytes))
     ["markers-hex", open, close] => declare_markers(try parse_hex(open), try parse_hex(close))
@@ -104,6 +107,11 @@ pub fn parse_command(line: [u8]) -> Command? {
     ["show"] => :show
     else => none
   }
+}
+
+// A stray space would make it a different text, and leave the real one unnoticed.
+fn parse_literal(text: [u8]) -> Pattern? {
+  if text.trim().size == text.size { Pattern.of(text) } else { none }
 }
 
 fn parse_hex(word: Str) -> Pattern? { Pattern.of(try codec.from_hex(word)) }
@@ -151,4 +159,14 @@ test "a secret is the rest of its line, taken literally" {
   expect parse_command(each("secret", "secret ", "secret a ", "secret  a", "secret-hex 2")) is none
   expect parse_command("secret {"x".repeat(2048)}") is not none
   expect parse_command("secret {"x".repeat(2049)}") is none
+}
+
+test "a prompt is written as a secret is" {
+  longest = "x".repeat(2048)
+  rest = each("", " ", " a  b:", " a ", "  a", " {longest}", " {longest}x", "-hex 3A20", "-hex 2")
+  if parse_command("secret{rest}") is some(:declare(:secret(text))) {
+    expect parse_command("prompt{rest}") == :declare(:prompt(text))
+  } else {
+    expect parse_command("prompt{rest}") is none
+  }
 }

@@ -12,6 +12,7 @@ import ./token { Token }
 // These are for each caller.
 const max_secrets = 32
 const max_markers = 8
+const max_prompts = 8
 
 // No notice is ever dropped. Instead, `invite` and `show` are refused while a caller has this many
 // unread. Each guest can then cause only a few more, and each caller's switch only one.
@@ -97,6 +98,7 @@ pub spec fn includes(rules: Rules, declaration: Declaration) -> Bool {
   match declaration {
     :secret(secret) => rules.secrets.has(secret)
     :markers(markers) => rules.markers.has(markers)
+    :prompt(prompt) => rules.prompts.has(prompt)
   }
 }
 
@@ -155,6 +157,7 @@ pub fn Session.declare(edit self, side: Side, declaration: Declaration) fails Re
     == (not (old self).is_ready(side) and match declaration {
       :secret(_) => before.secrets.size < 32
       :markers(_) => before.markers.size < 8
+      :prompt(_) => before.prompts.size < 8
     })
 
   claim if fails { identical(self, old self) }
@@ -172,7 +175,8 @@ pub fn Session.declare(edit self, side: Side, declaration: Declaration) fails Re
   match declaration {
     :secret(secret) if rules.secrets.size < max_secrets => rules.secrets.push(secret)
     :markers(markers) if rules.markers.size < max_markers => rules.markers.push(markers)
-    :secret(_) | :markers(_) => fail Refusal.too_many
+    :prompt(prompt) if rules.prompts.size < max_prompts => rules.prompts.push(prompt)
+    :secret(_) | :markers(_) | :prompt(_) => fail Refusal.too_many
   }
 
   @callers.of(side).rules = Frozen.of(rules)
@@ -191,6 +195,7 @@ pub fn Session.rules(self) -> Rules {
   Rules {
     secrets: @callers.opener.rules.secrets + @callers.joiner.rules.secrets,
     markers: @callers.opener.rules.markers + @callers.joiner.rules.markers,
+    prompts: @callers.opener.rules.prompts + @callers.joiner.rules.prompts,
   }
 }
 

@@ -3,8 +3,8 @@
 import net
 import tasks
 import server/listener { Connection }
-import ./cover
-import ./mask { Masker }
+import ./cover { Cover }
+import ./mask { Masker, Rules }
 import ./session { Phase }
 import ./side { Side }
 import ./state
@@ -140,9 +140,9 @@ fn forward(edit connection: Connection, attachment: Attachment, peer_socket: net
 
   id = attachment.session_id
 
-  // This runs from the first byte even with nobody watching, since an observer may arrive in the
+  // These run from the first byte even with nobody watching, since an observer may arrive in the
   // middle of a secret.
-  var masker = Masker(state.rules(id))
+  var (masker, cover) = followers(state.rules(id))
   var peer = listener.wrap_outgoing(peer_socket, forever)
   loop {
     invariant Masker.feed.calls.size == Connection.read_some.calls.size
@@ -154,9 +154,12 @@ fn forward(edit connection: Connection, attachment: Attachment, peer_socket: net
 
     // This never waits. It comes before the write so that no answer can be shown before its
     // question.
-    text = masker.feed(chunk, cover.covered(chunk, state.cues(id)))
+    text = masker.feed(chunk, cover.feed(chunk, state.cues(id)))
     state.add_text(id, attachment.side, chunk.size, text)
     peer.send(chunk)
     peer.flush()
   }
 }
+
+// The rules are dropped once these have them, rather than kept for as long as the stream lasts.
+fn followers(rules: Rules) -> (Masker, Cover) { (Masker(rules), Cover(rules.prompts)) }

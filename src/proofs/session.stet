@@ -7,6 +7,7 @@ pub type Action =
   | join(Token, Name)
   | secret(Side, Pattern)
   | markers(Side, Markers)
+  | prompt(Side, Pattern)
   | ready(Side, Token)
   | attach_stream(Token)
   | finish_stream(Side)
@@ -30,6 +31,7 @@ fn act(edit session: Session, action: Action) -> Outcome {
       :join(code, name) => session.join(code, name)
       :secret(side, secret) => session.declare(side, :secret(secret))
       :markers(side, markers) => session.declare(side, :markers(markers))
+      :prompt(side, prompt) => session.declare(side, :prompt(prompt))
       :ready(side, token) => session.ready(side, token)
       :attach_stream(token) => return :attached(session.attach_stream(token))
       :finish_stream(side) => session.finish_stream(side)
@@ -52,11 +54,12 @@ fn act(edit session: Session, action: Action) -> Outcome {
   :done
 }
 
-// The two have declared as many secrets and markers, and are otherwise the same.
+// The two have declared as many secrets, markers and prompts, and are otherwise the same.
 spec fn Caller.is_twin_of(self, other: Caller) -> Bool {
   identical(self, Caller { ..other, rules: @rules })
     and @rules.secrets.size == other.rules.secrets.size
     and @rules.markers.size == other.rules.markers.size
+    and @rules.prompts.size == other.rules.prompts.size
 }
 
 pub spec fn Session.is_twin_of(self, other: Session) -> Bool {
@@ -71,6 +74,7 @@ fn with_text(action: Action, text: Markers) -> Action {
   match action {
     :secret(side, _) => :secret(side, text.open)
     :markers(side, _) => :markers(side, text)
+    :prompt(side, _) => :prompt(side, text.open)
     else => action
   }
 }

@@ -1,0 +1,42 @@
+fn cover_for(prompts: [Str]) -> Cover { Cover(prompts.map(prompt => copy prompt.bytes)) }
+
+// The text has to be covered in the same way, wherever it's split.
+fn expect_covered(prompts: [Str], text: Str, expected: Str) {
+  for piece_size in 1..=text.size {
+    var cover = cover_for(prompts), shown = List<u8>()
+    for piece in text.bytes.chunks(piece_size) {
+      shown.extend(cover.feed(piece, Cues { is_hiding: false }))
+    }
+
+    expect shown == expected
+  }
+}
+
+test "a prompt hides the rest of its line, but not itself or the line end" {
+  expect_covered([], "PIN: 12\nok", "PIN: 12\nok")
+  expect_covered(["PIN:"], "PIN PIN: 12\nok", "PIN PIN:***\nok")
+  expect_covered(["PIN:"], "PIN:1\rok\r\nPIN:\r\nok", "PIN:*\rok\r\nPIN:\r\nok")
+}
+
+test "one line end finishes every prompt that's open" {
+  expect_covered(["a:", "b:"], "a:1 b:2 a:3\nok", "a:*********\nok")
+}
+
+test "a prompt counts even if it's covered, or overlaps another or a line end" {
+  expect_covered(["aa"], "aaab\nab", "aa**\nab")
+  expect_covered(["a\na"], "a\na\na1\nok", "a\na\na*\nok")
+  expect_covered([":", "x\ny"], ":x\nypw\nok", ":*\ny**\nok")
+}
+
+test "a prompt that ends with a line end hides the next line" {
+  expect_covered(["PIN\n"], "PIN\n12\nok", "PIN\n**\nok")
+  expect_covered(["PIN\r"], "PIN\r\n12\r\nok", "PIN\r\n**\r\nok")
+}
+
+test "prompts and line ends are followed while a caller is hiding" {
+  var cover = cover_for(["PIN:"])
+  expect cover.feed("\r\nPI", Cues { is_hiding: true }) == "****"
+  expect cover.feed("N:1", Cues { is_hiding: false }) == "N:*"
+  expect cover.feed("2\n", Cues { is_hiding: true }) == "**"
+  expect cover.feed("ok", Cues { is_hiding: false }) == "ok"
+}
