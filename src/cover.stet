@@ -4,21 +4,30 @@
 import ./mask { mask_byte }
 import ./matcher { Matcher, Pattern }
 
-// How the session stands at the moment that a chunk is relayed.
-pub data Cues { is_hiding: Bool }
+// How the session stands at the moment that a chunk is relayed. A question is a chunk from the
+// other caller in which a prompt ended.
+pub data Cues { is_hiding: Bool, questions: Int }
+
+// A copy of a chunk, with a mask for each byte that's covered.
+pub data Covered { text: List<u8>, has_prompt: Bool }
 
 pub type Cover {
   prompts: List<Matcher>,
-  is_prompted: Bool = false,  // whether a prompt hides the rest of this line
+  is_prompted: Bool = false,  // whether a prompt from either caller hides the rest of this line
   is_after_cr: Bool = false,  // if so, an LF wouldn't end a line
+  questions: Int = 0,         // as of the last chunk
 }
 
 pub fn Cover.new(prompts: [Pattern]) -> Cover {
   Cover { prompts: prompts.map(prompt => Matcher(prompt)) }
 }
 
-// Takes the stream's next bytes, and returns a copy with a mask for each one that's covered.
-pub fn Cover.feed(edit self, chunk: [u8], cues: Cues) -> List<u8> {
+// Takes the stream's next bytes. If they have a prompt, the other direction's cues have to count it
+// before the other caller can see it.
+pub fn Cover.feed(edit self, chunk: [u8], cues: Cues) -> Covered {
+  if cues.questions != @questions { @is_prompted = true }
+  @questions = cues.questions
+
   var ends_prompt = List.filled(chunk.size, false), has_prompt = false
   for edit prompt in @prompts {
     if mark_ends(edit prompt, chunk, edit ends_prompt) { has_prompt = true }
@@ -32,7 +41,7 @@ pub fn Cover.feed(edit self, chunk: [u8], cues: Cues) -> List<u8> {
   }
 
   if chunk.last() is some(last) { @is_after_cr = last == '\r' }
-  text
+  Covered { text, has_prompt }
 }
 
 // Marks the last byte of each appearance of the prompt. Returns whether there was one.

@@ -1,12 +1,13 @@
+const showing = Cues { is_hiding: false, questions: 0 }
+const hiding = Cues { is_hiding: true, questions: 0 }
+
 fn cover_for(prompts: [Str]) -> Cover { Cover(prompts.map(prompt => copy prompt.bytes)) }
 
 // The text has to be covered in the same way, wherever it's split.
 fn expect_covered(prompts: [Str], text: Str, expected: Str) {
   for piece_size in 1..=text.size {
     var cover = cover_for(prompts), shown = List<u8>()
-    for piece in text.bytes.chunks(piece_size) {
-      shown.extend(cover.feed(piece, Cues { is_hiding: false }))
-    }
+    for piece in text.bytes.chunks(piece_size) { shown.extend(cover.feed(piece, showing).text) }
 
     expect shown == expected
   }
@@ -35,8 +36,15 @@ test "a prompt that ends with a line end hides the next line" {
 
 test "prompts and line ends are followed while a caller is hiding" {
   var cover = cover_for(["PIN:"])
-  expect cover.feed("\r\nPI", Cues { is_hiding: true }) == "****"
-  expect cover.feed("N:1", Cues { is_hiding: false }) == "N:*"
-  expect cover.feed("2\n", Cues { is_hiding: true }) == "**"
-  expect cover.feed("ok", Cues { is_hiding: false }) == "ok"
+  expect cover.feed("\r\nPI", hiding).text == "****"
+  expect cover.feed("N:1", showing).text == "N:*"
+  expect cover.feed("2\n", hiding).text == "**"
+  expect cover.feed("ok", showing).text == "ok"
+}
+
+test "an answer is hidden up to one line end, however many questions came before it" {
+  var cover = cover_for([])
+  expect cover.feed("pw\rls\r", Cues { ..showing, questions: 2 }).text == "**\rls\r"
+  expect cover.feed("\nls\r", Cues { ..showing, questions: 2 }).text == "\nls\r"
+  expect cover.feed("\npw\nls", Cues { ..showing, questions: 3 }).text == "\n**\nls"
 }

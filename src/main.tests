@@ -481,6 +481,122 @@ test "either caller's prompt hides the rest of its line, in both directions" wit
   })
 }
 
+const login = [("bob", "Password: "), ("ann", "s3cret\r"), ("bob", "\r\nok\n"), ("ann", "ls\n")]
+const after_login = "bob> \\r\nbob> ok\nann> ls\n"
+const masked_login: Text = "bob> Password:*\\\nann> ******\\r\\\n{after_login}"
+
+// Returns what Carol reads, with Ann's prompt declared.
+fn seen_with_prompt(turns: [(Str, Str)]) -> Text {
+  start_watched("prompt Password:")
+  for (name, text) in turns { say(name, text) }
+  receive("carol")
+}
+
+test "the answer to a prompt is hidden" with scenarios {
+  with_server(() => { expect seen_with_prompt(login) == masked_login })
+}
+
+test "an answer is hidden a byte at a time, and from a latecomer" with scenarios {
+  with_server(() => {
+    start_watched("prompt Password:")
+    for (name, text) in login {
+      for at in 0..text.size {
+        if text[..at] == "s3c" { expect admit("dave", 2) == "watching ann 3 bob 10\n" }
+        say(name, text[at..at + 1])
+      }
+    }
+
+    expect receive("carol") == masked_login
+    expect receive("dave") == "ann> ***\\r\\\n{after_login}"
+  })
+}
+
+test "an answer's echo is hidden too" with scenarios {
+  turns = [("ann", "Password: "), ("bob", "p"), ("ann", "p"), ("bob", "w\n"), ("ann", "w\nok\n")]
+  with_server(() => {
+    expect seen_with_prompt(turns)
+      == "ann> Password:*\\\nbob> *\\\nann> *\\\nbob> *\nann> *\nann> ok\n"
+  })
+}
+
+test "the LF of an earlier CR doesn't end an answer" with scenarios {
+  ask = ("bob", "Password:\n")
+  with_server(() => {
+    expect seen_with_prompt([ask, ("ann", "one\r"), ask, ("ann", "\ntwo\r\nls\n")])
+      == "bob> Password:\nann> ***\\r\\\nbob> Password:\nann> \nann> ***\\r\nann> ls\n"
+  })
+}
+
+test "prompts don't queue up" with scenarios {
+  with_server(() => {
+    expect seen_with_prompt([("bob", "Password:\nPassword:\n"), ("ann", "\nls\n")])
+      == "bob> Password:\nbob> Password:\nann> \nann> ls\n"
+  })
+}
+
+test "a switch doesn't change held bytes, and secrets and prompts are followed through it"
+    with scenarios {
+  with_server(() => {
+    pair()
+    expect send("bob", "secret hunter2\nprompt Password:\n") == "ok\nok\n"
+    start_streams()
+    _ = admit("carol", 1)
+    say("ann", "hun")
+    steps = [("ann", "t hu", "g\n"), ("ann", "hun", "ter2 ok\n"), ("bob", "Password:", "pw\n")]
+    for (sender, hidden, later) in steps {
+      switch("ann", "hide", "hiding ann")
+      say(sender, hidden)
+      switch("ann", "show", "showing")
+      say("ann", later)
+    }
+
+    expect receive("carol") == "ann> hun****g\nann> ******* ok\nbob> *********\\\nann> **\n"
+  })
+}
+
+test "a prompt counts while it's held back or unwatched, and leaves earlier bytes alone"
+    with scenarios {
+  with_server(() => {
+    pair()
+    expect send("ann", "prompt PIN:\nsecret PIN:0000\nsecret hunter2\n") == "ok\n".repeat(3)
+    start_streams()
+    say("bob", "PIN:")
+    _ = admit("carol", 1)
+    say("ann", "1234\nhun")
+    say("bob", "\nPIN:")
+    say("ann", "gry\nok\n")
+    expect receive("carol") == "ann> ****\nbob> \nann> hun***\nann> ok\n"
+  })
+}
+
+test "text that's typed ahead of a prompt is shown, or uses up the answer's line" with scenarios {
+  turns = [("ann", "pw"), ("bob", "Password:\n"), ("ann", "\n"), ("ann", "again\n")]
+  with_server(() => {
+    expect seen_with_prompt(turns) == "ann> pw\\\nbob> Password:\nann> \nann> again\n"
+  })
+}
+
+test "an answer is hidden however quickly it follows, while the prompt's packet is still being sent"
+    with scenarios {
+  with_server(() => {
+    fake_net.Network.set_faults(fake_net.Faults { ..fake_net.no_faults, buffer_bytes: 256 })
+    start_watched("prompt Password:")
+    banner = "Password:\n{"x".repeat(each(0, 2000))}\n"
+    _ = simulate(
+      only: [],
+      () => tasks.all(
+        () => send("bob-stream", banner),
+        () => {
+          _ = write_bytes_until("ann-stream", "", 1s, heard => heard.bytes().contains("Password:"))
+          send("ann-stream", "s3cret\nls\n")
+        },
+      ),
+    )
+    expect receive("carol").lines().filter(line => line.starts_with("ann"))
+      == ["ann> ******", "ann> ls"]
+  })
+}
+
 test "a guest sees nothing from before the second consent, even if it was held" with scenarios {
   with_server(() => {
     pair()

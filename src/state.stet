@@ -8,22 +8,24 @@ import ./guests { Guests, Stage }
 import ./mask { Rules }
 import ./protocol { Name, Refusal }
 import ./session { Session }
-import ./side { Side }
+import ./side { Both, Side }
 import ./token { Token }
 
 pub locked port Shared = SharedState<State>
 
-// A change copies each row that it edits. A session's backlog has a row of its own, so that
-// relaying bytes never touches the list of guests.
+// A change copies each row that it edits. A session's backlog and questions have rows of their own,
+// so that relaying bytes never touches the list of guests.
 pub type State {
   sessions: Table<Int, Session> = Table(),
   backlogs: Table<Int, Backlog> = Table(),
+  questions: Table<Int, Both<Int>> = Table(),  // how many each side has been asked
   last_id: Int = 0,
 }
 
 fn State.visit_tables(edit self, edit visitor: Visitor) {
   @sessions.visit(edit visitor)
   @backlogs.visit_with_rows(edit visitor, Backlog.visit_tables)
+  @questions.visit(edit visitor)
 }
 
 pub fn new() -> SharedState<State> { shared_state.new(State {}, State.visit_tables) }
@@ -49,6 +51,7 @@ pub fn open_session(name: Name) -> Int {
     state.last_id += 1
     state.sessions.put(state.last_id, Session.open(name, Token.new(state.last_id)))
     state.backlogs.put(state.last_id, Backlog())
+    state.questions.put(state.last_id, Both { opener: 0, joiner: 0 })
     state.last_id
   })
 }
@@ -84,6 +87,7 @@ fn State.change_session<R, E>(
   if @sessions.at(id).is_deserted() {
     @sessions.remove(id)
     @backlogs.remove(id)
+    @questions.remove(id)
   }
 
   tx.wake_all(session_changed(id))
@@ -104,9 +108,24 @@ pub fn rules(id: Int) -> Rules {
 }
 
 // The connection has to be in the session.
-pub fn cues(id: Int) -> Cues {
-  read(id, session => Cues { is_hiding: session.is_hiding(:opener) or session.is_hiding(:joiner) })
+pub fn cues(id: Int, side: Side) -> Cues {
+  shared_state.read(Shared, state => state.cues(id, side))
 }
+
+fn State.cues(self, id: Int, side: Side) -> Cues {
+  session = @sessions.at(id)
+  Cues {
+    is_hiding: session.is_hiding(:opener) or session.is_hiding(:joiner),
+    questions: @questions.at(id).of(side),
+  }
+}
+
+// Records that the other caller has sent a prompt, so what this side sends next is its answer.
+pub fn ask(id: Int, side: Side) {
+  shared_state.change(Shared, (state, _) => state.ask(id, side))
+}
+
+fn State.ask(edit self, id: Int, side: Side) { @questions.at_to_edit(id).of(side) += 1 }
 
 // Records that a side has sent `size` more bytes, which released this masked text.
 pub fn add_text(id: Int, side: Side, size: Size, text: [u8]) {

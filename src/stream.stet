@@ -153,8 +153,10 @@ fn forward(edit connection: Connection, attachment: Attachment, peer_socket: net
     chunk = connection.read_some(max_chunk_size) catch :closed { return }
 
     // This never waits. It comes before the write so that no answer can be shown before its
-    // question.
-    text = masker.feed(chunk, cover.feed(chunk, state.cues(id)))
+    // question, or be relayed before its prompt has been counted.
+    covered = cover.feed(chunk, state.cues(id, attachment.side))
+    if covered.has_prompt { state.ask(id, attachment.side.other()) }
+    text = masker.feed(chunk, covered.text)
     state.add_text(id, attachment.side, chunk.size, text)
     peer.send(chunk)
     peer.flush()

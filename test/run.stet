@@ -110,6 +110,20 @@ fn half_close(ports: Ports) {
   if end_reason(edit call.ann_stream) is not :closed { panic("the last close wasn't clean") }
 }
 
+// The prompt's own line ends with its stream, but the answer goes on.
+fn answer_after_half_close(ports: Ports) {
+  var call = start_call(ports, ["prompt PIN:"])
+  var observer = call.admit(ports, 1)
+  call.bob_stream.socket.add("PIN: ".bytes)
+  Net.shutdown(call.bob_stream.socket)
+  _ = call.ann_stream.connection.read_exact(5)
+  if end_reason(edit call.ann_stream) is not :closed { panic("a close wasn't passed on") }
+  call.ann_stream.say("1234\nok")
+  for line in ["bob> PIN:*\\", "ann> ****", "ann> ok"] {
+    if observer.line() != line { panic("wrong text") }
+  }
+}
+
 fn reset(ports: Ports, is_half_closed: Bool) {
   var call = start_call(ports, [])
   if is_half_closed {
@@ -128,6 +142,7 @@ fn main() {
     largest_session(ports)
     overlapping_markers(ports)
     half_close(ports)
+    answer_after_half_close(ports)
     for is_half_closed in [false, true] { reset(ports, is_half_closed) }
   })
 }
