@@ -48,3 +48,43 @@ test "an answer is hidden up to one line end, however many questions came before
   expect cover.feed("\nls\r", Cues { ..showing, questions: 2 }).text == "\nls\r"
   expect cover.feed("\npw\nls", Cues { ..showing, questions: 3 }).text == "\n**\nls"
 }
+
+// A slow, plain version for one direction, in which the other caller's prompt comes at `asked_at`.
+fn plain_covered(prompt: [u8], asked_at: Int, text: [u8]) -> List<u8> {
+  var shown = copy text
+  for start in 0..text.size {
+    if start != asked_at and not text[..start].ends_with(prompt) { continue }
+    for at in start..text.size {
+      if text[at] == '\r' or (text[at] == '\n' and not text[..at].ends_with("\r")) { break }
+      if text[at] != '\n' { shown[at] = '*' }
+    }
+  }
+
+  shown
+}
+
+// Every text of that size that has only a, b, CR and LF.
+fn spellings(size: Int) -> List<List<u8>> {
+  List.filled_by(
+    1 << (2 * size),
+    bits => List.filled_by(size, at => "ab\r\n"[(bits >> (2 * at)) & 3]),
+  )
+}
+
+test "a short prompt and a question cover what the plain version says, wherever they fall" {
+  prompt = each(spellings(1) + spellings(2))
+  for text in spellings(5) {
+    for asked_at in 0..=5 {
+      for piece_size in [1, 2, 5] {
+        var cover = Cover([prompt]), shown = List<u8>()
+        for questions, part in [text[..asked_at], text[asked_at..]] {
+          for piece in part.chunks(piece_size) {
+            shown.extend(cover.feed(piece, Cues { ..showing, questions }).text)
+          }
+        }
+
+        expect shown == plain_covered(prompt, asked_at, text)
+      }
+    }
+  }
+}
