@@ -582,19 +582,12 @@ test "an answer is hidden however quickly it follows, while the prompt's packet 
   with_server(() => {
     fake_net.Network.set_faults(fake_net.Faults { ..fake_net.no_faults, buffer_bytes: 256 })
     start_watched("prompt Password:")
-    banner = "Password:\n{"x".repeat(each(0, 2000))}\n"
-    _ = simulate(
-      only: [],
-      () => tasks.all(
-        () => send("bob-stream", banner),
-        () => {
-          _ = write_bytes_until("ann-stream", "", 1s, heard => heard.bytes().contains("Password:"))
-          send("ann-stream", "s3cret\nls\n")
-        },
-      ),
-    )
-    expect receive("carol").lines().filter(line => line.starts_with("ann"))
-      == ["ann> ******", "ann> ls"]
+
+    // Ann's socket has room for the prompt, but not for all that comes with it.
+    filler = "{"x".repeat(200)}\n"
+    for packet in [filler, "Password:\n{filler}"] { _ = send("bob-stream", packet) }
+    _ = simulate(only: [], () => send("ann-stream", "s3cret\nls\n"))
+    expect receive("carol") == "bob> {filler}bob> Password:\nbob> {filler}ann> ******\nann> ls\n"
   })
 }
 
