@@ -62,10 +62,13 @@ pub fn Call.admit(edit self, ports: Ports, number: Int) -> Client {
 pub const secrets: List<Text> = List.filled_by(32, i => "S{i.zero_pad(2047)}")
 pub const open_marker: Text = "<".repeat(2048)
 pub const close_marker: Text = ">".repeat(2048)
+pub const prompts: List<Text> = List.filled_by(8, i => "P{i.zero_pad(2047)}")
 
 pub fn most_declarations() -> List<Text> {
   markers = "markers-hex {codec.hex(open_marker)} {codec.hex(close_marker)}"
-  secrets.map(secret => "secret {secret}") + List.filled(8, markers)
+  secrets.map(secret => "secret {secret}")
+    + List.filled(8, markers)
+    + prompts.map(prompt => "prompt-hex {codec.hex(prompt)}")
 }
 
 pub fn with_relay<E>(variables: [exec.EnvVar], check: fn(Ports) fails E) {

@@ -2,7 +2,7 @@
 // sizes.
 import tasks
 import server/listener
-import ./clients { Client, Ports, close_marker, open_marker, secrets, start_call }
+import ./clients { Call, Client, Ports, close_marker, open_marker, prompts, secrets, start_call }
 
 // Reads a whole transcript of `count` repeats of a block from ann, and returns how much was
 // skipped.
@@ -37,8 +37,8 @@ fn largest_session(ports: Ports) {
   for number in 17..=32 { stalled.push(call.admit(ports, number)) }
 
   filler = "some ordinary output\n".repeat(3000)
-  block = "{filler}{secrets[31]} {open_marker}pin{close_marker}\n"
-  masked_block = "{filler}{"*".repeat(2048)} {open_marker}{"*".repeat(2051)}\n"
+  block = "{filler}{secrets[31]} {open_marker}pin{close_marker}\n{prompts[7]}pin\n"
+  masked_block = "{filler}{"*".repeat(2048)} {open_marker}{"*".repeat(2051)}\n{prompts[7]}***\n"
   count = 1000
   (sender, receiver) = (call.ann_stream.socket.id(), call.bob_stream.socket.id())
   _ = tasks.all(
@@ -69,9 +69,20 @@ fn largest_session(ports: Ports) {
 fn overlapping_markers(ports: Ports) {
   (open, close) = ("a".repeat(2048), "a".repeat(2047))
   var call = start_call(ports, List.filled(8, "markers {open} {close}"))
-  var observer = call.admit(ports, 1)
   private = "{"a".repeat(500_000)} pin {close}"
-  text = "{open}{private} ok"
+  check_long_line(ports, edit call, "{open}{private} ok", "{open}{"*".repeat(private.size)} ok")
+}
+
+// The most and longest prompts, each ending at nearly every byte.
+fn overlapping_prompts(ports: Ports) {
+  prompt = "a".repeat(2048)
+  var call = start_call(ports, List.filled(8, "prompt {prompt}"))
+  rest = "{"a".repeat(500_000)} pin"
+  check_long_line(ports, edit call, "{prompt}{rest}", "{prompt}{"*".repeat(rest.size)}")
+}
+
+fn check_long_line(ports: Ports, edit call: Call, text: Str, masked: Str) {
+  var observer = call.admit(ports, 1)
   sender = call.ann_stream.socket.id()
   _ = tasks.all(
     () => {
@@ -85,8 +96,7 @@ fn overlapping_markers(ports: Ports) {
     },
   )
 
-  masked = "{open}{"*".repeat(private.size)} ok\n"
-  if check_transcript(edit observer, masked, 1) != 0 { panic("some text was skipped") }
+  if check_transcript(edit observer, "{masked}\n", 1) != 0 { panic("some text was skipped") }
 }
 
 fn end_reason(edit client: Client) -> listener.EndReason {
@@ -141,6 +151,7 @@ fn main() {
   clients.with_relay([], ports => {
     largest_session(ports)
     overlapping_markers(ports)
+    overlapping_prompts(ports)
     half_close(ports)
     answer_after_half_close(ports)
     for is_half_closed in [false, true] { reset(ports, is_half_closed) }
