@@ -28,10 +28,9 @@ pub fn Cover.feed(edit self, chunk: [u8], cues: Cues) -> Covered {
   if cues.questions != @questions { @is_prompted = true }
   @questions = cues.questions
 
-  var ends_prompt = List.filled(chunk.size, false), has_prompt = false
-  for edit prompt in @prompts {
-    if mark_ends(edit prompt, chunk, edit ends_prompt) { has_prompt = true }
-  }
+  var ends_prompt = List<Bool>()
+  for edit prompt in @prompts { mark_ends(edit prompt, chunk, edit ends_prompt) }
+  has_prompt = not ends_prompt.is_empty()
 
   var text = if cues.is_hiding { List.filled(chunk.size, mask_byte) } else { copy chunk }
 
@@ -44,15 +43,14 @@ pub fn Cover.feed(edit self, chunk: [u8], cues: Cues) -> Covered {
   Covered { text, has_prompt }
 }
 
-// Marks the last byte of each appearance of the prompt. Returns whether there was one.
-fn mark_ends(edit prompt: Matcher, chunk: [u8], edit ends_prompt: [Bool]) -> Bool {
+// Marks the last byte of each appearance of the prompt. The list only reaches to its last mark.
+fn mark_ends(edit prompt: Matcher, chunk: [u8], edit ends_prompt: List<Bool>) {
   var at: Size = 0
   while prompt.read_to_match(chunk[at..]) is some(size) {
     at += size
+    ends_prompt.grow_to(at, false)
     ends_prompt[at - 1] = true
   }
-
-  at > 0
 }
 
 // Masks from each prompt to the next line end. Returns whether one is still open after the chunk.
@@ -72,7 +70,7 @@ fn mask_lines(
     }
 
     is_after_cr = byte == '\r'
-    if ends_prompt[at] { is_prompted = true }
+    if at < ends_prompt.size and ends_prompt[at] { is_prompted = true }
   }
 
   is_prompted

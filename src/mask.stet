@@ -61,7 +61,7 @@ pub fn Masker.new(rules: Rules) -> Masker {
 // Takes the stream's next bytes, and returns the masked text that no later byte can change.
 // `covered` is the copy of those bytes to mask, so what's covered in it stays so, however long it's
 // held.
-pub fn Masker.feed(edit self, chunk: [u8], covered: [u8]) -> List<u8> {
+pub fn Masker.feed(edit self, chunk: [u8], take covered: List<u8>) -> List<u8> {
   proved require covered.size == chunk.size
   claim @rules == old @rules and @stream == old @stream + chunk
   claim @covered == old @covered + covered
@@ -71,7 +71,8 @@ pub fn Masker.feed(edit self, chunk: [u8], covered: [u8]) -> List<u8> {
   claim @released_size() == (old self).released_size() + result.size
   claim is_release_point(@rules, @stream, @released_size())
 
-  var text = @held + covered, held_size: Size = 0
+  spec all_covered = @covered + covered
+  var text = if @held.is_empty() { covered } else { @held + covered }, held_size: Size = 0
   spec rules = @rules
   spec before = @stream
   spec whole = @stream + chunk
@@ -106,12 +107,12 @@ pub fn Masker.feed(edit self, chunk: [u8], covered: [u8]) -> List<u8> {
   }
 
   // All of the text is masked now.
-  prove is_masked_from(rules, whole, @covered + covered, base, text)
+  prove is_masked_from(rules, whole, all_covered, base, text)
 
   // Only the longest unfinished secret has to be held.
   proof longest_match_is_held(@secrets, rules, whole, held_size)
   @stream = proof_only(whole)
-  @covered = proof_only(@covered + covered)
+  @covered = proof_only(all_covered)
   @held = text.split_off(text.size - held_size)
   text
 }

@@ -12,7 +12,7 @@ fn markers(pairs: [(Str, Str)]) -> Rules {
 // What each piece releases.
 fn released(rules: Rules, pieces: [Str]) -> List<Text> {
   var masker = Masker(rules), texts = List<Text>()
-  for piece in pieces { texts.push(masker.feed(piece, piece).utf8_lossy()) }
+  for piece in pieces { texts.push(masker.feed(piece, piece.bytes).utf8_lossy()) }
   texts
 }
 
