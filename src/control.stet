@@ -85,6 +85,12 @@ fn obey(seat: Seat, command: Command?) fails Refusal {
     last Session.remove(_, _, removed) returned _ and removed == number
   }
 
+  // A caller's switch goes off only for its own `show`, and a `hide` that isn't refused turns it
+  // on.
+  claim before Session.show(_, side) { side == seat.side and command == :show }
+  claim before Session.hide(_, side) { side == seat.side and command == :hide }
+  claim if succeeds and command == :hide { last Session.hide returned _ }
+
   id = seat.session_id
   match command else fail Refusal.bad_line {
     :declare(declaration) => state.change(id, session => session.declare(seat.side, declaration))

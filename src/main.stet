@@ -21,12 +21,14 @@ import ./talk { Audience }
 // Each of these has one way in, whose claims say what it may do.
 claim never uses Guests.allow except [state.allow]
 claim never uses state.allow except [control.obey]
+claim never uses Session.show except [control.obey]
 claim never uses Session.take_notices except [control.take_notices]
 claim never uses control.take_notices except [control.serve]
 claim never uses Backlog.add except [state.add_text, Backlog.finish]
 claim never uses state.add_text except [stream.forward]
 claim never uses Session.rules except [state.rules]
 claim never uses state.rules except [stream.forward]
+claim never uses state.ask except [stream.cover_chunk]
 claim never uses Backlog.read except [state.State.news]
 
 data Options is cli.Cli {

@@ -1,6 +1,8 @@
-// Proves that a masker and a backlog together show no secret. Nothing calls this code. The claims
-// on `stream.forward` say that it makes the calls that `relaying_keeps_copy` does.
+// Proves that a cover, a masker and a backlog together show no secret and nothing that's covered.
+// Nothing calls this code. The claims on `stream.forward` say that it makes the calls that
+// `covering_reaches_masker` and `relaying_keeps_copy` do.
 import ./backlog { Backlog, Span }
+import ./cover { Cover, Cues, covering_is_final }
 import ./mask { Masker, Rules, is_hidden, is_masked_from, is_release_point }
 import ./side { Side }
 
@@ -11,8 +13,31 @@ pub spec fn is_copy(log: Backlog, side: Side, masker: Masker) -> Bool {
     and is_release_point(masker.rules, masker.stream, log.text(side).size)
 }
 
+// The masker's copy has a mask for each byte that a prompt or a switch hides, and for no other.
+pub spec fn has_cover(masker: Masker, cover: Cover) -> Bool {
+  masker.stream == cover.history.text
+    and masker.covered.size == masker.stream.size
+    and every at in 0..masker.stream.size {
+      masker.covered[at] == if cover.history.is_covered(at) { '*' } else { masker.stream[at] }
+    }
+}
+
 pub proof fn starts_as_copy(rules: Rules, side: Side) {
+  claim has_cover(Masker(rules), Cover(rules.prompts))
   claim is_copy(Backlog(), side, Masker(rules))
+}
+
+pub fn covering_reaches_masker(edit cover: Cover, edit masker: Masker, chunk: [u8], cues: Cues) {
+  claim if has_cover(old masker, old cover) { has_cover(masker, cover) }
+
+  spec before = cover.history
+  prove every at in 0..before.text.size {
+    before.followed_by(chunk, cues).is_covered(at) == before.is_covered(at)
+  } by {
+    covering_is_final(before, chunk, cues, at)
+  }
+
+  _ = masker.feed(chunk, cover.feed(chunk, cues).text)
 }
 
 pub fn relaying_keeps_copy(
@@ -65,5 +90,21 @@ pub proof fn nothing_hidden_is_read(
   point = log.text(span.side).size
   if 0 <= span.offset + at < point {
     mask.released_text_is_final(masker.rules, masker.stream, more, point, span.offset + at)
+  }
+}
+
+// The same goes for each byte that a prompt or a switch hides, however late it's released or read.
+pub proof fn nothing_covered_is_read(
+  log: Backlog,
+  later: Backlog,
+  masker: Masker,
+  cover: Cover,
+  span: Span,
+  at: Int,
+) {
+  require is_copy(log, span.side, masker) and is_padded(log, later, span.side)
+  require has_cover(masker, cover) and later.is_true_span(span)
+  claim if span.content is :shown(text) and 0 <= at < text.size {
+    if cover.history.is_covered(span.offset + at) { text[at] == '*' }
   }
 }

@@ -90,6 +90,11 @@ pub type Session {
     }
   }
 
+  // A switch moves only for its two commands, whoever comes or goes.
+  claim every method except [hide, show] {
+    every side: Side { @is_hiding(side) == (old self).is_hiding(side) }
+  }
+
   claim if @phase is :live { @is_ready(:opener) and @is_ready(:joiner) }
 
 pub spec fn Session.declared_by(self, side: Side) -> Rules { @callers.of(side).rules }
@@ -327,6 +332,9 @@ pub fn Session.list_watchers(edit self, side: Side) {
 }
 
 pub fn Session.hide(edit self, side: Side) fails Refusal {
+  claim succeeds == ((old self).has_both_callers() and not (old self).is_hiding(side))
+  claim if succeeds { @has_switched(old self, side, true) } else { identical(self, old self) }
+
   if @refusal_to_watch() is some(refusal) { fail refusal }
   if @is_hiding(side) { fail Refusal.already_hiding }
   @callers.of(side).is_hiding = true
@@ -334,11 +342,37 @@ pub fn Session.hide(edit self, side: Side) fails Refusal {
 }
 
 pub fn Session.show(edit self, side: Side) fails Refusal {
+  claim succeeds
+    == ((old self).has_both_callers()
+      and (old self).is_hiding(side)
+      and every each: Side { (old @callers).of(each).outbox.size < 256 })
+  claim if succeeds { @has_switched(old self, side, false) } else { identical(self, old self) }
+
   if @refusal_to_watch() is some(refusal) { fail refusal }
   if not @is_hiding(side) { fail Refusal.not_hiding }
   if @callers.opener.is_behind() or @callers.joiner.is_behind() { fail Refusal.unread_notices }
   @callers.of(side).is_hiding = false
   tell_both(edit @callers, @switch_notice())
+}
+
+spec fn Session.has_both_callers(self) -> Bool {
+  @phase is :preparing | :live and @is_connected(:opener) and @is_connected(:joiner)
+}
+
+// Only this caller's switch has moved, and both callers have had one notice of how things stand.
+spec fn Session.has_switched(self, before: Session, side: Side, is_on: Bool) -> Bool {
+  hiders = (if @is_hiding(:opener) { [@callers.opener.name] } else { [] })
+    + if @is_hiding(:joiner) { [@callers.joiner.name] } else { [] }
+  @is_hiding(side) == is_on
+    and @is_hiding(side.other()) == before.is_hiding(side.other())
+    and every each: Side {
+      @told(each).size == before.told(each).size + 1 and match @told(each).last() {
+        some(:hiding(names)) => names.size == hiders.size > 0
+          and every i, name in names { hiders[i] == name }
+        some(:showing) => hiders.size == 0
+        else => false
+      }
+    }
 }
 
 pub fn Session.is_hiding(self, side: Side) -> Bool { @callers.of(side).is_hiding }

@@ -109,10 +109,18 @@ pub fn rules(id: Int) -> Rules {
 
 // The connection has to be in the session.
 pub fn cues(id: Int, side: Side) -> Cues {
+  claim last State.cues(_, session_id, asked) returned found
+    and (session_id, asked) == (id, side)
+    and found == result
+
   shared_state.read(Shared, state => state.cues(id, side))
 }
 
 fn State.cues(self, id: Int, side: Side) -> Cues {
+  claim @sessions.get(id) is some(found)
+    and result.is_hiding == any each: Side { found.is_hiding(each) }
+  claim @questions.get(id) is some(counts) and result.questions == counts.of(side)
+
   session = @sessions.at(id)
   Cues {
     is_hiding: session.is_hiding(:opener) or session.is_hiding(:joiner),
@@ -122,10 +130,19 @@ fn State.cues(self, id: Int, side: Side) -> Cues {
 
 // Records that the other caller has sent a prompt, so what this side sends next is its answer.
 pub fn ask(id: Int, side: Side) {
+  claim last State.ask(_, session_id, asked) returned _ and (session_id, asked) == (id, side)
+
   shared_state.change(Shared, (state, _) => state.ask(id, side))
 }
 
-fn State.ask(edit self, id: Int, side: Side) { @questions.at_to_edit(id).of(side) += 1 }
+fn State.ask(edit self, id: Int, side: Side) {
+  claim (old @questions).get(id) is some(before)
+    and @questions.get(id) is some(counts)
+    and counts.of(side) == before.of(side) + 1
+    and counts.of(side.other()) == before.of(side.other())
+
+  @questions.at_to_edit(id).of(side) += 1
+}
 
 // Records that a side has sent `size` more bytes, which released this masked text.
 pub fn add_text(id: Int, side: Side, size: Size, text: [u8]) {

@@ -116,7 +116,30 @@ fn forward(edit connection: Connection, attachment: Attachment, peer_socket: net
       and bytes == chunk
   }
 
-  // What it returns goes to this side of this session's backlog, once, and nothing else does.
+  // So is one cover, which has this session's prompts. The masker's masks go on its copy.
+  claim before cover_chunk(cover, session_id, side, bytes) {
+    session_id == attachment.session_id
+      and side == attachment.side
+      and last state.rules returned rules
+      and cover.history.prompts == rules.prompts
+      and Connection.read_some.calls.size == cover_chunk.calls.size + 1
+      and last Connection.read_some returned chunk
+      and bytes == chunk
+  }
+
+  claim before cover_chunk(cover, _, _, _) {
+    cover_chunk never called
+      or (last cover_chunk(fed, _, _, _) returned _ and cover.history == fed.history)
+  }
+
+  claim before Masker.feed(_, _, covered) {
+    cover_chunk.calls.size == Masker.feed.calls.size + 1
+      and last cover_chunk returned text
+      and covered == text
+  }
+
+  // What the masker returns goes to this side of this session's backlog, once, and nothing else
+  // does.
   claim before state.add_text(session_id, side, size, text) {
     session_id == attachment.session_id
       and side == attachment.side
@@ -145,6 +168,7 @@ fn forward(edit connection: Connection, attachment: Attachment, peer_socket: net
   var (masker, cover) = followers(state.rules(id))
   var peer = listener.wrap_outgoing(peer_socket, forever)
   loop {
+    invariant cover_chunk.calls.size == Connection.read_some.calls.size
     invariant Masker.feed.calls.size == Connection.read_some.calls.size
     invariant state.add_text.calls.size == Connection.read_some.calls.size
     invariant Connection.send.calls.size == Connection.read_some.calls.size
@@ -154,14 +178,39 @@ fn forward(edit connection: Connection, attachment: Attachment, peer_socket: net
 
     // This never waits. It comes before the write so that no answer can be shown before its
     // question, or be relayed before its prompt has been counted.
-    covered = cover.feed(chunk, state.cues(id, attachment.side))
-    if covered.has_prompt { state.ask(id, attachment.side.other()) }
-    text = masker.feed(chunk, covered.text)
+    text = masker.feed(chunk, cover_chunk(edit cover, id, attachment.side, chunk))
     state.add_text(id, attachment.side, chunk.size, text)
     peer.send(chunk)
     peer.flush()
   }
 }
 
+// Covers a chunk that has just been read, and has yet to be sent on.
+fn cover_chunk(edit cover: Cover, id: Int, side: Side, chunk: [u8]) -> List<u8> {
+  claim cover.history.prompts == (old cover).history.prompts
+
+  // It goes by how the session stands now.
+  claim Cover.feed.calls.size == 1 and last Cover.feed returned fed and result == fed.text
+  claim before Cover.feed(_, bytes, cues) {
+    bytes == chunk
+      and last state.cues(session_id, asked) returned found
+      and (session_id, asked) == (id, side)
+      and cues == found
+  }
+
+  // The other caller is asked exactly when a prompt has ended in the chunk.
+  claim last Cover.feed returned fed and state.ask.calls.size == if fed.has_prompt { 1 } else { 0 }
+  claim before state.ask(session_id, asked) { session_id == id and asked != side }
+
+  covered = cover.feed(chunk, state.cues(id, side))
+  if covered.has_prompt { state.ask(id, side.other()) }
+  covered.text
+}
+
 // The rules are dropped once these have them, rather than kept for as long as the stream lasts.
-fn followers(rules: Rules) -> (Masker, Cover) { (Masker(rules), Cover(rules.prompts)) }
+fn followers(rules: Rules) -> (Masker, Cover) {
+  claim result.0.rules == rules and result.0.stream == []
+  claim result.1.history.prompts == rules.prompts and result.1.history.text == []
+
+  (Masker(rules), Cover(rules.prompts))
+}
