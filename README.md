@@ -1,6 +1,6 @@
 # Announced Session Observers
 
-A TCP relay that pairs two callers and lets invited colleagues watch. The callers' bytes pass unchanged. Observers whom both callers allow get a merged, labeled copy, with secrets masked.
+A TCP relay that pairs two callers and lets invited colleagues watch. The callers' bytes pass unchanged. Observers whom both callers allow get a merged, labeled copy, with secrets and the answers to prompts masked.
 
     stet build
     tmp/main --callers 127.0.0.1:7000 --observers 127.0.0.1:7001
@@ -10,6 +10,8 @@ The two port numbers have to differ, unless the hosts are two distinct IP addres
 ## Before you trust it
 
 - **Nested markers end at the first closing one.** With `markers [[ ]]`, the text `[[a [[b]] c]]` shows ` c]]`.
+- **Text that's typed ahead of a prompt can be shown, or can use up the answer's line.** A prompt hides only what's relayed after it, and only up to the next line end. Wait until you see it before you type.
+- **A `show` can overtake traffic.** It travels on another connection, so text that's still on its way is then shown. Say it only once the other side has answered.
 - **A caller who can see an observer's screen can guess a secret a byte at a time.** The observer's text pauses wherever a secret might begin, which gives away each right guess.
 - **A new observer sees text that was still queued.** Consent covers all that's relayed after it, whenever it was sent. That includes what you sent before the start, or while the other caller wasn't reading.
 - **One client can fill a port or slow other sessions.** Quiet connections stay open, and one thread masks for every session.
@@ -51,22 +53,52 @@ A line ends with LF or CR LF. A name is 1 to 32 of `a-z 0-9 - _ .`.
 |-|-|
 | `secret TEXT` | Mask the rest of this line, taken literally, wherever it appears. It can't begin or end with whitespace |
 | `markers OPEN CLOSE` | Mask what follows each `OPEN`, up to the end of the next `CLOSE` from the same sender (see [Markers](#markers)) |
-| `secret-hex HEX`, `markers-hex HEX HEX` | The same for any bytes. `markers-hex 50494e3a 0a` masks from `PIN:` to the end of the line |
+| `prompt TEXT` | Mask the answer to this text, and the rest of its own line (see [Prompts](#prompts)). It's written as a secret is |
+| `secret-hex HEX`, `markers-hex HEX HEX`, `prompt-hex HEX` | The same for any bytes. `markers-hex 50494e3a 0a` masks from `PIN:` to the end of the line |
 | `ready` | Finish declaring, and get the first line for your stream. A later declaration is refused |
 | `invite NAME` | Get the first line for a guest. Both callers have to have joined |
 | `allow N` | Consent to guest N, once it has connected |
 | `remove N` | Withdraw an invitation, refuse a guest or stop an observer. Either caller can, alone |
 | `who` | Get `watchers`, followed by each one's number and name |
+| `hide`, `show` | Turn your switch on or off. Everything is masked while either caller's is on (see [The switch](#the-switch)) |
 
-Both callers' declarations apply to both directions. Each caller may declare 32 secrets and 8 pairs of markers, each text being 1 to 2,048 bytes. A session has up to 32 guests at a time. A refusal is `error CODE: message`.
+Both callers' declarations apply to both directions. Each caller may declare 32 secrets, 8 pairs of markers and 8 prompts, each text being 1 to 2,048 bytes. A session has up to 32 guests at a time. A refusal is `error CODE: message`.
 
 Both callers are sent `paired NAME`, `started`, `gone NAME` (the other's control connection has closed) and `ended`. For each guest they get `invited N NAME by CALLER`, `asking N NAME from ADDRESS`, `allowed N NAME by CALLER`, `watching N NAME`, and `removed N NAME by CALLER` or `left N NAME`.
 
 ## Markers
 
-Every appearance of `OPEN` in a sender's text counts, even one that's inside private text or overlaps another marker. Each hides what follows it, up to the end of the first `CLOSE` from that sender that lies wholly after it, or to the end of the stream if there's none. A byte is masked if any appearance hides it. So an opening marker is shown, unless something else hides it, and the one that closes it is masked. Markers don't span directions, so one caller's prompt doesn't hide the other's answer. Declare that answer as a secret.
+Every appearance of `OPEN` in a sender's text counts, even one that's inside private text or overlaps another marker. Each hides what follows it, up to the end of the first `CLOSE` from that sender that lies wholly after it, or to the end of the stream if there's none. A byte is masked if any appearance hides it. So an opening marker is shown, unless something else hides it, and the one that closes it is masked. Markers don't span directions. To hide one caller's answer to the other, declare a prompt.
 
 There's one exception. A pair whose `CLOSE` contains its `OPEN`, such as `"` and `"`, or `KEY` and `ENDKEY`, could never close under that rule. Its markers take turns: an `OPEN` that ends in the pair's private text, which includes the `CLOSE`, doesn't count. **With such a pair, a stray marker can leave later private text showing.** With `markers ' '`, the text `it's 'pw' ok` is shown as `it'***pw'***`.
+
+## Prompts
+
+Ann says `prompt Password:` before `ready`, and then logs in to Bob's machine. `\r` is CR and `\n` is LF.
+
+| Stream | Sends | Carol sees |
+|-|-|-|
+| Bob's | `Password: ` | `bob> Password:*\` |
+| Ann's | `s3cret\r` | `ann> ******\r\` |
+| Bob's | `\r\nok\n` | `bob> \r` and `bob> ok` |
+| Ann's | `ls\n` | `ann> ls` |
+
+Every appearance of a prompt in either caller's text counts, even one that's split, masked or overlapping, or that nobody is watching. From the moment its last byte is relayed, it hides two things:
+
+- The answer: what's relayed from the other caller, up to that caller's next line end.
+- The rest of the sender's own line, since it may echo the answer.
+
+Each ends on its own, or with its stream. A line end is a CR, or an LF that doesn't come straight after a CR in that caller's text. A prompt never masks a CR, an LF or its own bytes, though something else may. Prompts don't queue up: one line end finishes all that are open in that direction. Callers get no notice of a prompt.
+
+## The switch
+
+`hide` masks every byte that's relayed from then on, in both directions, line ends included, until the same caller says `show`. Each caller has its own switch, and text is hidden while either is on. Both commands work before and after `ready`.
+
+After each change, both callers get one notice: `hiding ann`, `hiding bob`, `hiding ann bob` (the opener first) or `showing`. That's also the command's answer, and the change is in force before it's sent. So wait for it before you type a password.
+
+A refusal changes nothing, and doesn't end the session. It's the first of these that applies: `not_paired` or `caller_gone`; `already_hiding` or `not_hiding`, by your own switch; and for `show` alone, `unread_notices`.
+
+For switches and prompts alike, what counts is when a byte was relayed, not when an observer gets it. Secrets, markers and prompts are still followed through hidden text, and guests can be invited, allowed and removed as usual.
 
 ## What an observer reads
 
@@ -82,10 +114,12 @@ There's one exception. A pair whose `CLOSE` contains its `OPEN`, such as `"` and
 
 These hold for every input, in calls that return. They trust Stet's libraries, and say nothing of timing.
 
-- **Rules.** Only a declaration that's accepted is answered `ok`, and one within the quota is always accepted before `ready`. It's then kept, and a caller's rules can't change once it's ready. Each stream's masker has exactly what the two callers declared.
-- **Masking.** However a stream is split, the masker's output is the stream with exactly its secrets and private text masked, overlapping secrets included. It holds back only from the first byte that might begin a secret, and nothing that arrives later could change what it has released.
+- **Rules.** Only a declaration that's accepted is answered `ok`, and one within the quota is always accepted before `ready`. It's then kept, and a caller's rules can't change once it's ready. Each stream is read for exactly the secrets, markers and prompts that the two callers declared.
+- **Masking.** However a stream is split, the masker's output is the stream with exactly its secrets and private text masked, overlapping secrets included, on top of what prompts and switches hide. It holds back only from the first byte that might begin a secret, and nothing that arrives later could change what it has released.
 - **Markers.** Unless a pair's closing marker contains its opening one, every byte between any opening marker and the end of the next closing one is masked, whatever came before it. Every pair hides at least what it would if its markers took turns.
-- **From the masker to an observer.** A stream's masker is fed each chunk once, and remembers the earlier ones. Nothing is added to a backlog but a masker's output, once, and `*` for what's held at the end. Whatever is read from a backlog that was filled in that way has a `*` for each hidden byte.
+- **Prompts.** However a stream is split, prompts hide exactly the bytes that [Prompts](#prompts) says, given when the other caller's prompts were counted. A chunk in which a prompt ends is counted against the other caller before it's sent on, and each chunk is judged by the count as it stands after that chunk was read. Nothing that comes later changes whether a byte is hidden.
+- **The switch.** A chunk is wholly masked if either switch is on once it has been read. A switch is moved only by its own caller's `hide` and `show`, and each change gives both callers one notice of who is hiding. `hide` is always accepted if both callers are there and that switch is off, and so is `show` if it's on and neither has 256 notices waiting. A refusal changes nothing.
+- **From the masker to an observer.** A stream's masker is fed each chunk once, and remembers the earlier ones. Nothing is added to a backlog but a masker's output, once, and `*` for what's held at the end. Whatever is read from a backlog that was filled in that way has a `*` for each byte that a secret, a marker, a prompt or a switch hides.
 - **Consent.** A guest counts as watching exactly when both callers have allowed that guest, and consent comes only from that caller's own `allow` of that number. The one function that reads a backlog gives no text to any other guest. A guest's start is set just past all that was relayed before the second consent, and never moves.
 - **Stopping.** Either caller's `remove` stops a guest. When a caller hangs up or the session ends, the same change closes the backlog, and a closed backlog gets no more text.
 - **Announcements.** For each connected caller, the notices so far say exactly who is watching, and `who` lists exactly those guests. None is lost or reordered in the outbox, and all that are taken from it are passed on for sending, unless the connection fails.
@@ -107,6 +141,8 @@ A failure of one of these would be a bug, and would end just that connection.
 ## What's only tested
 
 - That sessions are kept apart, that tokens work once, and that a connection's end is noticed. The whole relay is compared with a plain model of its guests, beside a second session.
+- That a prompt which one stream has counted reaches the other stream, even if the answer comes at once. The whole relay is compared with a plain model of prompts and switches, with packets whole and split.
+- Which refusal `hide` or `show` gets.
 - That the two directions are merged in the order they were released, and that waiting connections are woken.
 - Parsing commands and passing each to the session, writing notices, and labeling, escaping and cutting the transcript into parts.
 - That an observer who keeps up misses none of a burst.
@@ -115,4 +151,4 @@ A failure of one of these would be a bug, and would end just that connection.
 - That the callers' bytes arrive, and that stalled observers don't hold them up. test/run.stet sends 66 MB with the most rules and 32 observers, half of them stalled.
 - That a full relay refuses newcomers on both ports, and disturbs no session or stalled observer. test/full.stet fills one that has 96 MB with stalled observers and the largest sessions. The ports fill before memory does, so no test reaches the refusal of `open` for lack of memory, though it's proved that `open` checks for that first.
 
-Speed was measured by hand, on loopback with four cores and three rules. With no observers and with 32, the median round trip was about 50 µs and the callers moved 400 to 650 MB/s of text. The 99th percentile rose by up to 50 µs with 32. One observer missed nothing at that speed, but 32 missed most of it, since all observers share one thread. Callers share another, so give the relay at least two cores. The worst rules and data that were tried ran at 1.4 MB/s.
+Speed was measured by hand, on loopback with four cores and three rules. With no observers and with 32, the median round trip was about 50 µs and the callers moved 400 to 650 MB/s of text. The 99th percentile rose by up to 50 µs with 32. One observer missed nothing at that speed, but 32 missed most of it, since all observers share one thread. Callers share another, so give the relay at least two cores. The worst rules and data that were tried ran at about 1.4 MB/s. Prompts and switches cost nothing measurable in a session that has no prompt. A prompt costs about what a secret does, and text with one on every line ran about 30% slower again.

@@ -10,9 +10,10 @@ import ./stream
 pub type Audience = callers | observers
 
 // One connection, such as a stalled observer's, may be all that keeps a session and its backlog of
-// up to 1.5 MiB. Two streams may keep that and two maskers, of up to 600 KiB each. Rules and unsent
-// text add a little, and the worst mix takes 56% of the memory limit. If a listener let in more
-// than fit, stalled observers would be cut off, and then live streams reset.
+// up to 1.5 MiB. Two streams may keep that and two maskers, of up to 700 KiB each with their
+// covers. Rules and unsent text add a little, and the worst mix takes about 58% of the memory
+// limit. If a listener let in more than fit, stalled observers would be cut off, and then live
+// streams reset.
 pub const options: listener.Options = listener.Options {
   shutdown_timeout: 4s,
   memory_per_connection: 1536 << 10,
