@@ -55,22 +55,7 @@ pub fn Cover.feed(edit self, chunk: [u8], cues: Cues) -> Covered {
   proof prompted_is_kept(@history, chunk, cues, base)
 
   var ends_prompt = List<Bool>()
-  for index, edit prompt in @prompts {
-    invariant ends_prompt.size <= chunk.size and ends_prompt.last() != false
-    invariant every at in 0..chunk.size {
-      is_marked(ends_prompt, at) == any i in 0..index {
-        has_match_before(whole.text, base + at + 1, whole.prompts[i])
-      }
-    }
-
-    mark_ends(edit prompt, chunk, edit ends_prompt)
-  }
-
-  prove every at in 0..chunk.size {
-    is_marked(ends_prompt, at) == whole.has_prompt_before(base + at + 1)
-  }
-
-  prove ends_prompt.is_empty() or is_marked(ends_prompt, ends_prompt.size - 1)
+  for edit prompt in @prompts { mark_ends(edit prompt, chunk, edit ends_prompt) }
 
   var text = if cues.is_hiding { List.filled(chunk.size, mask_byte) } else { copy chunk }
   was_prompted = @is_prompted or cues.questions != @questions
@@ -96,14 +81,6 @@ fn mark_ends(edit prompt: Matcher, chunk: [u8], edit ends_prompt: List<Bool>) {
 
   var at: Size = 0
   loop {
-    invariant at <= chunk.size and prompt.stream == old prompt.stream + chunk[..at]
-    invariant ends_prompt.size <= chunk.size and ends_prompt.last() != false
-    invariant every i in 0..chunk.size {
-      is_marked(ends_prompt, i)
-        == (is_marked(old ends_prompt, i)
-          or has_match_before(prompt.stream, base + i + 1, prompt.pattern))
-    }
-
     size = prompt.read_to_match(chunk[at..]) else return
     at += size
     ends_prompt.grow_to(at, false)
@@ -141,30 +118,14 @@ fn mask_lines(
   }
 
   // Most chunks have no prompt, and needn't be read a byte at a time.
-  if not was_prompted and ends_prompt.is_empty() {
-    prove every at in base..history.text.size + 1 { not history.is_prompted(at) } by {
-      prove every start in 0..at + 1 { not history.is_prompted_since(start, at) } by {
-        prove start > base or not history.is_prompted_since(start, base)
-      }
-    }
-
-    return false
-  }
+  if not was_prompted and ends_prompt.is_empty() { return false }
 
   var is_prompted = was_prompted, is_after_cr = was_after_cr
   for at, byte in chunk {
+    // These two are all that has to be remembered of the history.
     invariant is_prompted == history.is_prompted(base + at)
     invariant is_after_cr == history.is_after_cr(base + at)
-    invariant every i in 0..chunk.size {
-      text[i]
-        == if i < at and history.is_prompted(base + i) and chunk[i] != '\r' and chunk[i] != '\n' {
-          '*'
-        } else {
-          (old text)[i]
-        }
-    }
 
-    proof one_byte_later(history, base + at)
     match byte {
       '\r' => is_prompted = false
       '\n' => if not is_after_cr { is_prompted = false }

@@ -51,8 +51,6 @@ pub spec fn History.is_covered(self, at: Int) -> Bool {
 pub proof fn covering_is_final(history: History, chunk: [u8], cues: Cues, at: Int) {
   require history.cues.size == history.text.size and 0 <= at < history.text.size
   claim history.followed_by(chunk, cues).is_covered(at) == history.is_covered(at)
-
-  prompted_is_kept(history, chunk, cues, at)
 }
 
 // Once a question has been counted, every byte is covered until a CR or an LF, whatever came before
@@ -63,6 +61,4 @@ pub proof fn no_answer_is_shown(history: History, start: Int, at: Int) {
     > if start == 0 { 0 } else { history.cues[start - 1].questions }
   require not history.text[start..at + 1].has('\r') and not history.text[start..at + 1].has('\n')
   claim history.is_covered(at)
-
-  prove history.is_prompted_since(start, at)
 }

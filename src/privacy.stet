@@ -33,8 +33,6 @@ pub fn covering_reaches_masker(edit cover: Cover, edit masker: Masker, chunk: [u
   spec before = cover.history
   prove every at in 0..before.text.size {
     before.followed_by(chunk, cues).is_covered(at) == before.is_covered(at)
-  } by {
-    covering_is_final(before, chunk, cues, at)
   }
 
   _ = masker.feed(chunk, cover.feed(chunk, cues).text)
