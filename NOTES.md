@@ -1,7 +1,7 @@
 # Notes
 
 ## Open questions about the spec
-None.
+- Should a topic ever show an observer a declared secret or marked private text? The ticket for topics says that observers read the same line as the callers, but rules 1, 7 and 8 forbid that for such a topic. The rules win: callers get it as it was typed, and observers get it with those bytes masked.
 
 ## Rules that must always hold
 1. No observer sees any byte of a declared secret or of marked private text, even where secrets overlap or the observer joins partway through one.
@@ -15,6 +15,9 @@ None.
 9. No observer sees a byte of a prompt's answer, however quickly it follows the prompt, or of anything relayed while either caller is hiding.
 10. Only a caller's own `show` turns its switch off.
 11. Prompts and switches only add masks: no byte that secrets and markers mask is shown.
+12. An observer who keeps reading always comes to have the latest topic.
+13. Both callers are told of every topic, in the order they were set.
+14. A topic never reaches a stream, takes up no offsets, and has no effect on which bytes of the traffic are shown.
 
 ## Other rules that a user would notice
 - Before `ready`, a line that isn't a command or a declaration that's refused ends the session, so that it can't start without a secret. After `ready`, it's only refused.
@@ -27,11 +30,14 @@ None.
 - A byte counts as relayed once the relay has taken it to pass on, even if the other caller has yet to read it. That's the moment that prompts and switches go by.
 - A prompt that ends with a CR or an LF hides its sender's next line, since its own bytes don't end what it hides.
 - One appearance of a prompt masks the bytes of a later one on the same line, which still counts.
-- `hide` or `show` gets `session_over`, as `invite` does, if it arrives just as the session ends.
+- `hide`, `show` or `topic` gets `session_over`, as `invite` does, if it arrives just as the session ends.
+- A topic that's set again with the same text counts as new, so observers are sent it again.
+- A topic isn't sent again when a later declaration would mask more of it.
+- An observer is behind, as far as topics go, whenever the relay has something that it has yet to send it. So even a quick reader can get a topic ahead of the last few milliseconds of traffic, or miss one that's replaced at once.
 - What a caller sends before the other's stream is attached is kept, and relayed at the start.
 - A stream's close is passed on, and the other direction stays open. A reset or a shutdown of the relay resets the streams.
 - After its first line, no connection is closed for being quiet. A control connection that takes none of its waiting output for a minute is closed, and so is an observer's after ten.
 - An observer that closes its sending side has left. Anything else that it sends is ignored.
-- Nobody can be invited, and `show` is refused, while either caller has 256 notices that the relay couldn't send yet.
+- Nobody can be invited, and `show` and `topic` are refused, while either caller has 256 notices that the relay couldn't send yet.
 - Each port takes one connection for every 6 MiB of the relay's memory limit, which `STET_MEMORY` can set. One more gets `error full`, and a session that's under way isn't disturbed.
 - Callers and current guests all have different names.
