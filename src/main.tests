@@ -591,6 +591,26 @@ test "an answer is hidden however quickly it follows, while the prompt's packet 
   })
 }
 
+fn set_topic(name: Str, text: Str) { switch(name, "topic {text}", "topic {name} {text}") }
+
+test "both callers are told of each topic, even a repeat, and neither stream is" with scenarios {
+  with_server(() => {
+    pair()
+    set_topic("bob", "Before ready")
+    start_streams()
+    for name in ["ann", "ann", "bob"] { set_topic(name, `Why is  C:\ full?`) }
+    for name in ["ann-stream", "bob-stream"] { expect receive(name) == "" }
+  })
+}
+
+test "a topic that's malformed ends the session before ready, as any bad line does" with scenarios {
+  with_server(() => {
+    pair()
+    expect send_last("ann", "topic a \nready\n") == bad_line
+    expect send_last("bob", "") == "ended\n"
+  })
+}
+
 test "a guest sees nothing from before the second consent, even if it was held" with scenarios {
   with_server(() => {
     pair()

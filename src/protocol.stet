@@ -11,6 +11,12 @@ pub const max_line_size = 4 * max_pattern_size + 64
 pub type Name = Text
   where 1 <= it.size <= 32 and it.bytes.all(byte => byte is 'a'..='z' | '0'..='9' | '-' | '_' | '.')
 
+// Observers get a topic unescaped, so it mustn't be able to end its line or control a terminal.
+pub type TopicText = Text
+  where 1 <= it.size <= 200
+    and it.bytes.all(byte => byte is ' '..='~')
+    and it.trim().size == it.size
+
 // A connection's first line, which says what the connection is for.
 pub type Greeting = open(Name) | join(Token, Name) | stream(Token) | watch(Token)
 
@@ -24,6 +30,7 @@ pub type Command =
   | who
   | hide
   | show
+  | topic(TopicText)
 
 pub type Declaration = secret(Pattern) | markers(Markers) | prompt(Pattern)
 
@@ -39,6 +46,7 @@ pub type Notice =
   | watchers(List<(Int, Name)>)
   | hiding(List<Name>)
   | showing
+  | topic(by: Name, text: TopicText)
   | gone(Name)
   | ended
 
@@ -92,6 +100,8 @@ pub fn parse_command(line: [u8]) -> Command? {
     return :declare(:prompt(try parse_literal(text)))
   }
 
+  if line.strip_prefix("topic ") is some(text) { return :topic(try TopicText.of(try text.utf8())) }
+
   match (try line.utf8()).words().list() {
     ["secret-hex", secret] => :declare(:secret(try parse_hex(secret)))
     ["prompt-hex", prompt] => :declare(:prompt(try parse_hex(prompt)))
@@ -133,6 +143,7 @@ pub fn Notice.line(self) -> Text {
       "watchers{watchers.map(((number, name)) => " {number} {name}").join("")}\n"
     :hiding(names) => "hiding {names.join(" ")}\n"
     :showing => "showing\n"
+    :topic(by, text) => "topic {by} {text}\n"
     :gone(name) => "gone {name}\n"
     :ended => "ended\n"
   }
@@ -169,4 +180,18 @@ test "a prompt is written as a secret is" {
   } else {
     expect parse_command("prompt{rest}") is none
   }
+}
+
+test "a topic is 1 to 200 printable characters, with no space at either end" {
+  for text in ["a", `a  b C:\logs ~`, "x".repeat(200)] {
+    expect parse_command("topic {text}") is some(:topic(parsed)) and parsed == text
+  }
+
+  rest = each("", " ", "  ", " a ", "  a", "\ta", " a\tb", " a\r", " é", " {"x".repeat(201)}")
+  expect parse_command("topic{rest}") is none
+}
+
+test "no other byte can be in a topic" {
+  byte = u8(each(0..256))
+  expect (parse_command(concat(["topic a", [byte], "b"])) is not none) == (32 <= byte <= 126)
 }

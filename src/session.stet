@@ -5,7 +5,7 @@ import ./backlog { Cursor }
 import ./guests { Guests }
 import ./mask { Markers, Rules }
 import ./matcher { Pattern }
-import ./protocol { Declaration, Name, Notice, Refusal }
+import ./protocol { Declaration, Name, Notice, Refusal, TopicText }
 import ./side { Both, Side }
 import ./token { Token }
 
@@ -14,8 +14,8 @@ const max_secrets = 32
 const max_markers = 8
 const max_prompts = 8
 
-// No notice is ever dropped. Instead, `invite` and `show` are refused while a caller has this many
-// unread. Each guest can then cause only a few more, and each caller's switch only one.
+// No notice is ever dropped. Instead, `invite`, `show` and `topic` are refused while a caller has
+// this many unread. Each guest can then cause only a few more, and each caller's switch only one.
 const max_unread_notices = 256
 
 // A session is live from when both streams are attached until both have finished, or one breaks.
@@ -384,6 +384,12 @@ fn Session.switch_notice(self) -> Notice {
     (false, true) => :hiding([@name_of(:joiner)])
     (false, false) => :showing
   }
+}
+
+pub fn Session.set_topic(edit self, side: Side, text: TopicText) fails Refusal {
+  if @refusal_to_watch() is some(refusal) { fail refusal }
+  if @callers.opener.is_behind() or @callers.joiner.is_behind() { fail Refusal.unread_notices }
+  tell_both(edit @callers, :topic(@name_of(side), text))
 }
 
 // Whether every connection has left, so that the session can be forgotten.

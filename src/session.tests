@@ -25,6 +25,7 @@ test "nothing more can begin once a caller has hung up" {
   session.hang_up(:joiner)
   expect session.allow(:opener, number, start) fails :session_over
   expect session.hide(:opener) fails :session_over
+  expect session.set_topic(:opener, "Late") fails :session_over
   expect session.attach_stream(stream) fails :session_over
 
   // The guest keeps the session from being forgotten, until it's removed.
@@ -54,4 +55,23 @@ test "a caller who isn't reading its notices stops a show, but never a hide" {
   expect session.is_hiding(switcher)
   expect session.take_notices(sleeper).size == 258
   expect session.show(switcher) succeeds
+}
+
+test "a topic is refused while either caller isn't reading its notices, and none is dropped" {
+  code = Token.new(1)
+  var session = Session.open("ann", code)
+  session.join(code, "bob")
+  (setter, sleeper) = (each(Side.all), each(Side.all))
+  for side in Side.all { _ = session.take_notices(side) }
+  var due = List<Notice>()
+  for number in 0..256 {
+    session.set_topic(setter, "Step {number}")
+    due.push(:topic(session.names().of(setter), "Step {number}"))
+    expect session.take_notices(sleeper.other()) == due.last_items(1)
+  }
+
+  expect session.set_topic(setter, "Refused") fails :unread_notices
+  expect not session.has_notices(sleeper.other())
+  expect session.take_notices(sleeper) == due
+  expect session.set_topic(setter, "Accepted") succeeds
 }

@@ -21,6 +21,7 @@ pub type Action =
   | list_watchers(Side)
   | hide(Side)
   | show(Side)
+  | set_topic(Side, TopicText)
   | take_notices(Side)
 
 type Outcome = done | attached(Side) | arrived(Int) | notices(List<Notice>) | refused(Refusal)
@@ -45,6 +46,7 @@ fn act(edit session: Session, action: Action) -> Outcome {
       :list_watchers(side) => session.list_watchers(side)
       :hide(side) => session.hide(side)
       :show(side) => session.show(side)
+      :set_topic(side, text) => session.set_topic(side, text)
       :take_notices(side) => return :notices(session.take_notices(side))
     }
   } catch refusal {
