@@ -117,6 +117,17 @@ pub fn Masker.feed(edit self, chunk: [u8], take covered: List<u8>) -> List<u8> {
   text
 }
 
+// Masks a text that's complete, so an ending that only begins a secret is shown. `covered` is as
+// for `feed`.
+pub fn mask_whole(rules: Rules, text: [u8], take covered: List<u8>) -> List<u8> {
+  proved require covered.size == text.size
+  claim result.size == text.size and is_masked_from(rules, text, covered, 0, result)
+
+  var masker = Masker(rules)
+  released = masker.feed(text, covered)
+  released + masker.held
+}
+
 // `text` is the masked copy of the held bytes and then of `chunk`.
 fn mask_secret(edit secret: Matcher, chunk: [u8], edit text: [u8]) {
   spec base = (old secret).stream.size + chunk.size - text.size

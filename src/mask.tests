@@ -65,6 +65,12 @@ test "a covered byte stays covered while it's held, and is still read for secret
   expect masker.feed("pin> ok", "pin> ok") == "**** ok"
 }
 
+test "a whole text keeps an ending that only begins a secret, unless something hides it" {
+  rules = Rules { ..markers([("<", ">")]), secrets: secrets(["hunter2", "n"]).secrets }
+  expect mask_whole(rules, "hunter2 or hunt", "hunter2 or hunt") == "******* or hu*t"
+  expect mask_whole(rules, "ab <hunt", "a* <hunt") == "a* <****"
+}
+
 // A slow, plain version of the spec, which sees the whole text at once.
 fn plain_masked(rules: Rules, text: [u8]) -> List<u8> {
   var shown = copy text
@@ -133,6 +139,8 @@ test "after each piece, it has released what the plain version would" (
     shown.extend(masker.feed(spelled(piece), spelled(piece)))
     expect shown == plain_masked(rules, text)[..plain_released_size(rules, text)]
   }
+
+  expect mask_whole(rules, text, text) == plain_masked(rules, text)
 }
 
 // Every text of that size that has only the letters a and b.
