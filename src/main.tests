@@ -611,6 +611,152 @@ test "a topic that's malformed ends the session before ready, as any bad line do
   })
 }
 
+// Starts a session that has no rules, with carol watching.
+fn start_plain() {
+  pair()
+  start_streams()
+  expect admit("carol", 1) == "watching ann 0 bob 0\n"
+}
+
+test "an observer is sent each topic without waiting for traffic, even a repeat" with scenarios {
+  with_server(() => {
+    start_plain()
+    for _ in 0..2 {
+      set_topic("ann", "Why is the disk full?")
+      expect receive("carol") == "topic ann Why is the disk full?\n"
+    }
+
+    say("ann", "df\n")
+    expect receive("carol") == "ann> df\n"
+  })
+}
+
+test "a latecomer reads just the current topic, and only once both have allowed it" with scenarios {
+  with_server(() => {
+    start_plain()
+    set_topic("ann", "Disk")
+    say("ann", "df\n")
+    ask_to_watch("dave")
+    switch("ann", "allow 2", "allowed 2 dave by ann")
+    set_topic("bob", "Old logs")
+    expect receive("dave") == ""
+    _ = send("bob", "allow 2\n")
+    expect receive("dave") == "watching ann 3 bob 0\ntopic bob Old logs\n"
+  })
+}
+
+test "a topic is shown while a caller is hiding, and breaks an unfinished line" with scenarios {
+  with_server(() => {
+    start_plain()
+    switch("ann", "hide", "hiding ann")
+    say("ann", "ab")
+    set_topic("ann", "Back in a minute")
+    say("ann", "c")
+    switch("ann", "show", "showing")
+    say("ann", "d\n")
+    expect receive("carol") == "ann> **\\\ntopic ann Back in a minute\nann> *d\n"
+  })
+}
+
+test "an observer who was removed gets no later topic" with scenarios {
+  with_server(() => {
+    start_plain()
+    set_topic("ann", "One")
+    switch("ann", "remove 1", "removed 1 carol by ann")
+    for _ in 0..2 { set_topic("bob", "Two") }
+    expect send_last("carol", "") == "topic ann One\nremoved\n"
+  })
+}
+
+test "a malformed topic leaves the last one in place" with scenarios {
+  with_server(() => {
+    start_plain()
+    longest = "x".repeat(200)
+    set_topic("bob", longest)
+    for line in ["topic {longest}x", "topic", "topic a ", "topic a\tb"] {
+      expect send("bob", "{line}\n") == bad_line
+    }
+
+    expect receive("ann") == ""
+    expect admit("dave", 2) == "watching ann 0 bob 0\ntopic bob {longest}\n"
+  })
+}
+
+test "a topic needs both callers to be there, but not to be ready" with scenarios {
+  with_server(() => {
+    code = token_in(send("ann", "open ann\n"))
+    expect send("ann", "topic Early\n") == "error not_paired: the other caller hasn't joined yet\n"
+    expect send("bob", "join {code} bob\n") == "paired ann\n"
+    expect receive("ann") == "paired bob\n"
+    set_topic("ann", `See C:\logs`)
+    start_streams()
+    expect admit("carol", 1) == "watching ann 0 bob 0\ntopic ann See C:\\logs\n"
+    ask_to_watch("dave")
+    close("bob")
+    _ = receive("ann")
+    expect send("ann", "topic Alone\n")
+      == "error caller_gone: nobody can watch once a caller has gone\n"
+    for name in ["carol", "dave"] { expect send_last(name, "") == "ended\n" }
+    say("ann", "still here")
+  })
+}
+
+test "secrets and private text in a topic are masked for observers, and not for callers"
+    with scenarios {
+  with_server(() => {
+    pair()
+    expect send("ann", "secret hunter2\nprompt PIN:\n") == "ok\nok\n"
+    expect send("bob", "secret r2d2\nmarkers [[ ]]\n") == "ok\nok\n"
+    start_streams()
+    _ = admit("carol", 1)
+    topics = [
+      ("Try hunter2d2 now", "Try ********* now"),
+      ("It's [[1234]] or [[56", "It's [[****** or [[**"),
+      ("The PIN: a hunt", "The PIN: a hunt"),
+    ]
+    for name in ["ann", "bob"] {
+      for (text, seen) in topics {
+        set_topic(name, text)
+        expect receive("carol") == "topic {name} {seen}\n"
+      }
+    }
+  })
+}
+
+test "a topic is masked by all that has been declared when it's sent" with scenarios {
+  with_server(() => {
+    pair()
+    expect send("ann", "secret red\n") == "ok\n"
+    _ = admit("carol", 1)
+    set_topic("ann", "red or blue")
+    expect receive("carol") == "topic ann *** or blue\n"
+    expect send("bob", "secret blue\n") == "ok\n"
+    expect admit("dave", 2) == "watching ann 0 bob 0\ntopic ann *** or ****\n"
+    expect receive("carol") == ""
+  })
+}
+
+test "a topic neither starts nor ends a secret, private text or an answer in the traffic"
+    with scenarios {
+  with_server(() => {
+    pair()
+    expect send("ann", "secret hunter2\nmarkers < >\nprompt PIN:\n") == "ok\n".repeat(3)
+    start_streams()
+    _ = admit("carol", 1)
+    (before, text, after, seen) = each(
+      ("hun", "x", "ter2\n", "topic ann x\nann> *******\n"),
+      ("", "hun", "ter2\n", "topic ann hun\nann> ter2\n"),
+      ("<", "a>", "b>\n", "ann> <\\\ntopic ann a>\nann> **\n"),
+      ("PIN:", "x", "12\n", "ann> PIN:\\\ntopic ann x\nann> **\n"),
+      ("", "PIN: <", "ok\n", "topic ann PIN: <\nann> ok\n"),
+    )
+    say("ann", before)
+    set_topic("ann", text)
+    say("ann", after)
+    expect receive("carol") == seen
+  })
+}
+
 test "a guest sees nothing from before the second consent, even if it was held" with scenarios {
   with_server(() => {
     pair()

@@ -23,16 +23,18 @@ unique type Visit { session_id: Int, number: Int } cleanup state.leave(session_i
 
 pub fn serve(edit connection: listener.Connection, ticket: Token) {
   // Each read starts where the last one ended, and only once that one has been sent.
-  claim before next_news(_, _, position) {
+  claim before next_news(_, _, position, _) {
     match position {
       none => next_news never called
       some(cursor) => (last next_news returned :admitted(start) and cursor == start)
-        or (last next_news returned :text(batch) and cursor == batch.next and is_written(batch))
+        or (last next_news returned :update(_, batch)
+          and cursor == batch.next
+          and is_written(batch))
     }
   }
 
   claim before send_spans(_, _, spans) {
-    last next_news returned :text(batch) and spans == batch.spans
+    last next_news returned :update(_, batch) and spans == batch.spans
   }
 
   // A stalled observer holds whatever it's being sent, and talk.options has room for this much.
@@ -45,15 +47,20 @@ pub fn serve(edit connection: listener.Connection, ticket: Token) {
   visit = Visit { session_id: id, number }
   connection.write_timeout = stall_timeout
   connection.send("waiting\n")
-  var transcript = Transcript(names), position: Cursor? = none
+  var transcript = Transcript(names), position: Cursor? = none, last_topic: Int? = none
   loop {
-    match next_news(edit connection, visit, position) {
+    match next_news(edit connection, visit, position, last_topic) {
       :admitted(start) => {
         position = start
         at = start.offsets
         connection.send("watching {names.opener} {at.opener} {names.joiner} {at.joiner}\n")
       }
-      :text(batch) => {
+      :update(banner, batch) => {
+        if banner is some(topic) {
+          last_topic = topic.number()
+          connection.send(transcript.notice(topic.line()))
+        }
+
         position = batch.next
         send_spans(edit connection, edit transcript, batch.spans)
       }
@@ -96,26 +103,35 @@ fn send_spans(
 }
 
 // What an observer sends is never read, so a flood of it costs the callers nothing.
-fn next_news(edit connection: listener.Connection, visit: Visit, position: Cursor?) -> state.News {
+fn next_news(
+  edit connection: listener.Connection,
+  visit: Visit,
+  position: Cursor?,
+  last_topic: Int?,
+) -> state.News {
   claim if succeeds {
-    last state.news(id, number, from, _) returned some(news)
+    last state.news(id, number, from, seen, _) returned some(news)
       and id == visit.session_id
       and number == visit.number
       and from == position
+      and seen == last_topic
       and news == result
   }
 
   id = visit.session_id
   connection.flush()
-  if not has_news(visit, position) { _ = state.backlog_filling(id).wait(rest_time) }
+  if not has_news(visit, position, last_topic) { _ = state.backlog_filling(id).wait(rest_time) }
   loop {
-    outcome =
-      wait_unless_draining(edit connection, state.view_changed(id), () => has_news(visit, position))
+    outcome = wait_unless_draining(
+      edit connection,
+      state.view_changed(id),
+      () => has_news(visit, position, last_topic),
+    )
     if outcome is :peer_closed { fail listener.EndReason.closed }
-    if state.news(id, visit.number, position, batch_size) is some(news) { return news }
+    if state.news(id, visit.number, position, last_topic, batch_size) is some(news) { return news }
   }
 }
 
-fn has_news(visit: Visit, position: Cursor?) -> Bool {
-  state.news(visit.session_id, visit.number, position, budget: 0) is not none
+fn has_news(visit: Visit, position: Cursor?, last_topic: Int?) -> Bool {
+  state.news(visit.session_id, visit.number, position, last_topic, budget: 0) is not none
 }

@@ -8,6 +8,7 @@ import ./matcher { Pattern }
 import ./protocol { Declaration, Name, Notice, Refusal, TopicText }
 import ./side { Both, Side }
 import ./token { Token }
+import ./topic { Banner, Topic }
 
 // These are for each caller.
 const max_secrets = 32
@@ -38,6 +39,7 @@ pub type Session {
   pub readonly phase: Phase,
   callers: Both<Caller>,
   pub readonly guests: Guests = Guests(),
+  topic: Topic? = none,
 }
   // Nobody starts or stops watching without a notice to both callers.
   claim every method {
@@ -389,7 +391,16 @@ fn Session.switch_notice(self) -> Notice {
 pub fn Session.set_topic(edit self, side: Side, text: TopicText) fails Refusal {
   if @refusal_to_watch() is some(refusal) { fail refusal }
   if @callers.opener.is_behind() or @callers.joiner.is_behind() { fail Refusal.unread_notices }
-  tell_both(edit @callers, :topic(@name_of(side), text))
+  by = @name_of(side)
+  @topic = Topic { number: (@topic?.number else 0) + 1, by, text }
+  tell_both(edit @callers, :topic(by, text))
+}
+
+// The current topic, unless it's the one that an observer was last sent.
+pub fn Session.banner(self, last_topic: Int?) -> Banner? {
+  current = try @topic
+  if current.number == last_topic { return none }
+  Banner(current, Both { opener: @callers.opener.rules, joiner: @callers.joiner.rules })
 }
 
 // Whether every connection has left, so that the session can be forgotten.

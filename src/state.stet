@@ -10,6 +10,7 @@ import ./protocol { Name, Refusal }
 import ./session { Session }
 import ./side { Both, Side }
 import ./token { Token }
+import ./topic { Banner }
 
 pub locked port Shared = SharedState<State>
 
@@ -199,20 +200,29 @@ pub fn leave(id: Int, number: Int) {
   })
 }
 
-pub type News = admitted(start: Cursor) | text(Batch) | removed | ended
+// An update has a new topic, more text or both, so a flood of either can't hold the other back.
+pub type News = admitted(start: Cursor) | update(banner: Banner?, batch: Batch) | removed | ended
 
-// The only way to read a backlog. It asks each time whether the guest may still watch. `position`
-// is none until the guest has been told that it's admitted.
-pub fn news(id: Int, number: Int, position: Cursor?, budget: Int) -> News? {
-  claim last State.news(_, session_id, guest, from, limit) returned found
-    and (session_id, guest, from, limit) == (id, number, position, budget)
+// The only way to read a backlog or a topic. It asks each time whether the guest may still watch.
+// `position` is none until the guest has been told that it's admitted, and `last_topic` is the
+// number of the last topic that it was sent.
+pub fn news(id: Int, number: Int, position: Cursor?, last_topic: Int?, budget: Int) -> News? {
+  claim last State.news(_, session_id, guest, from, seen, limit) returned found
+    and (session_id, guest, from, seen, limit) == (id, number, position, last_topic, budget)
     and found == result
 
-  shared_state.read(Shared, state => state.news(id, number, position, budget))
+  shared_state.read(Shared, state => state.news(id, number, position, last_topic, budget))
 }
 
-fn State.news(self, id: Int, number: Int, position: Cursor?, budget: Int) -> News? {
-  claim if result is some(:text(_) | :admitted(_)) {
+fn State.news(
+  self,
+  id: Int,
+  number: Int,
+  position: Cursor?,
+  last_topic: Int?,
+  budget: Int,
+) -> News? {
+  claim if result is some(:update(_, _) | :admitted(_)) {
     @sessions.get(id) is some(session) and session.guests.is_watching(number)
   }
 
@@ -220,7 +230,7 @@ fn State.news(self, id: Int, number: Int, position: Cursor?, budget: Int) -> New
 
   // The text is this session's. It carries on from the position, and none of it is from before the
   // second consent, whatever position is passed.
-  claim if result is some(:text(batch)) {
+  claim if result is some(:update(_, batch)) {
     position is some(cursor)
       and batch.continues(cursor)
       and @stage(id, number) is some(:watching(start))
@@ -231,11 +241,14 @@ fn State.news(self, id: Int, number: Int, position: Cursor?, budget: Int) -> New
       }
   }
 
-  // A guest who is watching isn't kept waiting, or told of the end, while there's text to read.
+  // A guest who is watching isn't kept waiting, or told of the end, while there's text or a topic
+  // to read.
   claim if @stage(id, number) is some(:watching(_)) and @backlogs.get(id) is some(log) {
     match position {
       none => result is some(:admitted(_))
-      some(cursor) => (result is some(:text(_))) == log.has_more(cursor)
+      some(cursor) => (result is some(:update(_, _)))
+        == (log.has_more(cursor)
+          or (@sessions.get(id) is some(session) and session.banner(last_topic) is not none))
     }
   }
 
@@ -247,7 +260,10 @@ fn State.news(self, id: Int, number: Int, position: Cursor?, budget: Int) -> New
   if stage is :watching(start) {
     cursor = position else return :admitted(start)
     if not cursor.has_reached(start) { panic("an observer's position is before its consent") }
-    if log.has_more(cursor) { return :text(log.read(cursor, budget)) }
+    banner = session.banner(last_topic)
+    if banner is not none or log.has_more(cursor) {
+      return :update(banner, log.read(cursor, budget))
+    }
   }
 
   if log.is_closed { :ended } else { none }

@@ -18,9 +18,11 @@ fn watched_state() -> State {
 
 test "a position from before the second consent is never served" {
   state = watched_state()
-  expect state.news(1, 1, none, 100) is some(:admitted(start)) and start.offsets.opener == 6
+  expect state.news(1, 1, none, none, 100) is some(:admitted(start)) and start.offsets.opener == 6
   sim.allow_panics(1)
-  expect tasks.isolated(() => state.news(1, 1, Backlog().end(), 100)) fails tasks.StopReport(_)
+  expect tasks.isolated(() => state.news(1, 1, Backlog().end(), none, 100)) fails tasks.StopReport(
+    _
+  )
 }
 
 test "a session is forgotten with its last connection, and its guests are then removed" {
@@ -32,5 +34,5 @@ test "a session is forgotten with its last connection, and its guests are then r
   expect state.backlogs.at(1).is_closed
   state.change_session(edit tx, 1, session => session.leave(1))
   expect state.sessions.is_empty() and state.backlogs.is_empty() and state.questions.is_empty()
-  expect state.news(1, 1, none, 100) is some(:removed)
+  expect state.news(1, 1, none, none, 100) is some(:removed)
 }

@@ -67,6 +67,7 @@ spec fn Caller.is_twin_of(self, other: Caller) -> Bool {
 pub spec fn Session.is_twin_of(self, other: Session) -> Bool {
   identical(@phase, other.phase)
     and identical(@guests, other.guests)
+    and identical(@topic, other.topic)
     and @callers.opener.is_twin_of(other.callers.opener)
     and @callers.joiner.is_twin_of(other.callers.joiner)
 }
