@@ -101,6 +101,6 @@ fn obey(seat: Seat, command: Command?) fails Refusal {
     :who => state.change(id, session => session.list_watchers(seat.side))
     :hide => state.change(id, session => session.hide(seat.side))
     :show => state.change(id, session => session.show(seat.side))
-    :topic(text) => state.change(id, session => session.set_topic(seat.side, text))
+    :topic(text) => state.set_topic(id, seat.side, text)
   }
 }

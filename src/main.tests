@@ -905,6 +905,23 @@ test "an observer who keeps reading misses nothing, whatever the callers' pace" 
   with_server(() => expect_nothing_skipped(sender, bursts))
 }
 
+test "an observer who keeps reading misses none of several topics in quick succession"
+    with scenarios {
+  with_server(() => {
+    fake_net.Network.set_faults(fake_net.no_faults)
+    start_plain()
+    due = List.filled_by(20, step => "topic ann Step {step}\n").join("")
+    (_, seen) = tasks.all(
+      () => for step in 0..20 {
+        _ = write_bytes_until("ann", "topic Step {step}\n", 0s, _ => true)
+        _ = tasks.sleep(1ms)
+      },
+      () => receive_all("carol", due.size),
+    )
+    expect seen == due
+  })
+}
+
 test "an observer who is removed while behind gets nothing more than it had been sent"
     with scenarios {
   with_server(() => {

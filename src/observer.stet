@@ -11,8 +11,8 @@ import ./waiting { wait_unless_draining }
 const batch_size = 32 << 10
 
 // An observer that has caught up rests for this long, so that a burst of small packets doesn't have
-// to wake it for each one. The rest ends sooner if the backlog is filling, or text would be
-// dropped.
+// to wake it for each one. The rest ends sooner if the backlog is filling or a topic is set, or
+// else text would be dropped, or the topic replaced, before it was sent.
 const rest_time = 10ms
 
 // An observer that has read nothing for this long is taken to have left.
@@ -120,7 +120,7 @@ fn next_news(
 
   id = visit.session_id
   connection.flush()
-  if not has_news(visit, position, last_topic) { _ = state.backlog_filling(id).wait(rest_time) }
+  if not has_news(visit, position, last_topic) { _ = state.rest_ended(id).wait(rest_time) }
   loop {
     outcome = wait_unless_draining(
       edit connection,

@@ -6,7 +6,7 @@ import ./backlog { Backlog, Batch, Cursor, default_capacity }
 import ./cover { Cues }
 import ./guests { Guests, Stage }
 import ./mask { Rules }
-import ./protocol { Name, Refusal }
+import ./protocol { Name, Refusal, TopicText }
 import ./session { Session }
 import ./side { Both, Side }
 import ./token { Token }
@@ -33,7 +33,7 @@ pub fn new() -> SharedState<State> { shared_state.new(State {}, State.visit_tabl
 
 const session_changes = tasks.Notify.new()
 const view_changes = tasks.Notify.new()
-const backlog_fills = tasks.Notify.new()
+const rest_ends = tasks.Notify.new()
 
 const fill_step = default_capacity / 16
 
@@ -43,8 +43,8 @@ pub fn session_changed(id: Int) -> tasks.Notify { session_changes.derive(id) }
 // This is woken by those, and by each addition to the backlog.
 pub fn view_changed(id: Int) -> tasks.Notify { view_changes.derive(id) }
 
-// This is woken each time that another `fill_step` of the backlog has been filled.
-pub fn backlog_filling(id: Int) -> tasks.Notify { backlog_fills.derive(id) }
+// This is woken by each topic, and each time that another `fill_step` of the backlog is filled.
+pub fn rest_ended(id: Int) -> tasks.Notify { rest_ends.derive(id) }
 
 // Returns the new session's id.
 pub fn open_session(name: Name) -> Int {
@@ -164,7 +164,7 @@ fn change_backlog(id: Int, apply: fn(edit Backlog)) {
     edit log = state.backlogs.at_to_edit(id)
     steps = log.total_cost() / fill_step
     apply(edit log)
-    if log.total_cost() / fill_step > steps { tx.wake_all(backlog_filling(id)) }
+    if log.total_cost() / fill_step > steps { tx.wake_all(rest_ended(id)) }
     tx.wake_all(view_changed(id))
   })
 }
@@ -189,6 +189,13 @@ fn State.allow(edit self, edit tx: Tx, id: Int, side: Side, number: Int) fails R
 
 spec fn State.stage(self, id: Int, number: Int) -> Stage? {
   if @sessions.get(id) is some(session) { session.guests.stage(number) } else { none }
+}
+
+pub fn set_topic(id: Int, side: Side, text: TopicText) fails Refusal {
+  shared_state.change(Shared, (state, tx) => {
+    state.change_session(edit tx, id, session => session.set_topic(side, text))
+    tx.wake_all(rest_ended(id))
+  })
 }
 
 pub fn leave(id: Int, number: Int) {
