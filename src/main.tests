@@ -922,6 +922,47 @@ test "an observer who keeps reading misses none of several topics in quick succe
   })
 }
 
+test "an observer who is behind gets the latest topic and all the text, before any end"
+    with scenarios {
+  with_server(() => {
+    start_plain()
+    for _ in 0..10 { say("ann", "x".repeat(30_000)) }
+    for text in ["One", "Two"] { set_topic("bob", text) }
+    say("ann", "y\n")
+    ending = each("none", "streams close", "caller hangs up")
+    if ending == "streams close" {
+      for name in ["ann-stream", "bob-stream"] { close(name) }
+    }
+
+    if ending == "caller hangs up" { close("bob") }
+    wait(1s)
+    seen = receive("carol")
+    expect seen.replace("x", "")
+      == "ann> \\\ntopic bob Two\nann> y\n{if ending == "none" { "" } else { "ended\n" }}"
+    expect seen.count("x") == 300_000
+  })
+}
+
+test "callers who set topics at the same time are told the same, and observers end with the last"
+    with scenarios {
+  with_server(() => {
+    start_plain()
+    ask_to_watch("dave")
+    switch("ann", "allow 2", "allowed 2 dave by ann")
+    actions = [("ann", "topic a1\ntopic a2\n"), ("bob", "topic b1\nallow 2\ntopic b2\n")]
+    replies = simulate(only: [], () => tasks.map(actions, ((name, text)) => send(name, text)))
+    expect replies[0] == replies[1]
+    told = replies[0].lines().filter(line => line.starts_with("topic "))
+    expect told.sorted_by(line => line.contains("bob"))
+      == ["topic ann a1", "topic ann a2", "topic bob b1", "topic bob b2"]
+    for (name, greeting) in [("carol", ""), ("dave", "watching ann 0 bob 0\n")] {
+      heard = receive(name)
+      seen = (heard.strip_prefix(greeting) else panic("a topic came too soon")).lines()
+      expect seen == told.filter(line => seen.has(line)) and seen.last() == told.last()
+    }
+  })
+}
+
 test "an observer who is removed while behind gets nothing more than it had been sent"
     with scenarios {
   with_server(() => {
@@ -1007,12 +1048,18 @@ type Action =
   | remove(Who, Trainee)
   | leave(Trainee)
   | say(Who)
+  | topic(Who, is_long: Bool)
 
 type Actions = List<Action> where it.size <= 12
 data Seen { number: Int, allowed_by: Set<Who> = Set() }
 
-// A plain version of the rules about guests.
-type Model { guests: Map<Trainee, Seen> = Map(), last_number: Int = 0, sent: [Int; 2] = [0, 0] }
+// A plain version of the rules about guests and topics.
+type Model {
+  guests: Map<Trainee, Seen> = Map(),
+  last_number: Int = 0,
+  sent: [Int; 2] = [0, 0],
+  topic_line: Text = "",
+}
 
 fn Model.is_watching(self, guest: Trainee) -> Bool {
   @guests.get(guest) is some(seen) and seen.allowed_by.size == 2
@@ -1030,7 +1077,7 @@ fn Model.step(edit self, action: Action) {
     :allow(who, guest) => if edit @guests.get(guest) is some(seen) {
       _ = send(who.name, "allow {seen.number}\n")
       if seen.allowed_by.add(who) and seen.allowed_by.size == 2 {
-        due[guest] = "watching ann {@sent[0]} bob {@sent[1]}\n"
+        due[guest] = "watching ann {@sent[0]} bob {@sent[1]}\n{@topic_line}"
       }
     }
     :remove(who, guest) => if @guests.swap_remove(guest) is some(seen) {
@@ -1044,6 +1091,14 @@ fn Model.step(edit self, action: Action) {
       @sent[Int(who)] += 9
       for guest in Trainee.all {
         if @is_watching(guest) { due[guest] = "{who.name}> *** blue\n" }
+      }
+    }
+    :topic(who, is_long) => {
+      (text, shown) = if is_long { ("red or blue", "*** or blue") } else { ("re", "re") }
+      set_topic(who.name, text)
+      @topic_line = "topic {who.name} {shown}\n"
+      for guest in Trainee.all {
+        if @is_watching(guest) { due[guest] = @topic_line }
       }
     }
   }

@@ -25,6 +25,16 @@ test "a position from before the second consent is never served" {
   )
 }
 
+test "a new topic doesn't take the place of text, so a flood of topics can't starve it" {
+  var state = watched_state(), tx = Tx.for_test()
+  start = state.backlogs.at(1).end()
+  state.backlogs.at_to_edit(1).add(:opener, 5, "after")
+  state.change_session(edit tx, 1, session => session.set_topic(:joiner, "Disk"))
+  expect state.news(1, 1, start, none, 100) is some(:update(some(banner), batch))
+    and banner.line() == "topic bob Disk"
+    and batch.next.offsets.opener == 11
+}
+
 test "a session is forgotten with its last connection, and its guests are then removed" {
   var state = watched_state(), tx = Tx.for_test()
   for side in Side.all {
