@@ -99,6 +99,64 @@ fn check_long_line(ports: Ports, edit call: Call, text: Str, masked: Str) {
   if check_transcript(edit observer, "{masked}\n", 1) != 0 { panic("some text was skipped") }
 }
 
+const topic_count = 2000
+
+fn long_topic(number: Int, word: Str) -> Text { "{number.zero_pad(192)} {word}" }
+
+// Topics may be missed, but they come in order and masked, and the last one comes before the end.
+fn check_topics(observer: Client) {
+  var connection = listener.wrap_outgoing(observer.socket.id(), 60s), latest = 0, lines = 0
+  loop {
+    line = connection.read_line(1000).utf8_lossy()
+    if line == "ended" { break }
+    if line == "ann> ls" {
+      lines += 1
+      continue
+    }
+
+    ["topic", "bob", digits, _] = line.words().list() else panic("unknown notice")
+    number = digits.to_int() else panic("a topic had no number")
+    if line != "topic bob {long_topic(number, "*******")}" { panic("wrong topic") }
+    if number <= latest { panic("a topic came out of order") }
+    latest = number
+  }
+
+  if latest != topic_count { panic("the latest topic never came") }
+  if lines != topic_count { panic("some traffic was lost") }
+}
+
+fn set_topics(edit call: Call) {
+  for number in 1..=topic_count {
+    text = long_topic(number, "hunter2")
+    call.bob.say("topic {text}")
+    notices = [call.ann.wait_for("topic "), call.bob.wait_for("topic ")]
+    if notices.any(notice => notice != "topic bob {text}") { panic("wrong notice") }
+    call.ann_stream.say("ls")
+    if call.bob_stream.line() != "ls" { panic("the traffic was altered") }
+  }
+
+  Net.shutdown(call.ann_stream.socket)
+  Net.shutdown(call.bob_stream.socket)
+}
+
+// The longest topics, between lines of traffic, with the most rules to mask them by. Half of the 32
+// observers read nothing until the end.
+fn many_topics(ports: Ports) {
+  var declarations = clients.most_declarations()
+  declarations[0] = "secret hunter2"
+  var call = start_call(ports, declarations)
+  var reading = List<Client>(), stalled = List<Client>()
+  for number in 1..=16 { reading.push(call.admit(ports, number)) }
+  for number in 17..=32 { stalled.push(call.admit(ports, number)) }
+
+  _ = tasks.all(
+    () => set_topics(edit call),
+    () => tasks.map(reading, observer => check_topics(observer)),
+  )
+
+  for observer in stalled { check_topics(observer) }
+}
+
 fn end_reason(edit client: Client) -> listener.EndReason {
   _ = client.connection.read_some(1) catch reason { return reason }
   panic("the stream had more bytes than were sent")
@@ -152,6 +210,7 @@ fn main() {
     largest_session(ports)
     overlapping_markers(ports)
     overlapping_prompts(ports)
+    many_topics(ports)
     half_close(ports)
     answer_after_half_close(ports)
     for is_half_closed in [false, true] { reset(ports, is_half_closed) }
