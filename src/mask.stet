@@ -123,9 +123,21 @@ pub fn mask_whole(rules: Rules, text: [u8], take covered: List<u8>) -> List<u8> 
   proved require covered.size == text.size
   claim result.size == text.size and is_masked_from(rules, text, covered, 0, result)
 
-  var masker = Masker(rules)
-  released = masker.feed(text, covered)
-  released + masker.held
+  // A pattern costs its size to set up, and one that's longer than the text can't be in it.
+  var shown = covered
+  for secret in rules.secrets {
+    if secret.size > text.size { continue }
+    var matcher = Matcher(secret)
+    mask_secret(edit matcher, text, edit shown)
+  }
+
+  for markers in rules.markers {
+    if markers.open.size > text.size { continue }
+    var enclosure = Enclosure(markers)
+    mask_private(edit enclosure, text, edit shown)
+  }
+
+  shown
 }
 
 // `text` is the masked copy of the held bytes and then of `chunk`.

@@ -69,6 +69,7 @@ test "a whole text keeps an ending that only begins a secret, unless something h
   rules = Rules { ..markers([("<", ">")]), secrets: secrets(["hunter2", "n"]).secrets }
   expect mask_whole(rules, "hunter2 or hunt", "hunter2 or hunt") == "******* or hu*t"
   expect mask_whole(rules, "ab <hunt", "a* <hunt") == "a* <****"
+  expect mask_whole(rules, "hunter2", "hunter2") == "*******"
 }
 
 // A slow, plain version of the spec, which sees the whole text at once.
