@@ -91,6 +91,10 @@ fn obey(seat: Seat, command: Command?) fails Refusal {
   claim before Session.hide(_, side) { side == seat.side and command == :hide }
   claim if succeeds and command == :hide { last Session.hide returned _ }
 
+  // A topic is set in its caller's own name, as it was typed, unless it's refused.
+  claim before Session.set_topic(_, side, text) { side == seat.side and command == :topic(text) }
+  claim if succeeds and command is some(:topic(_)) { last Session.set_topic returned _ }
+
   id = seat.session_id
   match command else fail Refusal.bad_line {
     :declare(declaration) => state.change(id, session => session.declare(seat.side, declaration))

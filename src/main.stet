@@ -30,6 +30,8 @@ claim never uses Session.rules except [state.rules]
 claim never uses state.rules except [stream.forward]
 claim never uses state.ask except [stream.cover_chunk]
 claim never uses Backlog.read except [state.State.news]
+claim never uses Session.banner except [state.State.news]
+claim never uses Session.set_topic except [control.obey]
 
 data Options is cli.Cli {
   callers: net.Address,    // where the two callers of a session connect

@@ -4,6 +4,7 @@ import server/listener
 import ./backlog { Batch, Cursor, Span }
 import ./state
 import ./token { Token }
+import ./topic { Banner }
 import ./transcript { Transcript }
 import ./waiting { wait_unless_draining }
 
@@ -37,6 +38,20 @@ pub fn serve(edit connection: listener.Connection, ticket: Token) {
     last next_news returned :update(_, batch) and spans == batch.spans
   }
 
+  // A topic is sent before the next read, and counts as had only once it has been.
+  claim before next_news(_, _, _, _) {
+    if last next_news returned :update(some(banner), _) {
+      last send_topic(_, _, sent) returned _ and sent == banner
+    }
+  }
+
+  claim before next_news(_, _, _, last_topic) {
+    match last_topic {
+      none => send_topic never called
+      some(had) => last send_topic(_, _, sent) returned _ and had == sent.number()
+    }
+  }
+
   // A stalled observer holds whatever it's being sent, and talk.options has room for this much.
   claim before listener.Connection.send(_, bytes) { bytes.size <= 64 << 10 }
 
@@ -56,9 +71,9 @@ pub fn serve(edit connection: listener.Connection, ticket: Token) {
         connection.send("watching {names.opener} {at.opener} {names.joiner} {at.joiner}\n")
       }
       :update(banner, batch) => {
-        if banner is some(topic) {
-          last_topic = topic.number()
-          connection.send(transcript.notice(topic.line()))
+        if banner is some(latest) {
+          last_topic = latest.number()
+          send_topic(edit connection, edit transcript, latest)
         }
 
         position = batch.next
@@ -68,6 +83,10 @@ pub fn serve(edit connection: listener.Connection, ticket: Token) {
       :ended => return connection.send(transcript.notice("ended"))
     }
   }
+}
+
+fn send_topic(edit connection: listener.Connection, edit transcript: Transcript, banner: Banner) {
+  connection.send(transcript.notice(banner.line()))
 }
 
 spec fn is_written(batch: Batch) -> Bool {

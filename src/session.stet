@@ -97,6 +97,9 @@ pub type Session {
     every side: Side { @is_hiding(side) == (old self).is_hiding(side) }
   }
 
+  // A topic stays until the next is set, whoever comes or goes.
+  claim every method except [set_topic] { @topic == old @topic }
+
   claim if @phase is :live { @is_ready(:opener) and @is_ready(:joiner) }
 
 pub spec fn Session.declared_by(self, side: Side) -> Rules { @callers.of(side).rules }
@@ -389,6 +392,22 @@ fn Session.switch_notice(self) -> Notice {
 }
 
 pub fn Session.set_topic(edit self, side: Side, text: TopicText) fails Refusal {
+  claim succeeds
+    == ((old self).has_both_callers()
+      and every each: Side { (old @callers).of(each).outbox.size < 256 })
+  claim if fails { identical(self, old self) }
+
+  // It has a number that no earlier topic had, and it's the one thing that both callers are told.
+  claim if succeeds {
+    @topic is some(topic)
+      and topic.text == text
+      and topic.by == @callers.of(side).name
+      and (if (old self).topic is some(earlier) { topic.number > earlier.number } else { true })
+      and every each: Side {
+        @told(each) == (old self).told(each) + [:topic(topic.by, text)]
+      }
+  }
+
   if @refusal_to_watch() is some(refusal) { fail refusal }
   if @callers.opener.is_behind() or @callers.joiner.is_behind() { fail Refusal.unread_notices }
   by = @name_of(side)
@@ -398,9 +417,23 @@ pub fn Session.set_topic(edit self, side: Side, text: TopicText) fails Refusal {
 
 // The current topic, unless it's the one that an observer was last sent.
 pub fn Session.banner(self, last_topic: Int?) -> Banner? {
+  claim (result is not none) == @has_new_topic(last_topic)
+  claim if result is some(banner) { @is_current(banner) }
+
   current = try @topic
   if current.number == last_topic { return none }
   Banner(current, Both { opener: @callers.opener.rules, joiner: @callers.joiner.rules })
+}
+
+pub spec fn Session.has_new_topic(self, last_topic: Int?) -> Bool {
+  @topic is some(topic) and topic.number != last_topic
+}
+
+// The banner has the latest topic, and all that has been declared.
+pub spec fn Session.is_current(self, banner: Banner) -> Bool {
+  @topic is some(topic)
+    and banner.number() == topic.number
+    and banner.is_of(topic, @declared_by(:opener), @declared_by(:joiner))
 }
 
 // Whether every connection has left, so that the session can be forgotten.

@@ -255,8 +255,18 @@ fn State.news(
       none => result is some(:admitted(_))
       some(cursor) => (result is some(:update(_, _)))
         == (log.has_more(cursor)
-          or (@sessions.get(id) is some(session) and session.banner(last_topic) is not none))
+          or (@sessions.get(id) is some(session) and session.has_new_topic(last_topic)))
     }
+  }
+
+  // An update has the latest topic unless the guest has had it, and gets further in any text.
+  claim if result is some(:update(banner, batch)) {
+    @sessions.get(id) is some(session)
+      and (banner is not none) == session.has_new_topic(last_topic)
+      and (if banner is some(latest) { session.is_current(latest) } else { true })
+      and position is some(cursor)
+      and @backlogs.get(id) is some(log)
+      and if budget > 0 and log.has_more(cursor) { batch.next.piece > cursor.piece }
   }
 
   claim (result is some(:removed)) == (@stage(id, number) is none)

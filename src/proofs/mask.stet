@@ -56,6 +56,12 @@ proof fn private_is_kept(markers: Markers, text: [u8], more: [u8]) {
   }
 }
 
+proof fn needs_room_to_open(markers: Markers, text: [u8]) {
+  claim every at in 0..text.size {
+    if markers.open.size > text.size { not is_private(markers, text, at) }
+  }
+}
+
 proof fn enclosed_is_kept(rules: Rules, text: [u8], more: [u8]) {
   claim every at in 0..text.size {
     is_enclosed(rules.markers, rules.markers.size, text + more, at)
