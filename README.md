@@ -12,6 +12,7 @@ The two port numbers have to differ, unless the hosts are two distinct IP addres
 - **Nested markers end at the first closing one.** With `markers [[ ]]`, the text `[[a [[b]] c]]` shows ` c]]`.
 - **Text that's typed ahead of a prompt can be shown, or can use up the answer's line.** A prompt hides only what's relayed after it, and only up to the next line end. Wait until you see it before you type.
 - **A `show` can overtake traffic.** It travels on another connection, so text that's still on its way is then shown. Say it only once the other side has answered.
+- **A topic is masked only by the secrets and markers that have been declared so far.** Prompts and `hide` don't mask it, and a new observer reads it even if it was set before the consent.
 - **A caller who can see an observer's screen can guess a secret a byte at a time.** The observer's text pauses wherever a secret might begin, which gives away each right guess.
 - **A new observer sees text that was still queued.** Consent covers all that's relayed after it, whenever it was sent. That includes what you sent before the start, or while the other caller wasn't reading.
 - **One client can fill a port or slow other sessions.** Quiet connections stay open, and one thread masks for every session.
@@ -61,6 +62,7 @@ A line ends with LF or CR LF. A name is 1 to 32 of `a-z 0-9 - _ .`.
 | `remove N` | Withdraw an invitation, refuse a guest or stop an observer. Either caller can, alone |
 | `who` | Get `watchers`, followed by each one's number and name |
 | `hide`, `show` | Turn your switch on or off. Everything is masked while either caller's is on (see [The switch](#the-switch)) |
+| `topic TEXT` | Tell observers what they're looking at, in place of any earlier topic (see [The topic](#the-topic)) |
 
 Both callers' declarations apply to both directions. Each caller may declare 32 secrets, 8 pairs of markers and 8 prompts, each text being 1 to 2,048 bytes. A session has up to 32 guests at a time. A refusal is `error CODE: message`.
 
@@ -100,6 +102,16 @@ A refusal changes nothing, and doesn't end the session. It's the first of these 
 
 For switches and prompts alike, what counts is when a byte was relayed, not when an observer gets it. Secrets, markers and prompts are still followed through hidden text, and guests can be invited, allowed and removed as usual.
 
+## The topic
+
+Either caller can say `topic TEXT`, before or after `ready`. `TEXT` is the rest of the line: 1 to 200 printable ASCII characters, with no space at either end. Anything else is a bad line, which before `ready` ends the session.
+
+Both callers get `topic NAME TEXT`, where `NAME` is the caller who set it. That's also the command's answer, even if the topic is the same as before. It's refused with `not_paired`, `caller_gone`, `session_over` or `unread_notices` where `invite` would be, which changes nothing and doesn't end the session.
+
+Observers read the same line. A new one gets the current topic straight after `watching`, and one who is watching gets each new topic at once, even while a caller is hiding. One who is behind may get it ahead of older traffic, and may miss one that has been replaced, with no notice of that. It gets the latest before `ended`.
+
+Observers never see a declared secret or marked private text, so those are masked in their copy of a topic. With `secret hunter2`, Ann's `topic Try hunter2` reaches Carol as `topic ann Try *******`. Each topic is masked as a whole text by itself. It never reaches a stream, takes up no offsets, and has no effect on what's masked in the traffic.
+
 ## What an observer reads
 
 | Line | Meaning |
@@ -107,6 +119,7 @@ For switches and prompts alike, what counts is when a byte was relayed, not when
 | `waiting` | The callers have been asked |
 | `watching ann 120 bob 45` | The copy starts at these offsets, which count each caller's bytes from 0 |
 | `ann> TEXT` | Traffic, with one `*` for each hidden byte. Printable ASCII and tabs are shown as they are, and the rest as `\\`, `\r` or `\xNN`. A lone `\` at the end marks a line break that Ann didn't send |
+| `topic ann TEXT` | Ann set this topic. Nothing in it is escaped |
 | `skipped ann 5000 from 178` | The observer fell behind, and missed these 5,000 bytes of Ann's. The relay keeps about the last 1 MiB |
 | `removed`, `ended` | The last line |
 
@@ -119,12 +132,14 @@ These hold for every input, in calls that return. They trust Stet's libraries, a
 - **Markers.** Unless a pair's closing marker contains its opening one, every byte between any opening marker and the end of the next closing one is masked, whatever came before it. Every pair hides at least what it would if its markers took turns.
 - **Prompts.** However a stream is split, prompts hide exactly the bytes that [Prompts](#prompts) says, given when the other caller's prompts were counted. A chunk in which a prompt ends is counted against the other caller before it's sent on, and each chunk is judged by the count as it stands after that chunk was read. Nothing that comes later changes whether a byte is hidden.
 - **The switch.** A chunk is wholly masked if either switch is on once it has been read. A switch is moved only by its own caller's `hide` and `show`, and each change gives both callers one notice of who is hiding. `hide` is always accepted if both callers are there and that switch is off, and so is `show` if it's on and neither has 256 notices waiting. A refusal changes nothing.
+- **Setting a topic.** `topic` is accepted exactly when both callers are there and neither has 256 notices waiting. It then adds one notice to the end of each caller's outbox, with the text and the name of the caller who said it, and stays the topic until the next. A refusal changes nothing.
+- **Reading a topic.** Only a guest who is watching is given a topic. Once it has been told that it's watching, each read gives it the latest topic unless it has had that one, together with any text that's due, and it isn't told of the end until it has had it. Its text is masked exactly where the secrets and markers that both callers have declared so far hide it. Writing the line and waking the observer are only tested.
 - **From the masker to an observer.** A stream's masker is fed each chunk once, and remembers the earlier ones. Nothing is added to a backlog but a masker's output, once, and `*` for what's held at the end. Whatever is read from a backlog that was filled in that way has a `*` for each byte that a secret, a marker, a prompt or a switch hides.
 - **Consent.** A guest counts as watching exactly when both callers have allowed that guest, and consent comes only from that caller's own `allow` of that number. The one function that reads a backlog gives no text to any other guest. A guest's start is set just past all that was relayed before the second consent, and never moves.
 - **Stopping.** Either caller's `remove` stops a guest. When a caller hangs up or the session ends, the same change closes the backlog, and a closed backlog gets no more text.
 - **Announcements.** For each connected caller, the notices so far say exactly who is watching, and `who` lists exactly those guests. None is lost or reordered in the outbox, and all that are taken from it are passed on for sending, unless the connection fails.
 - **Skipping.** Each read for an observer starts where its last one ended. It covers each caller's bytes in order, and each byte is either shown, with the text that was released at that offset, or reported as skipped, once. A byte is skipped only if it was dropped, and the backlog keeps as much of the latest text as fits in 1 MiB, counting 64 bytes more for each packet. A read gets further whenever there's more, and there's more until the observer has had it all.
-- **Guessing.** The answers, refusals and notices of a session don't depend on the text that was declared. That covers the changes that src/proofs/session.stet lists, which today are all of them. When an observer's text pauses does depend on it (see [Before you trust it](#before-you-trust-it)).
+- **Guessing.** The answers, refusals and notices of a session don't depend on the text that was declared. That covers the changes that src/proofs/session.stet lists, which today are all of them. What's masked for an observer, in the traffic or a topic, does depend on it, and so does when its text pauses (see [Before you trust it](#before-you-trust-it)).
 - **Size.** An observer's copy is sent at most 64 KiB at a time, whatever the labels and escapes add.
 - **Traffic.** Each chunk that's read from a stream is sent once, unchanged, before the next is read.
 
@@ -140,9 +155,10 @@ A failure of one of these would be a bug, and would end just that connection.
 
 ## What's only tested
 
-- That sessions are kept apart, that tokens work once, and that a connection's end is noticed. The whole relay is compared with a plain model of its guests, beside a second session.
+- That sessions are kept apart, that tokens work once, and that a connection's end is noticed. The whole relay is compared with a plain model of its guests and topics, beside a second session.
 - That a prompt which one stream has counted reaches the other stream, even if the answer comes at once. The whole relay is compared with a plain model of prompts and switches, with packets whole and split.
-- Which refusal `hide` or `show` gets.
+- Which refusal `hide`, `show` or `topic` gets.
+- That a topic leaves the streams, the offsets and the masking of traffic alone. test/run.stet sets 2,000 of the longest between lines of traffic, with the most rules and 32 observers.
 - That the two directions are merged in the order they were released, and that waiting connections are woken.
 - Parsing commands and passing each to the session, writing notices, and labeling, escaping and cutting the transcript into parts.
 - That an observer who keeps up misses none of a burst.
