@@ -123,29 +123,15 @@ pub fn mask_whole(rules: Rules, text: [u8], take covered: List<u8>) -> List<u8> 
   proved require covered.size == text.size
   claim result.size == text.size and is_masked_from(rules, text, covered, 0, result)
 
-  spec unmasked = covered
-
   // A pattern costs its size to set up, and one that's longer than the text can't be in it.
   var shown = covered
-  for index, secret in rules.secrets {
-    invariant shown.size == text.size
-    invariant every at in 0..text.size {
-      shown[at] == if is_in_secrets(rules.secrets, index, text, at) { '*' } else { unmasked[at] }
-    }
-
+  for secret in rules.secrets {
     if secret.size > text.size { continue }
     var matcher = Matcher(secret)
     mask_secret(edit matcher, text, edit shown)
   }
 
-  spec without_secrets = shown
-  for index, markers in rules.markers {
-    invariant shown.size == text.size
-    invariant every at in 0..text.size {
-      shown[at]
-        == if is_enclosed(rules.markers, index, text, at) { '*' } else { without_secrets[at] }
-    }
-
+  for markers in rules.markers {
     proof needs_room_to_open(markers, text)
     if markers.open.size > text.size { continue }
     var enclosure = Enclosure(markers)
