@@ -125,33 +125,32 @@ Observers never see a declared secret or marked private text, so those are maske
 
 ## What's proved
 
-These hold for every input, in calls that return. They trust Stet's libraries, and say nothing of timing.
+These rules hold for every input, unless a connection's code crashes or never finishes. They trust Stet's libraries, and say nothing of timing.
 
-- **Rules.** Only a declaration that's accepted is answered `ok`, and one within the quota is always accepted before `ready`. It's then kept, and a caller's rules can't change once it's ready. Each stream is read for exactly the secrets, markers and prompts that the two callers declared.
-- **Masking.** However a stream is split, the masker's output is the stream with exactly its secrets and private text masked, overlapping secrets included, on top of what prompts and switches hide. It holds back only from the first byte that might begin a secret, and nothing that arrives later could change what it has released.
+They cover what the relay decides. The steps before and after a decision are only tested: reading a command, checking a token, finding the right session, guest and socket, noticing that a connection has closed, waking one that's waiting, and writing each line. No proof says that what's sent arrives.
+
+- **Declarations.** Before `ready`, a declaration within the limits is always accepted, and only an accepted one is answered `ok`. It's then kept, and a caller's declarations can't change after `ready`. Both directions are checked for exactly what the two callers declared.
+- **Masking.** However the traffic is split into packets, the observers' copy has a `*` for each byte that a secret, a marker, a prompt or a switch hides, even where secrets overlap. Every other byte is left as it is. Text is held back only from the first byte that might begin a secret, and what's still held at the end is never shown.
 - **Markers.** Unless a pair's closing marker contains its opening one, every byte between any opening marker and the end of the next closing one is masked, whatever came before it. Every pair hides at least what it would if its markers took turns.
-- **Prompts.** However a stream is split, prompts hide exactly the bytes that [Prompts](#prompts) says, given when the other caller's prompts were counted. A chunk in which a prompt ends is counted against the other caller before it's sent on, and each chunk is judged by the count as it stands after that chunk was read. Nothing that comes later changes whether a byte is hidden.
-- **The switch.** A chunk is wholly masked if either switch is on once it has been read. A switch is moved only by its own caller's `hide` and `show`, and each change gives both callers one notice of who is hiding. `hide` is always accepted if both callers are there and that switch is off, and so is `show` if it's on and neither has 256 notices waiting. A refusal changes nothing.
-- **Setting a topic.** `topic` is accepted exactly when both callers are there and neither has 256 notices waiting. It then adds one notice to the end of each caller's outbox, with the text and the name of the caller who said it, and stays the topic until the next. A refusal changes nothing.
-- **Reading a topic.** Only a guest who is watching is given a topic. Once it has been told that it's watching, each read gives it the latest topic unless it has had that one, together with any text that's due, and it isn't told of the end until it has had it. Its text is masked exactly where the secrets and markers that both callers have declared so far hide it. Writing the line and waking the observer are only tested.
-- **From the masker to an observer.** A stream's masker is fed each chunk once, and remembers the earlier ones. Nothing is added to a backlog but a masker's output, once, and `*` for what's held at the end. Whatever is read from a backlog that was filled in that way has a `*` for each byte that a secret, a marker, a prompt or a switch hides.
-- **Consent.** A guest counts as watching exactly when both callers have allowed that guest, and consent comes only from that caller's own `allow` of that number. The one function that reads a backlog gives no text to any other guest. A guest's start is set just past all that was relayed before the second consent, and never moves.
-- **Stopping.** Either caller's `remove` stops a guest. When a caller hangs up or the session ends, the same change closes the backlog, and a closed backlog gets no more text.
-- **Announcements.** For each connected caller, the notices so far say exactly who is watching, and `who` lists exactly those guests. None is lost or reordered in the outbox, and all that are taken from it are passed on for sending, unless the connection fails.
-- **Skipping.** Each read for an observer starts where its last one ended. It covers each caller's bytes in order, and each byte is either shown, with the text that was released at that offset, or reported as skipped, once. A byte is skipped only if it was dropped, and the backlog keeps as much of the latest text as fits in 1 MiB, counting 64 bytes more for each packet. A read gets further whenever there's more, and there's more until the observer has had it all.
-- **Guessing.** The answers, refusals and notices of a session don't depend on the text that was declared. That covers the changes that src/proofs/session.stet lists, which today are all of them. What's masked for an observer, in the traffic or a topic, does depend on it, and so does when its text pauses (see [Before you trust it](#before-you-trust-it)).
+- **Prompts.** A prompt is recorded before it's passed on to the other caller. Given the prompts recorded so far, each packet is masked exactly as [Prompts](#prompts) says, and nothing that comes later changes that. That the other direction finds the record is only tested.
+- **The switch.** A packet is wholly masked if either switch is on when it's relayed. Only a caller's own `hide` and `show` move its switch, and each change gives both callers one notice of who is hiding. While the session lasts and both callers are there, a caller can always turn its switch on, and can turn it off unless either has 256 notices waiting. A refusal changes nothing.
+- **Setting a topic.** A topic is accepted exactly when the session isn't over, both callers are there and neither has 256 notices waiting. Both get one notice of it, in order, with its text and who set it. It stays until the next, and a refusal changes nothing.
+- **Reading a topic.** Only a guest who is watching is given a topic. Whenever the relay looks for more to send it, the guest is given the latest topic unless it has had that one, so that comes before `ended`. The masked copy of a topic hides exactly what the secrets and markers declared so far hide. That the observer's line has this copy, and not the text as typed, is only tested.
+- **Consent.** A guest is watching exactly when each caller has said `allow` with its number, and no other guest is given any traffic. Its copy starts just past all that was relayed before the second consent.
+- **Stopping.** After either caller's `remove`, a guest is given nothing new, though text that's already on its way isn't called back. Once a caller hangs up or the session ends, no more traffic is added to the observers' copy.
+- **Announcements.** The notices for each connected caller say exactly which guests are watching, by number, and none is lost or reordered while it waits to be sent. `who` lists exactly those guests, with their names. The names and addresses in other notices about guests are only tested.
+- **Skipping.** From an observer's start, each caller's bytes are either given to it or reported as skipped, once each and in order. A byte is skipped only if the relay no longer has it. The relay keeps as many of the latest packets as fit in 1 MiB, counting 64 bytes more for each. Whenever the relay looks for more to send an observer, it gets further, until the observer has had it all.
+- **Guessing.** What a session tells a caller doesn't depend on the text that was declared, so its answers give no secret away. That covers the actions listed in src/proofs/session.stet, which today are all of them. An observer's screen can give one away, by what's masked and by its pauses (see [Before you trust it](#before-you-trust-it)).
 - **Size.** An observer's copy is sent at most 64 KiB at a time, whatever the labels and escapes add.
-- **Traffic.** Each chunk that's read from a stream is sent once, unchanged, before the next is read.
-
-The proofs stop at each connection's task, and at each change to the shared state. That the tasks of one session all reach that session's rows, and the right sockets, is only tested.
+- **Traffic.** Each packet that's read from a caller's stream is sent on once, unchanged, before the next is read.
 
 ## What's checked at run time
 
 A failure of one of these would be a bug, and would end just that connection.
 
 - An observer's position isn't before its start. Given that, it's proved that it gets nothing from before the second consent.
-- Both callers are ready when a masker takes its rules.
-- A backlog isn't given more text than was relayed.
+- Both callers are ready before masking starts.
+- The observers' copy isn't given more text than was relayed.
 
 ## What's only tested
 
