@@ -38,3 +38,30 @@ README.md or NOTES.md names each of these gaps but the last. Each could hurt a u
 - 474 MB past stalled observers, whose skip counts added up exactly. 100,000 topics, and 3,000 in one write. Memory stayed flat.
 - Resets and half-closes before the start, during the traffic and behind a stalled reader. A half-typed command and a stalled stream, each left for 7 minutes.
 - Four clients racing for one ticket, a stranger hammering the observers' port, a full relay, a port in use, one core and SIGTERM.
+
+## 2027-01-07, second review, at 57ad1f4
+
+The code is the same as at the first review, so its two bugs stand. This one looked elsewhere, again in the built relay on Linux loopback.
+
+### Bug
+
+**A caller's last words are lost if it closes its stream while the other caller is sending.** It takes no pause and no slow reader, unlike bug 1 above.
+
+- Input (a): both callers are ready, and Carol is watching. Ann attaches her stream, sends `hello\n` and closes it normally. Bob then attaches, with 5,000 bytes of traffic in the same write as his `stream` line, and reads.
+- Input (b): in a live session, Ann uploads without a pause, in writes of 16,000 bytes. Bob reads 100,000 bytes, sends `disk full\n` and closes at once. Ann reads once her write has failed.
+- Input (c): as (b), but Ann sends one byte a millisecond. Bob reads five, waits 2 ms, sends `bye\n` and closes.
+- Right answer: the other caller reads the message, even if a reset follows it. By rule 5 the callers' bytes arrive, and NOTES.md says that what's sent before the other's stream is attached "is kept, and relayed at the start". The message was sent before the close, and over plain TCP it arrived in every run: 50 like (a), with 16,000 bytes, and 500 each of (b) and (c).
+- What it did: in (a), Bob got no bytes and a reset in 30 runs of 30, and Carol's copy had no `hello` in 50 of 50 with 16,000 bytes. With 4,000 bytes, Bob always got it. Ann never got the message in 168 of 500 runs of (b), and in 46 of 500 of (c). In (b), Bob was told only `ended`. An observer missed `disk full` in 497 of the 500, even where Ann had read it, and got `ended` with no `skipped`. If Bob waited 1 ms before closing, nothing was lost in 100 runs.
+
+### For the owner to decide
+
+- **An observer who reads at a person's pace is dropped as if she had stalled.** Ann sends 600,000 bytes and says `topic Last`, and the session stays open. Carol reads 30 bytes every second, as she might through a pager. After 601 seconds the callers are told `left`. She gets 129,072 bytes and a reset, with no topic or `skipped`. At 100 bytes a second she's reset too, and at 240 she gets everything. Rule 12 promises her the topic, and NOTES.md closes only an observer that takes nothing for ten minutes. But TCP shows a sender no progress at that pace, so one of the two rules has to give.
+
+### Tried, with nothing wrong
+
+- Traffic that looks like HTTP, TLS, STUN or the relay's own lines, in the same write as the `stream` line and after it. Secrets, markers and prompts with UTF-8, NUL and CR in them, callers named `topic` and `skipped`, and odd numbers and tokens.
+- 900 resets racing the other caller's writes, some beside a busy session. None looked like a clean close.
+- Early traffic left for 16 minutes after its sender had closed, and a reader who paused that long after one stream had closed. A stalled stream and a half-closed one, each left for 25 minutes.
+- 20,000 sessions closed and reset in random order, with flat memory and no descriptor left open. 1,952 observers in 61 sessions, and a flood from an observer. The first didn't slow a round trip, and the second didn't disturb the session.
+- Both ports flooded with only 256 descriptors, one of them from 200 addresses, beside a live session.
+- A restart while busy, after SIGTERM, SIGINT, SIGHUP and SIGKILL, with an old token refused. Two relays started at once on the same ports, a second on swapped ports, and IPv6 and odd spellings of an address.
