@@ -32,9 +32,19 @@ pub fn Client.wait_for(edit self, prefix: Str) -> Text {
   }
 }
 
-pub data Call { ann: Client, bob: Client, ann_stream: Client, bob_stream: Client }
+// Returns all that's left, and how the connection ended.
+pub fn Client.read_rest(edit self) -> (Text, listener.EndReason) {
+  var bytes = List<u8>()
+  loop {
+    more = @connection.read_some(1 << 16) catch reason { return (bytes.utf8_lossy(), reason) }
+    bytes.extend(more)
+  }
+}
 
-pub fn start_call(ports: Ports, declarations: [Text], opener: Str = "ann") -> Call {
+// Two callers who are ready, and the first lines of their streams.
+pub data Pair { ann: Client, bob: Client, ann_greeting: Text, bob_greeting: Text }
+
+pub fn pair(ports: Ports, declarations: [Text], opener: Str = "ann") -> Pair {
   var ann = connect(ports.callers, "open {opener}")
   var bob = connect(ports.callers, "join {ann.wait_for("code ").trim_prefix("code ")} bob")
   for line in declarations + ["ready"] {
@@ -42,18 +52,35 @@ pub fn start_call(ports: Ports, declarations: [Text], opener: Str = "ann") -> Ca
     bob.say(line)
   }
 
-  ann_stream = connect(ports.callers, ann.wait_for("stream "))
-  bob_stream = connect(ports.callers, bob.wait_for("stream "))
-  _ = ann.wait_for("started")
-  Call { ann, bob, ann_stream, bob_stream }
+  (ann_greeting, bob_greeting) = (ann.wait_for("stream "), bob.wait_for("stream "))
+  Pair { ann, bob, ann_greeting, bob_greeting }
+}
+
+pub data Call { ann: Client, bob: Client, ann_stream: Client, bob_stream: Client }
+
+pub fn start_call(ports: Ports, declarations: [Text], opener: Str = "ann") -> Call {
+  Pair { ann, bob, ann_greeting, bob_greeting } = pair(ports, declarations, opener)
+  ann_stream = connect(ports.callers, ann_greeting)
+  bob_stream = connect(ports.callers, bob_greeting)
+  var call = Call { ann, bob, ann_stream, bob_stream }
+  _ = call.ann.wait_for("started")
+  call
 }
 
 pub fn Call.admit(edit self, ports: Ports, number: Int) -> Client {
-  @ann.say("invite guest{number}")
-  var observer = connect(ports.observers, @ann.wait_for("watch "))
+  admit(edit @ann, edit @bob, ports, number)
+}
+
+pub fn Pair.admit(edit self, ports: Ports, number: Int) -> Client {
+  admit(edit @ann, edit @bob, ports, number)
+}
+
+fn admit(edit ann: Client, edit bob: Client, ports: Ports, number: Int) -> Client {
+  ann.say("invite guest{number}")
+  var observer = connect(ports.observers, ann.wait_for("watch "))
   _ = observer.wait_for("waiting")
-  @ann.say("allow {number}")
-  @bob.say("allow {number}")
+  ann.say("allow {number}")
+  bob.say("allow {number}")
   _ = observer.wait_for("watching ann 0 bob 0")
   observer
 }
