@@ -52,6 +52,117 @@ fn last_words(ports: Ports, packet: Str, pause: Duration, size: Int) {
   }
 }
 
+type Exit = close | reset
+
+// Ann sends up to this many lines and leaves. Meanwhile Bob may keep sending, or not read.
+data Ending { exit: Exit, lines: Int, is_early: Bool, is_bob_sending: Bool, bob_pause: Duration }
+
+fn numbered_lines(count: Int, word: Str) -> Text {
+  List.filled_by(count, number => "{number.zero_pad(91)} {word}\n").join("")
+}
+
+// Sends as much as the relay will take, and returns how much has reached it.
+fn send_what_fits(socket: net.ConnId, text: Str) -> Int {
+  (_, written) = net.write_counted(socket, text, 200ms)
+  _ = tasks.sleep(100ms)
+  written - Net.unacked_bytes(socket)
+}
+
+fn leave(socket: net.ConnId, exit: Exit) {
+  match exit {
+    :close => Net.close(socket)
+    :reset => net.reset(socket)
+  }
+}
+
+// Checks that an observer's copy accounts for at least `size` bytes of a caller's numbered lines.
+fn expect_copy(seen: Str, name: Str, lines: Int, size: Int) {
+  due = numbered_lines(lines, "*******")
+  var at = 0
+  for line in seen.lines() {
+    if line.strip_prefix("{name}> ") is some(text) {
+      piece = "{text}\n".trim_suffix("\\\n")
+      if not due[at..].starts_with(piece) { panic("wrong text") }
+      at += piece.size
+    } else if line.strip_prefix("skipped {name} ") is some(rest) {
+      at += rest.trim_suffix(" from {at}").to_int() else panic("a skip began in the wrong place")
+    }
+  }
+
+  if at < size { panic("an observer missed text that had reached the relay") }
+}
+
+fn check_ending(ports: Ports, ending: Ending) {
+  var pair = clients.pair(ports, ["secret hunter2"])
+  var carol = pair.admit(ports, 1)
+  ann_stream = connect(ports.callers, pair.ann_greeting)
+  (ann, text) = (ann_stream.socket.id(), numbered_lines(ending.lines, "hunter2"))
+  var reached = 0
+  if ending.is_early {
+    reached = send_what_fits(ann, text)
+    leave(ann, ending.exit)
+    _ = tasks.sleep(20ms)
+  }
+
+  var bob_stream = connect(ports.callers, pair.bob_greeting)
+  bob = bob_stream.socket.id()
+  ((heard, reason), _) = tasks.all(
+    () => {
+      if not ending.is_early {
+        _ = pair.ann.wait_for("started")
+        reached = send_what_fits(ann, text)
+        leave(ann, ending.exit)
+      }
+
+      _ = tasks.sleep(ending.bob_pause)
+      bob_stream.read_rest()
+    },
+    () => if ending.is_bob_sending { keep_sending(bob, ".", 1ms) },
+  )
+  if heard.size < reached or not text.starts_with(heard) {
+    panic("a caller missed text that had reached the relay")
+  }
+
+  if reason is :closed and (ending.exit is :reset or heard != text) {
+    panic("a reset looked like a clean close")
+  }
+
+  Net.close(bob_stream.socket)
+  expect_copy(expect_ended(edit carol), "ann", ending.lines, heard.size)
+}
+
+// The text fits in the other caller's socket, or in the relay's too, or doesn't fit at all.
+fn every_ending() -> List<Ending> {
+  var endings = List<Ending>()
+  for exit in Exit.all {
+    for lines in [1, 1000, 3000, 20_000] {
+      for is_early in [false, true] {
+        for is_bob_sending in [false, true] {
+          for bob_pause in [0ms, 300ms] {
+            endings.push(Ending { exit, lines, is_early, is_bob_sending, bob_pause })
+          }
+        }
+      }
+    }
+  }
+
+  endings
+}
+
+// Neither caller reads, so the relay is holding text from each when the first one leaves.
+fn both_leave(ports: Ports, exit: Exit) {
+  var call = start_call(ports, ["secret hunter2"])
+  var carol = call.admit(ports, 1)
+  (ann, bob) = (call.ann_stream.socket.id(), call.bob_stream.socket.id())
+  text = numbered_lines(20_000, "hunter2")
+  (from_ann, from_bob) = (send_what_fits(ann, text), send_what_fits(bob, text))
+  net.reset(ann)
+  leave(bob, exit)
+  seen = expect_ended(edit carol)
+  expect_copy(seen, "ann", 20_000, from_ann)
+  expect_copy(seen, "bob", 20_000, from_bob)
+}
+
 fn main() {
   clients.with_relay([], ports => {
     for _ in 0..30 { early_traffic(ports) }
@@ -59,5 +170,8 @@ fn main() {
       last_words(ports, "x".repeat(16_000), 0ms, size: 100_000)
       last_words(ports, "x", 1ms, size: 5)
     }
+
+    _ = tasks.map(every_ending(), max_tasks: 8, ending => check_ending(ports, ending))
+    for exit in Exit.all { both_leave(ports, exit) }
   })
 }
