@@ -18,11 +18,12 @@
 12. An observer who keeps reading always comes to have the latest topic.
 13. Both callers are told of every topic, in the order they were set.
 14. A topic never reaches a stream, takes up no offsets, and has no effect on which bytes of the traffic are shown.
+15. However a stream ends, the other caller and the observers get what had reached the relay from it, apart from the stated limits and announced skips.
 
 ## Other rules that a user would notice
 - Before `ready`, a line that isn't a command or a declaration that's refused ends the session, so that it can't start without a secret. After `ready`, it's only refused.
 - A first line or a command of over 8,256 bytes closes its connection, even after `ready`.
-- If a caller's control connection closes before the start, the session ends. After the start, the traffic goes on but watching stops for good. Observers can finish reading what came before.
+- If a caller's control connection closes before the start, the session ends. After the start, the traffic goes on but watching stops for good. Observers can finish reading what came before, but don't get traffic that the relay was still holding, even from a stream that has ended.
 - An observer who is removed gets `removed` in place of whatever it was behind by, with no count of that. What had already been sent to it still arrives.
 - When a stream ends partway through what might be a secret, those bytes are masked.
 - Only the exact bytes of a secret are masked. A mistyped, encoded or edited copy is shown, and so is a beginning that turns into something else.
@@ -35,7 +36,10 @@
 - A topic isn't sent again when a later declaration would mask more of it.
 - An observer is behind, as far as topics go, whenever the relay has something that it has yet to send it. So even a quick reader can get a topic ahead of the last few milliseconds of traffic, or miss one that's replaced at once.
 - What a caller sends before the other's stream is attached is kept, and relayed at the start.
-- A stream's close is passed on, and the other direction stays open. A reset or a shutdown of the relay resets the streams.
+- A stream's close is passed on, and the other direction stays open. A shutdown of the relay resets the streams.
+- A stream that has closed counts as broken only once a write to it fails, whatever reset follows the close.
+- When a stream breaks, observers also get what had reached the relay from the other one, though no caller does. What that caller sends later is dropped, until its reset.
+- After a break, `ended` comes once the relay has read all that was left, which may be before the other caller has it.
 - After its first line, no connection is closed for being quiet. A control connection that takes none of its waiting output for a minute is closed, and so is an observer's after ten.
 - An observer that closes its sending side has left. Anything else that it sends is ignored.
 - Nobody can be invited, and `show` and `topic` are refused, while either caller has 256 notices that the relay couldn't send yet.

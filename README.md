@@ -46,6 +46,12 @@ Carol then sees:
 
 The session ends when both streams have closed, or one breaks.
 
+## How it ends
+
+Whatever has reached the relay from a stream is passed on, even if the stream then closes or breaks. Observers get it too, masked as usual, before `ended`.
+
+- **When a stream breaks,** the other caller gets what's left of it, and then a reset. If that caller takes none of it for **ten seconds**, it's reset without it. The same limit holds if its stream has yet to be attached, and then nobody gets the text.
+
 ## Commands
 
 A line ends with LF or CR LF. A name is 1 to 32 of `a-z 0-9 - _ .`.
@@ -142,7 +148,7 @@ They cover what the relay decides. The steps before and after a decision are onl
 - **Skipping.** From an observer's start, each caller's bytes are either given to it or reported as skipped, once each and in order. A byte is skipped only if the relay no longer has it. The relay keeps as many of the latest packets as fit in 1 MiB, counting 64 bytes more for each. Whenever the relay looks for more to send an observer, it gets further, until the observer has had it all.
 - **Guessing.** What a session tells a caller doesn't depend on the text that was declared, so its answers give no secret away. That covers the actions listed in src/proofs/session.stet, which today are all of them. An observer's screen can give one away, by what's masked and by its pauses (see [Before you trust it](#before-you-trust-it)).
 - **Size.** An observer's copy is sent at most 64 KiB at a time, whatever the labels and escapes add.
-- **Traffic.** Each packet that's read from a caller's stream is sent on once, unchanged, before the next is read.
+- **Traffic.** Each packet that's read from a caller's stream is written to the other's once, unchanged, before the next is read. The write can fail, if that stream has broken.
 
 ## What's checked at run time
 
@@ -164,6 +170,7 @@ A failure of one of these would be a bug, and would end just that connection.
 - That the relay refuses to start with one port for callers and observers.
 - The limits on a line's length and on unread output, and that quiet connections stay open.
 - That the callers' bytes arrive, and that stalled observers don't hold them up. test/run.stet sends 66 MB with the most rules and 32 observers, half of them stalled.
+- That what has reached the relay is passed on however a stream ends, and the limit of ten seconds. test/endings.stet tries closes and resets on real sockets, early and late, while the other caller sends or pauses.
 - That a full relay refuses newcomers on both ports, and disturbs no session or stalled observer. test/full.stet fills one that has 96 MB with stalled observers and the largest sessions. The ports fill before memory does, so no test reaches the refusal of `open` for lack of memory, though it's proved that `open` checks for that first.
 
 Speed was measured by hand, on loopback with four cores and three rules. With no observers and with 32, the median round trip was about 50 µs and the callers moved 400 to 650 MB/s of text. The 99th percentile rose by up to 50 µs with 32. One observer missed nothing at that speed, but 32 missed most of it, since all observers share one thread. Callers share another, so give the relay at least two cores. The worst rules and data that were tried ran at about 1.4 MB/s. Prompts and switches cost nothing measurable in a session that has no prompt. A prompt costs about what a secret does, and text with one on every line ran about 30% slower again.

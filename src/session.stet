@@ -19,7 +19,7 @@ const max_prompts = 8
 // this many unread. Each guest can then cause only a few more, and each caller's switch only one.
 const max_unread_notices = 256
 
-// A session is live from when both streams are attached until both have finished, or one breaks.
+// A session is live from when both streams are attached until no more will be relayed from either.
 pub type Phase = pairing(code: Token) | preparing | live | over
 
 type Stream = not_ready | awaited(Token) | attached | detached
@@ -29,7 +29,8 @@ type Caller {
   is_connected: Bool = false,                  // whether the control connection is open
   rules: Frozen<Rules> = Frozen.of(Rules {}),  // so that a change to the session doesn't copy them
   stream: Stream = :not_ready,
-  has_finished: Bool = false,  // whether all of its traffic, and then its close, was passed on
+  is_broken: Bool = false,     // whether its stream broke, though there may be more to read
+  has_finished: Bool = false,  // whether no more of its traffic will be read
   is_hiding: Bool = false,     // whether its own switch is on
   outbox: List<Notice> = [],
   taken: ProofOnly<List<Notice>> = proof_only([]),  // all that has left the outbox to be sent
@@ -232,13 +233,32 @@ pub fn Session.attach_stream(edit self, token: Token) -> Side fails Refusal {
   side
 }
 
-pub fn Session.finish_stream(edit self, side: Side) {
-  @callers.of(side).has_finished = true
-  if @is_complete() { @end() }
+pub fn Session.is_before_start(self) -> Bool { @phase is :pairing(_) | :preparing }
+
+pub fn Session.is_over(self) -> Bool { @phase is :over }
+
+// Whether this side's stream is sound, and has yet to be joined to the other's.
+pub fn Session.is_awaiting_peer(self, side: Side) -> Bool {
+  @is_before_start() and not @is_broken(side)
 }
 
+pub fn Session.break_stream(edit self, side: Side) { @callers.of(side).is_broken = true }
+
+pub fn Session.is_broken(self, side: Side) -> Bool { @callers.of(side).is_broken }
+
+// Whether there's nobody left to take this side's traffic.
+pub fn Session.has_lost_peer(self, side: Side) -> Bool {
+  @phase is :over or @is_broken(side.other())
+}
+
+pub fn Session.finish_stream(edit self, side: Side) {
+  @callers.of(side).has_finished = true
+  if @callers.of(side.other()).has_finished { @end() }
+}
+
+// Whether all of each caller's traffic, and then its close, was passed on.
 pub fn Session.is_complete(self) -> Bool {
-  @callers.opener.has_finished and @callers.joiner.has_finished
+  Side.all.all(side => @callers.of(side).has_finished and not @is_broken(side))
 }
 
 pub fn Session.detach_stream(edit self, side: Side) {

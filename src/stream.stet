@@ -1,17 +1,22 @@
 // A caller's stream connection, which carries the traffic and nothing else. Its task writes what it
 // reads straight to the other caller's socket, so only that caller can hold it up.
 import net
+import sockets { Sockets }
 import tasks
 import server/listener { Connection }
 import ./cover { Cover }
+import ./delivery
 import ./mask { Masker, Rules }
-import ./session { Phase }
+import ./session { Session }
 import ./side { Side }
 import ./state
 import ./token { Token }
 import ./waiting { wait_unless_draining }
 
 const max_chunk_size = 16 << 10
+
+// Once a stream has broken, the other caller may take none of what's left for this long.
+const stall_timeout = 10s
 
 // A socket belongs to one thread, so these can't be in the state that observers share.
 pub shared port Streams = SocketTable { put, remove, get }
@@ -45,57 +50,99 @@ pub fn serve(edit connection: Connection, token: Token) {
   // A stream that's cut short is reset, so that it can't look complete.
   Net.reset_on_close(connection.socket)
 
-  // The listener's goodbye for any other reason would become part of the traffic.
-  relay(edit connection, attachment) catch _ { fail listener.EndReason.aborted }
-}
-
-fn relay(edit connection: Connection, attachment: Attachment) {
-  id = attachment.session_id
-  if wait_past(edit connection, id, phase => phase is :pairing(_) | :preparing) is :over {
+  socket = connection.socket
+  tasks.cancel_when(
+    () => relay(edit connection, attachment),
+    () => look_out(socket, attachment),
+  ) catch _ {
+    // The listener's goodbye for any other reason would become part of the traffic.
     fail listener.EndReason.aborted
   }
-
-  peer = Streams.get(id, attachment.side.other()) else panic("a live session has two streams")
-
-  // This task may be waiting on either socket when the other caller's stream breaks.
-  tasks.cancel_when(() => forward(edit connection, attachment, peer), () => wait_until_over(id))
-  Net.shutdown(peer)
-  state.finish_text(id, attachment.side)
-  state.change(id, session => session.finish_stream(attachment.side))
-
-  // The other caller may still be sending to this socket.
-  _ = wait_past(edit connection, id, phase => phase is :live)
-
-  // Returning would close the socket cleanly, though the other caller's traffic was cut short.
-  if not state.read(id, session => session.is_complete()) { fail listener.EndReason.aborted }
 }
 
-// Returns the next phase that isn't `is_current`. Whatever the caller sends in the meantime is
-// kept, even if it then closes its sending side.
-fn wait_past(
-  edit connection: Connection,
-  id: Int,
-  is_current: concurrent nonblocking fn(Phase) -> Bool,
-) -> Phase {
-  loop {
-    phase = phase_of(id)
-    if not is_current(phase) { return phase }
+// A stream can break while its task is waiting for the other caller, and so isn't reading. This
+// runs until it's canceled.
+fn look_out(socket: net.ConnId, attachment: Attachment) {
+  // A reset that comes after a close doesn't count. It may just be the answer to a keepalive, from
+  // a system that has sent everything and forgotten the socket.
+  if Net.wait_for_close(socket) is :closed and Net.peek(socket) is :broken {
+    break_stream(attachment.session_id, attachment.side)
+  }
+
+  _ = tasks.sleep(forever)
+}
+
+fn break_stream(id: Int, side: Side) { state.change(id, session => session.break_stream(side)) }
+
+fn relay(edit connection: Connection, attachment: Attachment) {
+  (id, side) = (attachment.session_id, attachment.side)
+  wait_for_start(edit connection, id, side)
+  peer = Streams.get(id, side.other()) else panic("a live session has two streams")
+  socket = connection.socket
+  ending = tasks.cancel_when(
+    () => forward(edit connection, attachment, peer),
+    () => wait_until_spent(socket, id, side),
+  )
+  match ending {
+    :closed => Net.shutdown(peer)
+    :cut_short => break_stream(id, side)
+  }
+
+  state.finish_text(id, side)
+  state.change(id, session => session.finish_stream(side))
+
+  // The other caller may still be sending to this socket.
+  wait_until(id, forever, session => session.has_lost_peer(side))
+  if state.read(id, session => session.is_complete()) { return }
+
+  // What's left of the other caller's traffic comes before the reset.
+  _ = delivery.wait(socket, stall_timeout, () => state.read(id, Session.is_over))
+  net.reset(socket)
+
+  // Leaving would end the session, and observers may have yet to get some of that traffic.
+  wait_until(id, forever, Session.is_over)
+  fail listener.EndReason.aborted
+}
+
+// Whatever the caller sends in the meantime is kept, even if its stream then closes or breaks.
+fn wait_for_start(edit connection: Connection, id: Int, side: Side) {
+  while state.read(id, session => session.is_awaiting_peer(side)) {
     _ = wait_unless_draining(
       edit connection,
       state.session_changed(id),
-      () => not is_current(phase_of(id)),
-    )
+      () => not state.read(id, session => session.is_awaiting_peer(side)),
+    ) catch :aborted {
+      break
+    }
   }
+
+  // The stream has broken, and the other caller has a while to come for what it left.
+  if state.read(id, Session.is_before_start) {
+    _ = connection.peek(1)  // This fails if it left nothing.
+    wait_until(id, stall_timeout, session => not session.is_before_start())
+  }
+
+  if state.read(id, session => session.phase is not :live) { fail listener.EndReason.aborted }
 }
 
-fn phase_of(id: Int) -> Phase { state.read(id, session => session.phase) }
-
-fn wait_until_over(id: Int) {
-  _ = state.session_changed(id).wait_until(forever, () => phase_of(id) is :over)
+// Returns once `test` holds or the time is up. Unlike the connection's own waits, this works on a
+// stream that has broken.
+fn wait_until(id: Int, timeout: Duration, test: concurrent nonblocking fn(Session) -> Bool) {
+  waiting.wait_until(state.session_changed(id), timeout, () => state.read(id, test))
 }
 
-// Returns once the caller has closed its sending side.
-fn forward(edit connection: Connection, attachment: Attachment, peer_socket: net.ConnId) {
+// Returns once there's nobody to pass a stream's traffic on to, and none has arrived to be read.
+fn wait_until_spent(socket: net.ConnId, id: Int, side: Side) {
+  _ = state.session_changed(id)
+    .wait_until(forever, () => state.read(id, session => session.has_lost_peer(side)))
+  while Net.peek(socket) is not :quiet and tasks.sleep(10ms) is :woke {}
+}
+
+type Ending = closed | cut_short
+
+// Reads the stream to its end. If the other one breaks first, it reads what has already arrived,
+// for the observers.
+fn forward(edit connection: Connection, attachment: Attachment, peer_socket: net.ConnId) -> Ending {
   // One masker, which has this session's rules, is fed each chunk that's read, once.
   claim Masker.new.calls.size <= 1
   claim before Masker.feed(masker, _, _) {
@@ -167,6 +214,7 @@ fn forward(edit connection: Connection, attachment: Attachment, peer_socket: net
   // middle of a secret.
   var (masker, cover) = followers(state.rules(id))
   var peer = listener.wrap_outgoing(peer_socket, forever)
+  var allowance: Int? = none  // how much more to read, once nothing can be sent on
   loop {
     invariant cover_chunk.calls.size == Connection.read_some.calls.size
     invariant Masker.feed.calls.size == Connection.read_some.calls.size
@@ -174,15 +222,32 @@ fn forward(edit connection: Connection, attachment: Attachment, peer_socket: net
     invariant Connection.send.calls.size == Connection.read_some.calls.size
 
     connection.mark_idle()
-    chunk = connection.read_some(max_chunk_size) catch :closed { return }
+    chunk = connection.read_some(max_chunk_size) catch reason {
+      return if reason is :closed { :closed } else { :cut_short }
+    }
 
     // This never waits. It comes before the write so that no answer can be shown before its
     // question, or be relayed before its prompt has been counted.
     text = masker.feed(chunk, cover_chunk(edit cover, id, attachment.side, chunk))
     state.add_text(id, attachment.side, chunk.size, text)
-    peer.send(chunk)
-    peer.flush()
+    {
+      peer.send(chunk)
+      peer.flush()
+    } catch _ {
+      break_stream(id, attachment.side.other())
+      left = if allowance is some(size) { size - chunk.size } else { most_unread(connection) }
+      if left < 0 { return :cut_short }
+      allowance = left
+    }
   }
+}
+
+// Nothing says how much has arrived, but it's no more than the buffers can hold. Linux sets aside
+// twice the size that's reported here.
+fn most_unread(connection: Connection) -> Int {
+  :ok(:number(size)) =
+    Sockets.get_option(connection.socket, :receive_buffer) else panic("an open socket has a buffer")
+  connection.buffered_size() + 2 * size
 }
 
 // Covers a chunk that has just been read, and has yet to be sent on.

@@ -17,3 +17,14 @@ pub fn wait_unless_draining(
     if listener.is_draining() { fail listener.EndReason.draining }
   }
 }
+
+// Waits until `test` is true or the time is up, whatever becomes of the connection.
+pub fn wait_until(key: tasks.Notify, timeout: Duration, test: concurrent nonblocking fn() -> Bool) {
+  start = Clock.monotonic()
+  while not test() and Clock.monotonic() - start < timeout {
+    if is_interrupted() { fail listener.EndReason.draining }
+    _ = key.wait_until(shutdown_check_interval, test)
+  }
+}
+
+pub fn is_interrupted() -> Bool { listener.is_draining() or tasks.is_canceled() }

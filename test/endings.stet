@@ -163,6 +163,55 @@ fn both_leave(ports: Ports, exit: Exit) {
   expect_copy(seen, "bob", 20_000, from_bob)
 }
 
+fn expect_end_after(edit control: Client, time: Duration) {
+  start = Clock.monotonic()
+  _ = control.wait_for("ended")
+  if not time - 500ms <= Clock.monotonic() - start <= time + 5s {
+    panic("a wait had a wrong limit")
+  }
+}
+
+fn nothing_is_taken(ports: Ports) {
+  var call = start_call(ports, ["secret hunter2"])
+  var carol = call.admit(ports, 1)
+  reached = send_what_fits(call.ann_stream.socket.id(), numbered_lines(20_000, "hunter2"))
+
+  // The limit counts from the break, and not from the stall.
+  _ = tasks.sleep(2s)
+  net.reset(call.ann_stream.socket)
+  expect_end_after(edit call.bob, 10s)
+  (heard, reason) = call.bob_stream.read_rest()
+  if heard.size >= reached or reason is not :aborted { panic("a stalled caller wasn't reset") }
+  expect_copy(expect_ended(edit carol), "ann", 20_000, reached)
+}
+
+fn some_is_taken(ports: Ports) {
+  var call = start_call(ports, [])
+  reached = send_what_fits(call.ann_stream.socket.id(), numbered_lines(20_000, "hunter2"))
+  net.reset(call.ann_stream.socket)
+  _ = tasks.sleep(6s)
+  first = call.bob_stream.connection.read_exact(130_000)
+  _ = tasks.sleep(6s)
+  if first.size + call.bob_stream.read_rest().0.size < reached { panic("a slow caller was reset") }
+}
+
+fn nobody_comes(ports: Ports, text: Str, time: Duration) {
+  var pair = clients.pair(ports, [])
+  ann_stream = connect(ports.callers, pair.ann_greeting)
+  _ = send_what_fits(ann_stream.socket.id(), text)
+  net.reset(ann_stream.socket)
+  expect_end_after(edit pair.bob, time)
+}
+
+// Bob doesn't read until he has sent more than the sockets can hold.
+fn sends_before_reading(ports: Ports) {
+  var call = start_call(ports, [])
+  reached = send_what_fits(call.ann_stream.socket.id(), numbered_lines(20_000, "hunter2"))
+  net.reset(call.ann_stream.socket)
+  call.bob_stream.say("x".repeat(5_000_000))
+  if call.bob_stream.read_rest().0.size < reached { panic("a caller who was sending lost text") }
+}
+
 fn main() {
   clients.with_relay([], ports => {
     for _ in 0..30 { early_traffic(ports) }
@@ -173,5 +222,12 @@ fn main() {
 
     _ = tasks.map(every_ending(), max_tasks: 8, ending => check_ending(ports, ending))
     for exit in Exit.all { both_leave(ports, exit) }
+    _ = tasks.all(
+      () => nothing_is_taken(ports),
+      () => some_is_taken(ports),
+      () => nobody_comes(ports, "hello", 10s),
+      () => nobody_comes(ports, "", 0s),
+      () => sends_before_reading(ports),
+    )
   })
 }

@@ -10,6 +10,7 @@ pub type Action =
   | prompt(Side, Pattern)
   | ready(Side, Token)
   | attach_stream(Token)
+  | break_stream(Side)
   | finish_stream(Side)
   | detach_stream(Side)
   | hang_up(Side)
@@ -35,6 +36,7 @@ fn act(edit session: Session, action: Action) -> Outcome {
       :prompt(side, prompt) => session.declare(side, :prompt(prompt))
       :ready(side, token) => session.ready(side, token)
       :attach_stream(token) => return :attached(session.attach_stream(token))
+      :break_stream(side) => session.break_stream(side)
       :finish_stream(side) => session.finish_stream(side)
       :detach_stream(side) => session.detach_stream(side)
       :hang_up(side) => session.hang_up(side)
