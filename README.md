@@ -173,4 +173,6 @@ A failure of one of these would be a bug, and would end just that connection.
 - That what has reached the relay is passed on however a stream ends, and the limit of ten seconds. test/endings.stet tries closes and resets on real sockets, early and late, while the other caller sends or pauses.
 - That a full relay refuses newcomers on both ports, and disturbs no session or stalled observer. test/full.stet fills one that has 96 MB with stalled observers and the largest sessions. The ports fill before memory does, so no test reaches the refusal of `open` for lack of memory, though it's proved that `open` checks for that first.
 
+slow/pauses.stet waits in real time for as long as it takes a system to give up on a socket, so `stet test` doesn't run it. After `stet build`, run `PROGRAM=tmp/main PORT=7100 stet run slow/pauses.stet`.
+
 Speed was measured by hand, on loopback with four cores and three rules. With no observers and with 32, the median round trip was about 50 µs and the callers moved 400 to 650 MB/s of text. The 99th percentile rose by up to 50 µs with 32. One observer missed nothing at that speed, but 32 missed most of it, since all observers share one thread. Callers share another, so give the relay at least two cores. The worst rules and data that were tried ran at about 1.4 MB/s. Prompts and switches cost nothing measurable in a session that has no prompt. A prompt costs about what a secret does, and text with one on every line ran about 30% slower again.

@@ -4,6 +4,7 @@ import codec
 import exec
 import net
 import settings
+import tasks
 import unix
 import server/listener { Connection }
 
@@ -83,6 +84,38 @@ fn admit(edit ann: Client, edit bob: Client, ports: Ports, number: Int) -> Clien
   bob.say("allow {number}")
   _ = observer.wait_for("watching ann 0 bob 0")
   observer
+}
+
+pub const long_line: Text = "{"x".repeat(99)}\n"
+
+// Ann sends long lines a hundred at a time, and slowly enough for the relay to keep up.
+pub fn Call.send_lines(self, count: Int) {
+  for sent in 0..count by 100 {
+    @ann_stream.socket.add(long_line.repeat(min(count - sent, 100)).bytes)
+    _ = tasks.sleep(12ms)
+  }
+}
+
+// Ann sends long lines, and Bob reads them. Returns an observer's copy.
+pub fn Call.pass_lines(edit self, count: Int) -> Text {
+  for sent in 0..count by 100 {
+    size = min(count - sent, 100)
+    @send_lines(size)
+    _ = @bob_stream.connection.read_exact(size * long_line.size)
+  }
+
+  "ann> {long_line}".repeat(count)
+}
+
+pub fn Call.set_last_topic(edit self) {
+  @ann.say("topic Last")
+  _ = @ann.wait_for("topic ")
+}
+
+pub fn Call.close_streams(edit self) {
+  Net.close(@ann_stream.socket)
+  Net.close(@bob_stream.socket)
+  _ = @ann.wait_for("ended")
 }
 
 // All that one caller may declare, at full length.
