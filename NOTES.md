@@ -41,7 +41,8 @@
 - When a stream breaks, observers also get what had reached the relay from the other one, though no caller does. What that caller sends later is dropped, until its reset.
 - After a break, `ended` comes once the relay has read all that was left, which may be before the other caller has it.
 - After its first line, no connection is closed for being quiet. A control connection that takes none of its waiting output for a minute is closed, and so is an observer's after ten.
-- An observer that closes its sending side has left. Anything else that it sends is ignored.
+- An observer that closes its sending side has left. Anything else that it sends is ignored, even after its copy has ended.
 - Nobody can be invited, and `show` and `topic` are refused, while either caller has 256 notices that the relay couldn't send yet.
 - Each port takes one connection for every 6 MiB of the relay's memory limit, which `STET_MEMORY` can set. One more gets `error full`, and a session that's under way isn't disturbed.
+- A connection keeps its place until it has taken all that it's owed. An observer's then stays open until it closes or its ten minutes are up, but gives way to a newcomer once it has been quiet for five seconds.
 - Callers and current guests all have different names.

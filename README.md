@@ -51,6 +51,7 @@ The session ends when both streams have closed, or one breaks.
 Whatever has reached the relay from a stream is passed on, even if the stream then closes or breaks. Observers get it too, masked as usual, before `ended`.
 
 - **When a stream breaks,** the other caller gets what's left of it, and then a reset. If that caller takes none of it for **ten seconds**, it's reset without it. The same limit holds if its stream has yet to be attached, and then nobody gets the text.
+- **An observer** who is removed, or whose copy has ended, gets all that it's owed, its last line and a clean close, whatever it sends. It's closed after **ten minutes** in which its connection takes nothing.
 
 ## Commands
 
@@ -171,6 +172,7 @@ A failure of one of these would be a bug, and would end just that connection.
 - The limits on a line's length and on unread output, and that quiet connections stay open.
 - That the callers' bytes arrive, and that stalled observers don't hold them up. test/run.stet sends 66 MB with the most rules and 32 observers, half of them stalled.
 - That what has reached the relay is passed on however a stream ends, and the limit of ten seconds. test/endings.stet tries closes and resets on real sockets, early and late, while the other caller sends or pauses.
+- That an observer or a control connection that's behind at the end gets the rest, whatever it sends (test/behind.stet).
 - That a full relay refuses newcomers on both ports, and disturbs no session or stalled observer. test/full.stet fills one that has 96 MB with stalled observers and the largest sessions. The ports fill before memory does, so no test reaches the refusal of `open` for lack of memory, though it's proved that `open` checks for that first.
 
 slow/pauses.stet waits in real time for as long as it takes a system to give up on a socket, so `stet test` doesn't run it. After `stet build`, run `PROGRAM=tmp/main PORT=7100 stet run slow/pauses.stet`.

@@ -1,11 +1,15 @@
 // A caller's control connection, which carries commands and notices but none of the traffic.
 import server/config
 import server/listener
+import ./delivery
 import ./protocol { Command, Name, Notice, Refusal, max_line_size }
 import ./session { Session }
 import ./side { Side }
 import ./state
 import ./token { Token }
+
+// How long a caller may take none of its notices.
+pub const stall_timeout = 1m
 
 // However the connection ends, even in a panic, its Seat is dropped, and that runs the cleanup.
 unique type Seat { session_id: Int, side: Side } cleanup hang_up(session_id, side)
@@ -35,7 +39,11 @@ fn serve(edit connection: listener.Connection, seat: Seat) {
   loop {
     notices = take_notices(seat)
     send_notices(edit connection, notices)
-    if notices.any(notice => notice is :ended) { return }
+    if notices.any(notice => notice is :ended) {
+      connection.flush()
+      _ = delivery.finish(connection.socket, stall_timeout)
+      return
+    }
 
     connection.mark_idle()
     line = connection.read_line_or(

@@ -1,5 +1,6 @@
-// A write only hands bytes to the relay's own system, and a reset discards what the client has yet
-// to take. So a connection's task waits here before it lets go of its socket.
+// A write only hands bytes to the relay's own system. A reset discards what the client has yet to
+// take, and so does a close, if the client then sends anything or pauses for a few minutes. So a
+// connection's task waits here before it lets go of its socket.
 import net
 import tasks
 import ./waiting
@@ -12,6 +13,16 @@ const longest_pause = 250ms
 const max_discard_size = 16 << 10
 
 pub type Outcome = taken | stalled | broken | interrupted
+
+// Ends a connection's output, and waits for the client to take all of it.
+pub fn finish(socket: net.ConnId, patience: Duration) -> Outcome {
+  Net.shutdown(socket)
+  outcome = wait(socket, patience, () => true)
+
+  // The listener would hold up a shutdown for this client. The system goes on trying without it.
+  if outcome is :interrupted { Net.close(socket) }
+  outcome
+}
 
 // Waits until there's no more to write and the client has taken it all, or until it has taken
 // nothing for as long as `patience`. What it sends is dropped, since it may not

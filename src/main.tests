@@ -1387,11 +1387,12 @@ test "no guest, and no caller who is still typing, is closed for being quiet" wi
 test "a shutdown doesn't wait for idle clients" with scenarios {
   with_server(() => {
     pair()
-    match each("live", "watched", "waiting", "half closed") {
+    match each("live", "watched", "waiting", "half closed", "removed") {
       "waiting" => _ = send("ann-stream", send("ann", "ready\n"))
       stage => {
         start_streams()
-        if stage == "watched" { _ = admit("carol", 1) }
+        if stage is "watched" | "removed" { _ = admit("carol", 1) }
+        if stage == "removed" { _ = send("ann", "remove 1\n") }
         if stage == "half closed" { close("ann-stream") }
       }
     }

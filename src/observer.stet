@@ -1,7 +1,11 @@
 // An observer's connection. Its task reads the backlog at its own pace, and nothing waits for it.
+import net
 import tasks
 import server/listener
 import ./backlog { Batch, Cursor, Span }
+import ./delivery
+import ./protocol { Name }
+import ./side { Both }
 import ./state
 import ./token { Token }
 import ./topic { Banner }
@@ -23,6 +27,63 @@ const stall_timeout = 10m
 unique type Visit { session_id: Int, number: Int } cleanup state.leave(session_id, number)
 
 pub fn serve(edit connection: listener.Connection, ticket: Token) {
+  watch(edit connection, ticket)
+  match delivery.finish(connection.socket, stall_timeout) {
+    :taken => linger(edit connection)
+    :stalled => fail listener.EndReason.aborted
+    :broken | :interrupted => {}
+  }
+}
+
+fn watch(edit connection: listener.Connection, ticket: Token) {
+  id = ticket.session_id
+  address = connection.address().map(address => "{address}") else "unknown"
+  (number, names) =
+    state.enter(ticket, session => (session.arrive(ticket, address), session.names()))
+  visit = Visit { session_id: id, number }
+  connection.write_timeout = stall_timeout
+  socket = connection.socket
+  tasks.cancel_when(
+    () => {
+      send_copy(edit connection, visit, names)
+      connection.flush()
+    },
+    () => wait_until_stalled(socket, visit),
+  )
+}
+
+// Runs beside the writes, since one may be waiting when the limit starts. An observer that closes
+// its sending side has left, so that starts it too.
+fn wait_until_stalled(socket: net.ConnId, visit: Visit) {
+  id = visit.session_id
+  _ = tasks.race(
+    () => state.session_changed(id)
+      .wait_until(forever, () => state.is_visit_over(id, visit.number)),
+    () => Net.wait_for_close(socket),
+  )
+
+  // A shutdown has a limit of its own.
+  if delivery.wait(socket, stall_timeout, () => false) is :interrupted { _ = tasks.sleep(forever) }
+}
+
+// The observer's system has all of its copy, but it may have yet to read that. A closed socket
+// would answer what it sends with a reset, so this one stays open unless a newcomer needs its
+// place.
+fn linger(edit connection: listener.Connection) {
+  connection.idle_timeout = forever
+  connection.evict_when_full = :any_idle
+  tasks.limit_waits(stall_timeout, () => ignore_input(edit connection)) catch _ {}
+}
+
+// The pause keeps a flood from taking the other observers' time.
+fn ignore_input(edit connection: listener.Connection) {
+  while tasks.sleep(1ms) is :woke {
+    connection.mark_idle()
+    _ = connection.read_some(16 << 10)
+  }
+}
+
+fn send_copy(edit connection: listener.Connection, visit: Visit, names: Both<Name>) {
   // Each read starts where the last one ended, and only once that one has been sent.
   claim before next_news(_, _, position, _) {
     match position {
@@ -55,12 +116,6 @@ pub fn serve(edit connection: listener.Connection, ticket: Token) {
   // A stalled observer holds whatever it's being sent, and talk.options has room for this much.
   claim before listener.Connection.send(_, bytes) { bytes.size <= 64 << 10 }
 
-  id = ticket.session_id
-  address = connection.address().map(address => "{address}") else "unknown"
-  (number, names) =
-    state.enter(ticket, session => (session.arrive(ticket, address), session.names()))
-  visit = Visit { session_id: id, number }
-  connection.write_timeout = stall_timeout
   connection.send("waiting\n")
   var transcript = Transcript(names), position: Cursor? = none, last_topic: Int? = none
   loop {
@@ -121,7 +176,7 @@ fn send_spans(
   while transcript.next_part(edit rest) is some(part) { connection.send(part) }
 }
 
-// What an observer sends is never read, so a flood of it costs the callers nothing.
+// What an observer sends isn't read here, so a flood of it costs the callers nothing.
 fn next_news(
   edit connection: listener.Connection,
   visit: Visit,

@@ -207,6 +207,14 @@ pub fn leave(id: Int, number: Int) {
   })
 }
 
+// Whether the guest has been removed, or no more will be added to its copy.
+pub fn is_visit_over(id: Int, number: Int) -> Bool {
+  shared_state.read(Shared, state => {
+    session = state.sessions.get(id) else return true
+    session.guests.stage(number) is none or not session.can_be_watched()
+  })
+}
+
 // An update has a new topic, more text or both, so a flood of either can't hold the other back.
 pub type News = admitted(start: Cursor) | update(banner: Banner?, batch: Batch) | removed | ended
 

@@ -116,6 +116,10 @@ fn keep_stalled_observers(ports: Ports) {
   _ = tasks.sleep(3s)
   for edit observer in observers { read_to_end(edit observer) }
   for edit call in calls { flood(edit call) }
+
+  // The observers have had everything, but their connections are still open.
+  _ = tasks.sleep(6s)
+  if stall_observer(ports) is none { panic("an observer who had finished kept a newcomer out") }
 }
 
 fn main() {
