@@ -1,7 +1,7 @@
 // Pauses for as long as it takes a real system to give up on a socket, which a simulated one never
 // does. README.md says how to run this.
 import tasks
-import /test/clients { Ports, start_call }
+import /test/clients { Ports, long_line, start_call }
 
 fn observer_reads_late(ports: Ports) {
   var call = start_call(ports, [])
@@ -15,4 +15,21 @@ fn observer_reads_late(ports: Ports) {
   }
 }
 
-fn main() { clients.with_relay([], observer_reads_late) }
+fn caller_reads_late(ports: Ports) {
+  var call = start_call(ports, [])
+  Net.shutdown(call.bob_stream.socket)
+  call.send_lines(2500)
+  Net.shutdown(call.ann_stream.socket)
+  _ = call.ann.wait_for("ended")
+  _ = call.bob.wait_for("ended")
+  _ = tasks.sleep(12m)
+  if call.bob_stream.read_rest() != (long_line.repeat(2500), :closed) {
+    panic("a caller who read late lost the end of the traffic")
+  }
+}
+
+fn main() {
+  clients.with_relay([], ports => {
+    _ = tasks.all(() => observer_reads_late(ports), () => caller_reads_late(ports))
+  })
+}
