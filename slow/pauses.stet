@@ -28,8 +28,24 @@ fn caller_reads_late(ports: Ports) {
   }
 }
 
+// Ann's system forgets her socket, and answers the relay's keepalive with a reset. The relay is
+// still holding some of her traffic then, and mustn't take her stream to have broken.
+fn sender_is_long_gone(ports: Ports) {
+  var call = start_call(ports, [])
+  call.send_lines(4500)
+  Net.close(call.ann_stream.socket)
+  _ = tasks.sleep(4m)
+  if call.bob_stream.read_rest() != (long_line.repeat(4500), :closed) {
+    panic("the traffic of a stream that had closed was lost")
+  }
+}
+
 fn main() {
   clients.with_relay([], ports => {
-    _ = tasks.all(() => observer_reads_late(ports), () => caller_reads_late(ports))
+    _ = tasks.all(
+      () => observer_reads_late(ports),
+      () => caller_reads_late(ports),
+      () => sender_is_long_gone(ports),
+    )
   })
 }

@@ -75,6 +75,14 @@ fn look_out(socket: net.ConnId, attachment: Attachment) {
 fn break_stream(id: Int, side: Side) { state.change(id, session => session.break_stream(side)) }
 
 fn relay(edit connection: Connection, attachment: Attachment) {
+  // Returning closes the socket, so it waits until the caller has taken everything. Only a broken
+  // socket or a shutdown ends that wait.
+  claim if succeeds {
+    last Net.unacked_bytes returned 0
+      or last Net.peek returned :broken
+      or last waiting.is_interrupted returned true
+  }
+
   (id, side) = (attachment.session_id, attachment.side)
   wait_for_start(edit connection, id, side)
   peer = Streams.get(id, side.other()) else panic("a live session has two streams")

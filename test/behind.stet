@@ -3,7 +3,7 @@
 // pauses.
 import net
 import tasks
-import ./clients { Client, Ports, start_call }
+import ./clients { Client, Ports, long_line, start_call }
 
 // This is longer than the listener waits for a client after its task has returned.
 const pause = 4s
@@ -103,6 +103,20 @@ fn notices_are_unread(ports: Ports) {
   }
 }
 
+// This is longer than a caller is given once a stream has broken.
+fn caller_pauses(ports: Ports) {
+  var call = start_call(ports, [])
+  Net.shutdown(call.bob_stream.socket)
+  call.send_lines(2500)
+  Net.shutdown(call.ann_stream.socket)
+  _ = call.ann.wait_for("ended")
+  _ = call.bob.wait_for("ended")
+  _ = tasks.sleep(12s)
+  if call.bob_stream.read_rest() != (long_line.repeat(2500), :closed) {
+    panic("a caller who paused lost the end of the traffic")
+  }
+}
+
 fn main() {
   clients.with_relay([], ports => {
     _ = tasks.all(
@@ -110,6 +124,7 @@ fn main() {
       () => presses_enter(ports, is_removed: true),
       () => observers_are_behind(ports),
       () => notices_are_unread(ports),
+      () => caller_pauses(ports),
     )
   })
 }
