@@ -39,6 +39,7 @@
 - A stream's close is passed on, and the other direction stays open. A shutdown of the relay resets the streams.
 - A stream that has closed counts as broken only once a write to it fails, whatever reset follows the close.
 - When a stream breaks, observers also get what had reached the relay from the other one, though no caller does. What that caller sends later is dropped, until its reset.
+- A close counts once the relay has read all that came before it. So `ended` does wait for a paused caller who is owed more than the sockets hold, which is a few hundred KB.
 - After a break, `ended` comes once the relay has read all that was left, which may be before the other caller has it.
 - After its first line, no connection is closed for being quiet. A control connection that takes none of its waiting output for a minute is closed, and so is an observer's after ten.
 - An observer that closes its sending side has left. Anything else that it sends is ignored, even after its copy has ended.

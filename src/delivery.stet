@@ -14,8 +14,19 @@ const max_discard_size = 16 << 10
 
 pub type Outcome = taken | stalled | broken | interrupted
 
+spec fn was_seen(outcome: Outcome, patience: Duration?) -> Bool {
+  match outcome {
+    :taken => last Net.unacked_bytes returned 0
+    :stalled => patience is not none
+    :broken => last Net.peek returned :broken
+    :interrupted => last waiting.is_interrupted returned true
+  }
+}
+
 // Ends a connection's output, and waits for the client to take all of it.
-pub fn finish(socket: net.ConnId, patience: Duration) -> Outcome {
+pub fn finish(socket: net.ConnId, patience: Duration?) -> Outcome {
+  claim was_seen(result, patience)
+
   Net.shutdown(socket)
   outcome = wait(socket, patience, () => true)
 
@@ -25,15 +36,17 @@ pub fn finish(socket: net.ConnId, patience: Duration) -> Outcome {
 }
 
 // Waits until there's no more to write and the client has taken it all, or until it has taken
-// nothing for as long as `patience`. What it sends is dropped, since it may not
+// nothing for as long as `patience`, if that's given. What it sends is dropped, since it may not
 // read until it has sent that.
-pub fn wait(socket: net.ConnId, patience: Duration, is_all_written: fn() -> Bool) -> Outcome {
+pub fn wait(socket: net.ConnId, patience: Duration?, is_all_written: fn() -> Bool) -> Outcome {
+  claim was_seen(result, patience)
+
   var progress = progress_of(socket), since = Clock.monotonic()
   var pause = shortest_pause, input = List<u8>()
   loop {
     if Net.peek(socket) is :broken { return :broken }
     if is_all_written() and Net.unacked_bytes(socket) == 0 { return :taken }
-    if Clock.monotonic() - since >= patience { return :stalled }
+    if patience is some(limit) and Clock.monotonic() - since >= limit { return :stalled }
     if waiting.is_interrupted() { return :interrupted }
 
     _ = tasks.sleep(pause)

@@ -101,7 +101,10 @@ fn relay(edit connection: Connection, attachment: Attachment) {
 
   // The other caller may still be sending to this socket.
   wait_until(id, forever, session => session.has_lost_peer(side))
-  if state.read(id, session => session.is_complete()) { return }
+  if state.read(id, session => session.is_complete()) {
+    _ = delivery.finish(socket, patience: none)
+    return
+  }
 
   // What's left of the other caller's traffic comes before the reset.
   _ = delivery.wait(socket, stall_timeout, () => state.read(id, Session.is_over))
