@@ -1,7 +1,8 @@
 // Pauses for as long as it takes a real system to give up on a socket, which a simulated one never
 // does. README.md says how to run this.
+import exec
 import tasks
-import /test/clients { Ports, long_line, start_call }
+import /test/clients { Call, Client, Ports, connect, long_line, start_call }
 
 fn observer_reads_late(ports: Ports) {
   var call = start_call(ports, [])
@@ -40,12 +41,59 @@ fn sender_is_long_gone(ports: Ports) {
   }
 }
 
+fn expect_still_watching(edit call: Call) {
+  call.ann.say("who")
+  if call.ann.line() != "watchers 1 guest1" { panic("a slow observer was thrown out") }
+}
+
+fn observer_reads_slowly(ports: Ports) {
+  var call = start_call(ports, [])
+  var carol = call.admit(ports, 1), seen = List<u8>()
+  lines = call.pass_lines(6000)
+  call.set_last_topic()
+  for _ in 0..900 {
+    _ = Net.read(carol.socket, edit seen, 30)
+    _ = tasks.sleep(1s)
+  }
+
+  expect_still_watching(edit call)
+  seen.extend(carol.connection.read_exact(630_015 - seen.size))
+  if seen.utf8_lossy().replace("topic ann Last\n", "") != lines { panic("wrong copy") }
+}
+
+// Returns none if the port is full.
+fn bring_guest(ports: Ports, edit call: Call, name: Str) -> Client? {
+  call.ann.say("invite {name}")
+  var guest = connect(ports.observers, call.ann.wait_for("watch "))
+  if guest.line() == "waiting" { guest } else { none }
+}
+
+// The other checks share this relay, and have finished by the time that its port is filled.
+fn observer_never_reads(ports: Ports) {
+  var call = start_call(ports, [])
+  _carol = call.admit(ports, 1)
+  _ = call.pass_lines(6000)
+  call.set_last_topic()
+  _ = tasks.sleep(930s)
+  expect_still_watching(edit call)
+
+  var other = start_call(ports, []), guests = List<Client>()
+  while take bring_guest(ports, edit other, "g{guests.size}") is some(guest) { guests.push(guest) }
+  call.close_streams()
+  _ = tasks.sleep(9m)
+  if bring_guest(ports, edit other, "early") is not none { panic("an observer was let go early") }
+  _ = tasks.sleep(2m)
+  if bring_guest(ports, edit other, "late") is none { panic("a stalled observer kept her place") }
+}
+
 fn main() {
-  clients.with_relay([], ports => {
+  clients.with_relay([exec.EnvVar { name: "STET_MEMORY", value: "160M" }], ports => {
     _ = tasks.all(
       () => observer_reads_late(ports),
       () => caller_reads_late(ports),
       () => sender_is_long_gone(ports),
+      () => observer_reads_slowly(ports),
+      () => observer_never_reads(ports),
     )
   })
 }

@@ -2,6 +2,7 @@
 // race can be repeated.
 import codec
 import fake_net
+import net
 import tasks
 import server/scenarios {
   checkpoint, close, connect_to, send_sigterm, wait, write_bytes, write_bytes_until,
@@ -1365,6 +1366,79 @@ test "an observer may leave its text unread for ten minutes, and no longer" with
     }
 
     say("ann", "still here")
+  })
+}
+
+const long_line: Text = "{"x".repeat(99)}\n"
+
+// Ann sends long lines, and Bob reads them. Returns an observer's copy.
+fn say_lines(count: Int) -> Text {
+  for sent in 0..count by 100 { say("ann", long_line.repeat(min(count - sent, 100))) }
+  "ann> {long_line}".repeat(count)
+}
+
+// Carol has a plain socket here, so that she can read a little at a time.
+fn start_with_socket() -> net.Conn {
+  pair()
+  start_streams()
+  carol = net.connect("127.0.0.1", 9000)
+  carol.add("watch {token_in(send("ann", "invite carol\n"))}\n".bytes)
+  wait(1s)
+  for name in ["ann", "bob"] { _ = send(name, "allow 1\n") }
+  _ = receive("ann")
+  expect read_up_to(carol, 100) == "waiting\nwatching ann 0 bob 0\n"
+  carol
+}
+
+// Stops early if nothing arrives for a second.
+fn read_up_to(socket: net.Conn, size: Int) -> Text {
+  var bytes = List<u8>()
+  while bytes.size < size {
+    room = size - bytes.size
+    if tasks.limit_waits(1s, () => Net.read(socket, edit bytes, room)) is not :ok(_) { break }
+  }
+
+  bytes.utf8_lossy()
+}
+
+fn expect_still_watching() {
+  expect send("ann", "who\n") == "watchers 1 carol\n" and receive("bob") == ""
+}
+
+test "an observer who reads at a person's pace stays, and gets everything" with scenarios {
+  with_server(() => {
+    // If a packet were split, the topic could break a line.
+    fake_net.Network.set_faults(fake_net.no_faults)
+    carol = start_with_socket()
+    lines = say_lines(6000)
+    set_topic("ann", "Last")
+    var seen = ""
+    for _ in 0..900 {
+      seen.add(read_up_to(carol, 30))
+      wait(1s)
+    }
+
+    expect_still_watching()
+    seen.add(read_up_to(carol, 1 << 20))
+    expect seen.size == 630_015 and seen.replace("topic ann Last\n", "") == lines
+  })
+}
+
+// How many connections the relay has open.
+fn open_connections() -> Int { fake_net.Network.open(1) }
+
+test "an observer who never reads stays until ten minutes after the end" with scenarios {
+  with_server(() => {
+    start_plain()
+    _ = say_lines(6000)
+    set_topic("ann", "Last")
+    wait(15m)
+    expect_still_watching()
+    for name in ["ann-stream", "bob-stream"] { close(name) }
+    wait(590s)
+    expect open_connections() == 1
+    wait(20s)
+    expect open_connections() == 0
   })
 }
 
