@@ -1442,6 +1442,84 @@ test "an observer who never reads stays until ten minutes after the end" with sc
   })
 }
 
+type Pause { minutes: Int, sends: Bool, reads_kb: Int }
+  where 0 <= minutes <= 30 and 0 <= reads_kb <= 100
+
+type Pauses = List<Pause> where it.size <= 4
+
+test "no pace or input costs an observer her place or any of her copy" (pauses: Pauses)
+    with scenarios {
+  with_server(() => {
+    carol = start_with_socket()
+    var due = "", seen = ""
+    for pause in pauses {
+      due.add(say_lines(1500))
+      wait(1m * pause.minutes)
+      if pause.sends { carol.add("\n".bytes) }
+      seen.add(read_up_to(carol, pause.reads_kb << 10))
+      expect_still_watching()
+    }
+
+    for name in ["ann-stream", "bob-stream"] { close(name) }
+    expect seen + read_up_to(carol, 1 << 20) == "{due}ended\n"
+  })
+}
+
+test "once her copy has ended, an observer is closed after ten minutes of taking nothing"
+    with scenarios {
+  with_server(() => {
+    carol = start_with_socket()
+    _ = say_lines(each(1, 3000))
+    wait(each(0m, 9m, 1h))
+    match each("removal", "hang-up", "streams close") {
+      "removal" => _ = send("ann", "remove 1\n")
+      "hang-up" => close("bob")
+      else => for name in ["ann-stream", "bob-stream"] { close(name) }
+    }
+
+    wait(10s)
+    before = open_connections()
+
+    // What she sends doesn't put it off.
+    for _ in 0..9 {
+      wait(1m)
+      carol.add("\n".bytes)
+    }
+
+    wait(40s)
+    expect open_connections() == before
+    wait(20s)
+    expect open_connections() == before - 1
+  })
+}
+
+test "an observer who keeps taking some of her copy gets it all, long after the end"
+    with scenarios {
+  with_server(() => {
+    carol = start_with_socket()
+    lines = say_lines(3000)
+    for name in ["ann-stream", "bob-stream"] { close(name) }
+    var seen = ""
+    for _ in 0..5 {
+      wait(9m)
+      seen.add(read_up_to(carol, 64 << 10))
+    }
+
+    expect seen == "{lines}ended\n"
+  })
+}
+
+test "a stalled observer who closes her sending side is gone within ten minutes" with scenarios {
+  with_server(() => {
+    carol = start_with_socket()
+    _ = say_lines(3000)
+    Net.shutdown(carol)
+    wait(610s)
+    for name in ["ann", "bob"] { expect receive(name) == "left 1 carol\n" }
+    say("ann", "still here")
+  })
+}
+
 test "no guest, and no caller who is still typing, is closed for being quiet" with scenarios {
   with_server(() => {
     pair()
