@@ -19,6 +19,7 @@
 13. Both callers are told of every topic, in the order they were set.
 14. A topic never reaches a stream, takes up no offsets, and has no effect on which bytes of the traffic are shown.
 15. However a stream ends, the other caller and the observers get what had reached the relay from it, apart from the stated limits and announced skips.
+16. An observer's copy is never cut short by what it sends, or by its pace while the session lasts.
 
 ## Other rules that a user would notice
 - Before `ready`, a line that isn't a command or a declaration that's refused ends the session, so that it can't start without a secret. After `ready`, it's only refused.
@@ -41,8 +42,8 @@
 - When a stream breaks, observers also get what had reached the relay from the other one, though no caller does. What that caller sends later is dropped, until its reset.
 - A close counts once the relay has read all that came before it. So `ended` does wait for a paused caller who is owed more than the sockets hold, which is a few hundred KB.
 - After a break, `ended` comes once the relay has read all that was left, which may be before the other caller has it.
-- After its first line, no connection is closed for being quiet. A control connection that takes none of its waiting output for a minute is closed, and so is an observer's after ten.
-- An observer that closes its sending side has left. Anything else that it sends is ignored, even after its copy has ended.
+- After its first line, no connection is closed for being quiet. A control connection that takes none of its waiting output for a minute is closed.
+- An observer that closes its sending side has left, though if it isn't reading, the callers may not be told for ten minutes. Anything else that it sends is ignored, even after its copy has ended.
 - Nobody can be invited, and `show` and `topic` are refused, while either caller has 256 notices that the relay couldn't send yet.
 - Each port takes one connection for every 6 MiB of the relay's memory limit, which `STET_MEMORY` can set. One more gets `error full`, and a session that's under way isn't disturbed.
 - A connection keeps its place until it has taken all that it's owed. An observer's then stays open until it closes or its ten minutes are up, but gives way to a newcomer once it has been quiet for five seconds.

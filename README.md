@@ -52,7 +52,9 @@ Whatever has reached the relay from a stream is passed on, even if the stream th
 
 - **Once both streams have closed their sending sides,** each caller gets everything and a clean close, however long it pauses. `ended` doesn't wait for that.
 - **When a stream breaks,** the other caller gets what's left of it, and then a reset. If that caller takes none of it for **ten seconds**, it's reset without it. The same limit holds if its stream has yet to be attached, and then nobody gets the text.
-- **An observer** who is removed, or whose copy has ended, gets all that it's owed, its last line and a clean close, whatever it sends. It's closed after **ten minutes** in which its connection takes nothing.
+- **An observer** is never closed for reading slowly, or not at all, while the session lasts, though either caller can remove it. Once it's removed or its copy has ended, it gets all that it's owed, its last line and a clean close, whatever it sends. But it's closed after **ten further minutes** in which its connection takes nothing.
+
+**Very slow reading can look like none,** under both limits. A client's system may take nothing more until the client has read 100 KB or so.
 
 ## Commands
 
@@ -169,7 +171,7 @@ A failure of one of these would be a bug, and would end just that connection.
 - That a topic leaves the streams, the offsets and the masking of traffic alone. test/run.stet sets 2,000 of the longest between lines of traffic, with the most rules and 32 observers.
 - That the two directions are merged in the order they were released, and that waiting connections are woken.
 - Parsing commands and passing each to the session, writing notices, and labeling, escaping and cutting the transcript into parts.
-- That an observer who keeps up misses none of a burst.
+- That an observer who keeps up misses none of a burst, that a slow one stays while the session lasts, and the limit of ten minutes after that.
 - That the relay refuses to start with one port for callers and observers.
 - The limits on a line's length and on unread output, and that quiet connections stay open.
 - That the callers' bytes arrive, and that stalled observers don't hold them up. test/run.stet sends 66 MB with the most rules and 32 observers, half of them stalled.
@@ -177,6 +179,6 @@ A failure of one of these would be a bug, and would end just that connection.
 - That an observer or a control connection that's behind at the end gets the rest, whatever it sends (test/behind.stet).
 - That a full relay refuses newcomers on both ports, and disturbs no session or stalled observer. test/full.stet fills one that has 96 MB with stalled observers and the largest sessions. The ports fill before memory does, so no test reaches the refusal of `open` for lack of memory, though it's proved that `open` checks for that first.
 
-slow/pauses.stet waits in real time for as long as it takes a system to give up on a socket, so `stet test` doesn't run it. After `stet build`, run `PROGRAM=tmp/main PORT=7100 stet run slow/pauses.stet`.
+slow/pauses.stet waits in real time for as long as it takes a system to give up on a socket, so `stet test` doesn't run it. It takes 27 minutes. After `stet build`, run `PROGRAM=tmp/main PORT=7100 stet run slow/pauses.stet`.
 
 Speed was measured by hand, on loopback with four cores and three rules. With no observers and with 32, the median round trip was about 50 µs and the callers moved 400 to 650 MB/s of text. The 99th percentile rose by up to 50 µs with 32. One observer missed nothing at that speed, but 32 missed most of it, since all observers share one thread. Callers share another, so give the relay at least two cores. The worst rules and data that were tried ran at about 1.4 MB/s. Prompts and switches cost nothing measurable in a session that has no prompt. A prompt costs about what a secret does, and text with one on every line ran about 30% slower again.

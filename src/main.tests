@@ -1347,28 +1347,6 @@ test "a caller may leave its notices unread for a minute, and no longer" with sc
   })
 }
 
-test "an observer may leave its text unread for ten minutes, and no longer" with scenarios {
-  with_server(() => {
-    pair()
-    start_streams()
-    _ = admit("carol", 1)
-    line = "{"x".repeat(50_000)}\n"
-    for _ in 0..2 { say("ann", line) }
-    wait(590s)
-    expect send("ann", "who\n") == "watchers 1 carol\n"
-    if each("reads", "never reads") == "reads" {
-      expect receive("carol") == "ann> {line}".repeat(2)
-      wait(1m)
-      expect send("ann", "who\n") == "watchers 1 carol\n"
-    } else {
-      wait(10s)
-      for name in ["ann", "bob"] { expect receive(name) == "left 1 carol\n" }
-    }
-
-    say("ann", "still here")
-  })
-}
-
 const long_line: Text = "{"x".repeat(99)}\n"
 
 // Ann sends long lines, and Bob reads them. Returns an observer's copy.

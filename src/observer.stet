@@ -20,7 +20,7 @@ const batch_size = 32 << 10
 // else text would be dropped, or the topic replaced, before it was sent.
 const rest_time = 10ms
 
-// An observer that has read nothing for this long is taken to have left.
+// Once an observer is removed or its copy has ended, it may take nothing for this long.
 const stall_timeout = 10m
 
 // However the connection ends, even in a panic, this is dropped, and that runs the cleanup.
@@ -41,7 +41,7 @@ fn watch(edit connection: listener.Connection, ticket: Token) {
   (number, names) =
     state.enter(ticket, session => (session.arrive(ticket, address), session.names()))
   visit = Visit { session_id: id, number }
-  connection.write_timeout = stall_timeout
+  connection.write_timeout = forever
   socket = connection.socket
   tasks.cancel_when(
     () => {
