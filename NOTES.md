@@ -1,14 +1,14 @@
 # Notes
 
 ## Open questions about the spec
-- Should a topic ever show an observer a declared secret or marked private text? The ticket for topics says that observers read the same line as the callers, but rules 1, 7 and 8 forbid that for such a topic. The rules win: callers get it as it was typed, and observers get it with those bytes masked.
+None.
 
 ## Rules that must always hold
 1. No observer sees any byte of a declared secret or of marked private text, even where secrets overlap or the observer joins partway through one.
 2. Given the same order of bytes and switches, observers see the same masked text however the bytes were split, and only bytes that might begin a secret are held back.
 3. Nobody watches without an invitation and both callers' consent, or sees anything that was relayed before it was given or after it was taken back.
 4. Both callers always know who is watching.
-5. The callers' own bytes arrive unchanged and in order, and never wait for an observer.
+5. The callers' own bytes arrive unchanged and in order, except that TCP urgent bytes are dropped. No caller ever waits for an observer.
 6. An observer who falls behind is told exactly which bytes were skipped.
 7. Unless a pair's closing marker contains its opening one, no observer sees a byte between any opening marker and the end of the next closing one, whatever came before it.
 8. No byte is shown that would be masked if a pair's opening and closing markers simply took turns.
@@ -33,6 +33,7 @@
 - A prompt that ends with a CR or an LF hides its sender's next line, since its own bytes don't end what it hides.
 - One appearance of a prompt masks the bytes of a later one on the same line, which still counts.
 - `hide`, `show` or `topic` gets `session_over`, as `invite` does, if it arrives just as the session ends.
+- Callers get a topic as it was typed, and observers get it with secrets and private text masked.
 - A topic that's set again with the same text counts as new, so observers are sent it again.
 - A topic isn't sent again when a later declaration would mask more of it.
 - An observer is behind, as far as topics go, whenever the relay has something that it has yet to send it. So even a quick reader can get a topic ahead of the last few milliseconds of traffic, or miss one that's replaced at once.

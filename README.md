@@ -1,6 +1,6 @@
 # Announced Session Observers
 
-A TCP relay that pairs two callers and lets invited colleagues watch. The callers' bytes pass unchanged. Observers whom both callers allow get a merged, labeled copy, with secrets and the answers to prompts masked.
+A TCP relay that pairs two callers and lets invited colleagues watch. The callers' bytes pass unchanged, apart from TCP urgent bytes. Observers whom both callers allow get a merged, labeled copy, with secrets and the answers to prompts masked.
 
     stet build
     tmp/main --callers 127.0.0.1:7000 --observers 127.0.0.1:7001
@@ -9,6 +9,8 @@ The two port numbers have to differ, unless the hosts are two distinct IP addres
 
 ## Before you trust it
 
+- **TCP urgent bytes are dropped.** Of `ab`, an urgent `\xf2` and `cd`, the other caller gets `abcd`. Telnet and rlogin send interrupts that way.
+- **A secret that's mistyped and corrected is shown.** Only its exact bytes are masked. With `secret hunter2`, an observer reads `huntr\x7fer2`, backspace and all.
 - **Nested markers end at the first closing one.** With `markers [[ ]]`, the text `[[a [[b]] c]]` shows ` c]]`.
 - **Text that's typed ahead of a prompt can be shown, or can use up the answer's line.** A prompt hides only what's relayed after it, and only up to the next line end. Wait until you see it before you type.
 - **A `show` can overtake traffic.** It travels on another connection, so text that's still on its way is then shown. Say it only once the other side has answered.
