@@ -50,9 +50,9 @@ The session ends when both streams have closed, or one breaks.
 
 ## How it ends
 
-Whatever has reached the relay from a stream is passed on, even if the stream then closes or breaks. Observers get it too, masked as usual, before `ended`.
+Whatever has reached the relay from a stream is passed on, even if the stream then closes or breaks. Observers get it too, masked as usual, before `ended`, unless a caller's control connection has closed by then, which stops the watching.
 
-- **Once both streams have closed their sending sides,** each caller gets everything and a clean close, however long it pauses. `ended` doesn't wait for that.
+- **Once both streams have closed their sending sides,** each caller gets everything and a clean close, however long it pauses. `ended` doesn't wait for that, so long as what's left fits in the sockets.
 - **When a stream breaks,** the other caller gets what's left of it, and then a reset. If that caller takes none of it for **ten seconds**, it's reset without it. The same limit holds if its stream has yet to be attached, and then nobody gets the text.
 - **An observer** is never closed for reading slowly, or not at all, while the session lasts, though either caller can remove it. Once it's removed or its copy has ended, it gets all that it's owed, its last line and a clean close, whatever it sends. But it's closed after **ten further minutes** in which its connection takes nothing.
 
@@ -155,7 +155,7 @@ They cover what the relay decides. The steps before and after a decision are onl
 - **Guessing.** What a session tells a caller doesn't depend on the text that was declared, so its answers give no secret away. That covers the actions listed in src/proofs/session.stet, which today are all of them. An observer's screen can give one away, by what's masked and by its pauses (see [Before you trust it](#before-you-trust-it)).
 - **Size.** An observer's copy is sent at most 64 KiB at a time, whatever the labels and escapes add.
 - **Traffic.** Each packet that's read from a caller's stream is written to the other's once, unchanged, before the next is read. The write can fail, if that stream has broken.
-- **Closing.** Unless the relay is shutting down or the socket has broken, it lets a stream close cleanly only after the system has said that nothing is left to deliver, however long that takes. That a stream whose session ended cleanly is closed, and not reset, is only tested.
+- **Closing.** A stream that isn't reset is kept open until the system says that nothing is left to deliver on it, however long that takes, unless its socket breaks or the relay shuts down. Which streams are reset is only tested.
 
 ## What's checked at run time
 

@@ -14,18 +14,18 @@ const max_discard_size = 16 << 10
 
 pub type Outcome = taken | stalled | broken | interrupted
 
-spec fn was_seen(outcome: Outcome, patience: Duration?) -> Bool {
+spec fn was_seen(outcome: Outcome, socket: net.ConnId, patience: Duration?) -> Bool {
   match outcome {
-    :taken => last Net.unacked_bytes returned 0
+    :taken => last Net.unacked_bytes(socket) returned 0
     :stalled => patience is not none
-    :broken => last Net.peek returned :broken
+    :broken => last Net.peek(socket) returned :broken
     :interrupted => last waiting.is_interrupted returned true
   }
 }
 
 // Ends a connection's output, and waits for the client to take all of it.
 pub fn finish(socket: net.ConnId, patience: Duration?) -> Outcome {
-  claim was_seen(result, patience)
+  claim was_seen(result, socket, patience)
 
   Net.shutdown(socket)
   outcome = wait(socket, patience, () => true)
@@ -39,7 +39,7 @@ pub fn finish(socket: net.ConnId, patience: Duration?) -> Outcome {
 // nothing for as long as `patience`, if that's given. What it sends is dropped, since it may not
 // read until it has sent that.
 pub fn wait(socket: net.ConnId, patience: Duration?, is_all_written: fn() -> Bool) -> Outcome {
-  claim was_seen(result, patience)
+  claim was_seen(result, socket, patience)
 
   var progress = progress_of(socket), since = Clock.monotonic()
   var pause = shortest_pause, input = List<u8>()

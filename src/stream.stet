@@ -78,15 +78,14 @@ fn relay(edit connection: Connection, attachment: Attachment) {
   // Returning closes the socket, so it waits until the caller has taken everything. Only a broken
   // socket or a shutdown ends that wait.
   claim if succeeds {
-    last Net.unacked_bytes returned 0
-      or last Net.peek returned :broken
+    last Net.unacked_bytes((old connection).socket) returned 0
+      or last Net.peek((old connection).socket) returned :broken
       or last waiting.is_interrupted returned true
   }
 
-  (id, side) = (attachment.session_id, attachment.side)
+  (id, side, socket) = (attachment.session_id, attachment.side, connection.socket)
   wait_for_start(edit connection, id, side)
   peer = Streams.get(id, side.other()) else panic("a live session has two streams")
-  socket = connection.socket
   ending = tasks.cancel_when(
     () => forward(edit connection, attachment, peer),
     () => wait_until_spent(socket, id, side),
