@@ -2,11 +2,11 @@
 // does. README.md says how to run this.
 import exec
 import tasks
-import /test/clients { Call, Client, Ports, connect, long_line, start_call }
+import /test/clients { Call, Client, Ports, long_line, start_call }
 
 fn observer_reads_late(ports: Ports) {
   var call = start_call(ports, [])
-  var carol = call.admit(ports, 1)
+  var carol = call.pair.admit("carol", 1)
   lines = call.pass_lines(2000)
   call.set_last_topic()
   call.close_streams()
@@ -21,8 +21,8 @@ fn caller_reads_late(ports: Ports) {
   Net.shutdown(call.bob_stream.socket)
   call.send_lines(2500)
   Net.shutdown(call.ann_stream.socket)
-  _ = call.ann.wait_for("ended")
-  _ = call.bob.wait_for("ended")
+  _ = call.pair.ann.wait_for("ended")
+  _ = call.pair.bob.wait_for("ended")
   _ = tasks.sleep(12m)
   if call.bob_stream.read_rest() != (long_line.repeat(2500), :closed) {
     panic("a caller who read late lost the end of the traffic")
@@ -42,13 +42,13 @@ fn sender_is_long_gone(ports: Ports) {
 }
 
 fn expect_still_watching(edit call: Call) {
-  call.ann.say("who")
-  if call.ann.line() != "watchers 1 guest1" { panic("a slow observer was thrown out") }
+  call.pair.ann.say("who")
+  if call.pair.ann.line() != "watchers 1 carol" { panic("a slow observer was thrown out") }
 }
 
 fn observer_reads_slowly(ports: Ports) {
   var call = start_call(ports, [])
-  var carol = call.admit(ports, 1), seen = List<u8>()
+  var carol = call.pair.admit("carol", 1), seen = List<u8>()
   lines = call.pass_lines(6000)
   call.set_last_topic()
   for _ in 0..900 {
@@ -61,29 +61,22 @@ fn observer_reads_slowly(ports: Ports) {
   if seen.utf8_lossy().replace("topic ann Last\n", "") != lines { panic("wrong copy") }
 }
 
-// Returns none if the port is full.
-fn bring_guest(ports: Ports, edit call: Call, name: Str) -> Client? {
-  call.ann.say("invite {name}")
-  var guest = connect(ports.observers, call.ann.wait_for("watch "))
-  if guest.line() == "waiting" { guest } else { none }
-}
-
 // The other checks share this relay, and have finished by the time that its port is filled.
 fn observer_never_reads(ports: Ports) {
   var call = start_call(ports, [])
-  _carol = call.admit(ports, 1)
+  _carol = call.pair.admit("carol", 1)
   _ = call.pass_lines(6000)
   call.set_last_topic()
   _ = tasks.sleep(930s)
   expect_still_watching(edit call)
 
   var other = start_call(ports, []), guests = List<Client>()
-  while take bring_guest(ports, edit other, "g{guests.size}") is some(guest) { guests.push(guest) }
+  while take other.pair.invite("g{guests.size}") is some(guest) { guests.push(guest) }
   call.close_streams()
   _ = tasks.sleep(9m)
-  if bring_guest(ports, edit other, "early") is not none { panic("an observer was let go early") }
+  if other.pair.invite("early") is not none { panic("an observer was let go early") }
   _ = tasks.sleep(2m)
-  if bring_guest(ports, edit other, "late") is none { panic("a stalled observer kept her place") }
+  if other.pair.invite("late") is none { panic("a stalled observer kept her place") }
 }
 
 fn main() {

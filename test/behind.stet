@@ -10,11 +10,11 @@ const pause = 4s
 
 fn presses_enter(ports: Ports, is_removed: Bool) {
   var call = start_call(ports, [])
-  var carol = call.admit(ports, 1)
+  var carol = call.pair.admit("carol", 1)
   lines = call.pass_lines(2000)
   _ = tasks.sleep(500ms)
   if is_removed {
-    call.ann.say("remove 1")
+    call.pair.ann.say("remove 1")
   } else {
     call.set_last_topic()
     call.close_streams()
@@ -54,13 +54,13 @@ fn send_and_read(edit client: Client, input: Input) -> Text {
 
 fn observer_is_behind(ports: Ports, ending: Ending, count: Int, input: Input) {
   var call = start_call(ports, [])
-  var carol = call.admit(ports, 1)
+  var carol = call.pair.admit("carol", 1)
   lines = call.pass_lines(count)
   match ending {
     :streams_close => call.close_streams()
     :stream_breaks => net.reset(call.bob_stream.socket)
-    :caller_hangs_up => Net.close(call.bob.socket)
-    :removal => call.ann.say("remove 1")
+    :caller_hangs_up => Net.close(call.pair.bob.socket)
+    :removal => call.pair.ann.say("remove 1")
   }
 
   _ = tasks.sleep(pause)
@@ -90,15 +90,15 @@ fn notices_are_unread(ports: Ports) {
   var call = start_call(ports, [])
   topic = "x".repeat(200)
   for _ in 0..1000 {
-    call.bob.say("topic {topic}")
-    _ = call.bob.wait_for("topic ")
+    call.pair.bob.say("topic {topic}")
+    _ = call.pair.bob.wait_for("topic ")
   }
 
   Net.close(call.ann_stream.socket)
   Net.close(call.bob_stream.socket)
   _ = tasks.sleep(pause)
-  call.ann.say("who")
-  if call.ann.read_rest() != ("{"topic bob {topic}\n".repeat(1000)}ended\n", :closed) {
+  call.pair.ann.say("who")
+  if call.pair.ann.read_rest() != ("{"topic bob {topic}\n".repeat(1000)}ended\n", :closed) {
     panic("a caller lost its last notices")
   }
 }
@@ -109,8 +109,8 @@ fn caller_pauses(ports: Ports) {
   Net.shutdown(call.bob_stream.socket)
   call.send_lines(2500)
   Net.shutdown(call.ann_stream.socket)
-  _ = call.ann.wait_for("ended")
-  _ = call.bob.wait_for("ended")
+  _ = call.pair.ann.wait_for("ended")
+  _ = call.pair.bob.wait_for("ended")
   _ = tasks.sleep(12s)
   if call.bob_stream.read_rest() != (long_line.repeat(2500), :closed) {
     panic("a caller who paused lost the end of the traffic")

@@ -10,6 +10,8 @@ import server/listener { Connection }
 
 pub data Ports { callers: net.Port, observers: net.Port }
 
+pub const full_refusal = "error full: the relay is full"
+
 // `connection` only refers to the socket, which is closed when this is dropped.
 pub data Client { socket: net.Conn, connection: Connection }
 
@@ -42,8 +44,15 @@ pub fn Client.read_rest(edit self) -> (Text, listener.EndReason) {
   }
 }
 
-// Two callers who are ready, and the first lines of their streams.
-pub data Pair { ann: Client, bob: Client, ann_greeting: Text, bob_greeting: Text }
+// The control connections of two callers who are ready, and the first lines of their streams.
+pub data Pair {
+  ports: Ports,
+  opener: Text,
+  ann: Client,
+  bob: Client,
+  ann_greeting: Text,
+  bob_greeting: Text,
+}
 
 pub fn pair(ports: Ports, declarations: [Text], opener: Str = "ann") -> Pair {
   var ann = connect(ports.callers, "open {opener}")
@@ -54,36 +63,42 @@ pub fn pair(ports: Ports, declarations: [Text], opener: Str = "ann") -> Pair {
   }
 
   (ann_greeting, bob_greeting) = (ann.wait_for("stream "), bob.wait_for("stream "))
-  Pair { ann, bob, ann_greeting, bob_greeting }
+  Pair { ports, opener, ann, bob, ann_greeting, bob_greeting }
 }
 
-pub data Call { ann: Client, bob: Client, ann_stream: Client, bob_stream: Client }
+// Returns a guest who has asked to watch, or none if the observers' port is full.
+pub fn Pair.invite(edit self, name: Str) -> Client? {
+  @ann.say("invite {name}")
+  var guest = connect(@ports.observers, @ann.wait_for("watch "))
+  match guest.line() {
+    "waiting" => guest
+    answer if answer == full_refusal => none
+    else => panic("a guest got a strange answer")
+  }
+}
+
+pub fn Pair.allow(edit self, edit guest: Client, number: Int) {
+  @ann.say("allow {number}")
+  @bob.say("allow {number}")
+  _ = guest.wait_for("watching {@opener} 0 bob 0")
+}
+
+// Returns a guest who is watching from the first byte.
+pub fn Pair.admit(edit self, name: Str, number: Int) -> Client {
+  var guest = @invite(name) else panic("a guest was refused")
+  @allow(edit guest, number)
+  guest
+}
+
+// A pair whose streams are attached.
+pub data Call { pair: Pair, ann_stream: Client, bob_stream: Client }
 
 pub fn start_call(ports: Ports, declarations: [Text], opener: Str = "ann") -> Call {
-  Pair { ann, bob, ann_greeting, bob_greeting } = pair(ports, declarations, opener)
-  ann_stream = connect(ports.callers, ann_greeting)
-  bob_stream = connect(ports.callers, bob_greeting)
-  var call = Call { ann, bob, ann_stream, bob_stream }
-  _ = call.ann.wait_for("started")
-  call
-}
-
-pub fn Call.admit(edit self, ports: Ports, number: Int) -> Client {
-  admit(edit @ann, edit @bob, ports, number)
-}
-
-pub fn Pair.admit(edit self, ports: Ports, number: Int) -> Client {
-  admit(edit @ann, edit @bob, ports, number)
-}
-
-fn admit(edit ann: Client, edit bob: Client, ports: Ports, number: Int) -> Client {
-  ann.say("invite guest{number}")
-  var observer = connect(ports.observers, ann.wait_for("watch "))
-  _ = observer.wait_for("waiting")
-  ann.say("allow {number}")
-  bob.say("allow {number}")
-  _ = observer.wait_for("watching ann 0 bob 0")
-  observer
+  var callers = pair(ports, declarations, opener)
+  ann_stream = connect(ports.callers, callers.ann_greeting)
+  bob_stream = connect(ports.callers, callers.bob_greeting)
+  _ = callers.ann.wait_for("started")
+  Call { pair: callers, ann_stream, bob_stream }
 }
 
 pub const long_line: Text = "{"x".repeat(99)}\n"
@@ -108,14 +123,14 @@ pub fn Call.pass_lines(edit self, count: Int) -> Text {
 }
 
 pub fn Call.set_last_topic(edit self) {
-  @ann.say("topic Last")
-  _ = @ann.wait_for("topic ")
+  @pair.ann.say("topic Last")
+  _ = @pair.ann.wait_for("topic ")
 }
 
 pub fn Call.close_streams(edit self) {
   Net.close(@ann_stream.socket)
   Net.close(@bob_stream.socket)
-  _ = @ann.wait_for("ended")
+  _ = @pair.ann.wait_for("ended")
 }
 
 // All that one caller may declare, at full length.

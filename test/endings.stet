@@ -13,7 +13,7 @@ fn expect_ended(edit observer: Client) -> Text {
 
 fn early_traffic(ports: Ports) {
   var pair = clients.pair(ports, ["secret hunter2"])
-  var carol = pair.admit(ports, 1)
+  var carol = pair.admit("carol", 1)
   ann_stream = connect(ports.callers, "{pair.ann_greeting}\ntry hunter2")
   Net.close(ann_stream.socket)
   _ = tasks.sleep(20ms)
@@ -33,7 +33,7 @@ fn keep_sending(socket: net.ConnId, packet: Str, pause: Duration) {
 // Bob reads `size` bytes of what Ann keeps sending, and then says his last words and closes.
 fn last_words(ports: Ports, packet: Str, pause: Duration, size: Int) {
   var call = start_call(ports, [])
-  var carol = call.admit(ports, 1)
+  var carol = call.pair.admit("carol", 1)
   (ann, bob) = (call.ann_stream.socket.id(), call.bob_stream.socket.id())
   (seen, _, _) = tasks.all(
     () => expect_ended(edit carol),
@@ -94,7 +94,7 @@ fn expect_copy(seen: Str, name: Str, lines: Int, size: Int) {
 
 fn check_ending(ports: Ports, ending: Ending) {
   var pair = clients.pair(ports, ["secret hunter2"])
-  var carol = pair.admit(ports, 1)
+  var carol = pair.admit("carol", 1)
   ann_stream = connect(ports.callers, pair.ann_greeting)
   (ann, text) = (ann_stream.socket.id(), numbered_lines(ending.lines, "hunter2"))
   var reached = 0
@@ -152,7 +152,7 @@ fn every_ending() -> List<Ending> {
 // Neither caller reads, so the relay is holding text from each when the first one leaves.
 fn both_leave(ports: Ports, exit: Exit) {
   var call = start_call(ports, ["secret hunter2"])
-  var carol = call.admit(ports, 1)
+  var carol = call.pair.admit("carol", 1)
   (ann, bob) = (call.ann_stream.socket.id(), call.bob_stream.socket.id())
   text = numbered_lines(20_000, "hunter2")
   (from_ann, from_bob) = (send_what_fits(ann, text), send_what_fits(bob, text))
@@ -173,13 +173,13 @@ fn expect_end_after(edit control: Client, time: Duration) {
 
 fn nothing_is_taken(ports: Ports) {
   var call = start_call(ports, ["secret hunter2"])
-  var carol = call.admit(ports, 1)
+  var carol = call.pair.admit("carol", 1)
   reached = send_what_fits(call.ann_stream.socket.id(), numbered_lines(20_000, "hunter2"))
 
   // The limit counts from the break, and not from the stall.
   _ = tasks.sleep(2s)
   net.reset(call.ann_stream.socket)
-  expect_end_after(edit call.bob, 10s)
+  expect_end_after(edit call.pair.bob, 10s)
   (heard, reason) = call.bob_stream.read_rest()
   if heard.size >= reached or reason is not :aborted { panic("a stalled caller wasn't reset") }
   expect_copy(expect_ended(edit carol), "ann", 20_000, reached)

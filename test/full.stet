@@ -2,9 +2,7 @@
 // Newcomers have to be refused, and no session or observer that it let in may be disturbed.
 import exec
 import tasks
-import ./clients { Call, Client, Ports, connect, most_declarations, start_call }
-
-const refusal = "error full: the relay is full"
+import ./clients { Call, Client, Ports, connect, full_refusal, most_declarations, start_call }
 
 // Fewer than this would mean that the relay refuses far too soon, and more that it never does.
 const least_connections = 12
@@ -34,12 +32,8 @@ fn chatter(edit call: Call) {
 // Returns an observer who is all that's left of a session, or none if it was refused.
 fn stall_observer(ports: Ports) -> Client? {
   var call = start_call(ports, most_declarations(), opener: "a".repeat(32))
-  call.ann.say("invite carol")
-  var observer = connect(ports.observers, call.ann.wait_for("watch "))
-  if observer.line() == refusal { return none }
-  call.ann.say("allow 1")
-  call.bob.say("allow 1")
-  _ = observer.wait_for("watching")
+  var observer = try call.pair.invite("carol")
+  call.pair.allow(edit observer, 1)
   for _ in 0..4 {
     flood(edit call)
     _ = tasks.sleep(20ms)
@@ -64,8 +58,11 @@ fn has_room_for_caller(ports: Ports) -> Bool {
   _ = tasks.sleep(500ms)
   var caller = connect(ports.callers, "open ann")
   line = caller.line()
-  if line != refusal and not line.starts_with("code ") { panic("a caller got a strange answer") }
-  line != refusal
+  if line != full_refusal and not line.starts_with("code ") {
+    panic("a caller got a strange answer")
+  }
+
+  line != full_refusal
 }
 
 fn fill(ports: Ports) {
@@ -93,8 +90,8 @@ fn fill(ports: Ports) {
 fn busy_call(ports: Ports) -> Call {
   var call = start_call(ports, most_declarations())
   chatter(edit call)
-  Net.close(call.ann.socket)
-  Net.close(call.bob.socket)
+  Net.close(call.pair.ann.socket)
+  Net.close(call.pair.bob.socket)
   _ = tasks.sleep(100ms)
   call
 }

@@ -33,8 +33,8 @@ fn check_transcript(edit observer: Client, masked_block: [u8], count: Int) -> In
 fn largest_session(ports: Ports) {
   var call = start_call(ports, clients.most_declarations())
   var reading = List<Client>(), stalled = List<Client>()
-  for number in 1..=16 { reading.push(call.admit(ports, number)) }
-  for number in 17..=32 { stalled.push(call.admit(ports, number)) }
+  for number in 1..=16 { reading.push(call.pair.admit("guest{number}", number)) }
+  for number in 17..=32 { stalled.push(call.pair.admit("guest{number}", number)) }
 
   filler = "some ordinary output\n".repeat(3000)
   block = "{filler}{secrets[31]} {open_marker}pin{close_marker}\n{prompts[7]}pin\n"
@@ -70,7 +70,7 @@ fn overlapping_markers(ports: Ports) {
   (open, close) = ("a".repeat(2048), "a".repeat(2047))
   var call = start_call(ports, List.filled(8, "markers {open} {close}"))
   private = "{"a".repeat(500_000)} pin {close}"
-  check_long_line(ports, edit call, "{open}{private} ok", "{open}{"*".repeat(private.size)} ok")
+  check_long_line(edit call, "{open}{private} ok", "{open}{"*".repeat(private.size)} ok")
 }
 
 // The most and longest prompts, each ending at nearly every byte.
@@ -78,11 +78,11 @@ fn overlapping_prompts(ports: Ports) {
   prompt = "a".repeat(2048)
   var call = start_call(ports, List.filled(8, "prompt {prompt}"))
   rest = "{"a".repeat(500_000)} pin"
-  check_long_line(ports, edit call, "{prompt}{rest}", "{prompt}{"*".repeat(rest.size)}")
+  check_long_line(edit call, "{prompt}{rest}", "{prompt}{"*".repeat(rest.size)}")
 }
 
-fn check_long_line(ports: Ports, edit call: Call, text: Str, masked: Str) {
-  var observer = call.admit(ports, 1)
+fn check_long_line(edit call: Call, text: Str, masked: Str) {
+  var observer = call.pair.admit("carol", 1)
   sender = call.ann_stream.socket.id()
   _ = tasks.all(
     () => {
@@ -128,8 +128,8 @@ fn check_topics(observer: Client) {
 fn set_topics(edit call: Call) {
   for number in 1..=topic_count {
     text = long_topic(number, "hunter2")
-    call.bob.say("topic {text}")
-    notices = [call.ann.wait_for("topic "), call.bob.wait_for("topic ")]
+    call.pair.bob.say("topic {text}")
+    notices = [call.pair.ann.wait_for("topic "), call.pair.bob.wait_for("topic ")]
     if notices.any(notice => notice != "topic bob {text}") { panic("wrong notice") }
     call.ann_stream.say("ls")
     if call.bob_stream.line() != "ls" { panic("the traffic was altered") }
@@ -146,8 +146,8 @@ fn many_topics(ports: Ports) {
   declarations[0] = "secret hunter2"
   var call = start_call(ports, declarations)
   var reading = List<Client>(), stalled = List<Client>()
-  for number in 1..=16 { reading.push(call.admit(ports, number)) }
-  for number in 17..=32 { stalled.push(call.admit(ports, number)) }
+  for number in 1..=16 { reading.push(call.pair.admit("guest{number}", number)) }
+  for number in 17..=32 { stalled.push(call.pair.admit("guest{number}", number)) }
 
   _ = tasks.all(
     () => set_topics(edit call),
@@ -181,7 +181,7 @@ fn half_close(ports: Ports) {
 // The prompt's own line ends with its stream, but the answer goes on.
 fn answer_after_half_close(ports: Ports) {
   var call = start_call(ports, ["prompt PIN:"])
-  var observer = call.admit(ports, 1)
+  var observer = call.pair.admit("carol", 1)
   call.bob_stream.socket.add("PIN: ".bytes)
   Net.shutdown(call.bob_stream.socket)
   _ = call.ann_stream.connection.read_exact(5)
@@ -202,7 +202,7 @@ fn reset(ports: Ports, is_half_closed: Bool) {
   Net.reset_on_close(call.ann_stream.socket)
   Net.close(call.ann_stream.socket)
   if end_reason(edit call.bob_stream) is not :aborted { panic("a reset looked like a clean close") }
-  _ = call.bob.wait_for("ended")
+  _ = call.pair.bob.wait_for("ended")
 }
 
 fn main() {
