@@ -44,6 +44,13 @@ pub fn Client.read_rest(edit self) -> (Text, listener.EndReason) {
   }
 }
 
+// Reads an observer's copy, which has to end with `ended` and a clean close.
+pub fn Client.read_copy(edit self) -> Text {
+  (seen, reason) = @read_rest()
+  if not seen.ends_with("\nended\n") or reason is not :closed { panic("a copy had no end") }
+  seen
+}
+
 // The control connections of two callers who are ready, and the first lines of their streams.
 pub data Pair {
   ports: Ports,

@@ -4,12 +4,7 @@ import net
 import tasks
 import server/listener
 import ./clients { Client, Ports, connect, start_call }
-
-fn expect_ended(edit observer: Client) -> Text {
-  (seen, reason) = observer.read_rest()
-  if not seen.ends_with("ended\n") or reason is not :closed { panic("a copy had no end") }
-  seen
-}
+import ./tally { Tally }
 
 fn early_traffic(ports: Ports) {
   var pair = clients.pair(ports, ["secret hunter2"])
@@ -20,7 +15,7 @@ fn early_traffic(ports: Ports) {
   var bob_stream = connect(ports.callers, "{pair.bob_greeting}\n{"x".repeat(4999)}")
   if bob_stream.read_rest().0 != "try hunter2\n" { panic("early traffic was lost") }
   Net.close(bob_stream.socket)
-  if not expect_ended(edit carol).contains("ann> try *******\n") {
+  if not carol.read_copy().contains("ann> try *******\n") {
     panic("an observer missed early traffic")
   }
 }
@@ -36,7 +31,7 @@ fn last_words(ports: Ports, packet: Str, pause: Duration, size: Int) {
   var carol = call.pair.admit("carol", 1)
   (ann, bob) = (call.ann_stream.socket.id(), call.bob_stream.socket.id())
   (seen, _, _) = tasks.all(
-    () => expect_ended(edit carol),
+    () => carol.read_copy(),
     () => keep_sending(ann, packet, pause),
     () => {
       var connection = listener.wrap_outgoing(bob, 60s)
@@ -77,19 +72,9 @@ fn leave(socket: net.ConnId, exit: Exit) {
 
 // Checks that an observer's copy accounts for at least `size` bytes of a caller's numbered lines.
 fn expect_copy(seen: Str, name: Str, lines: Int, size: Int) {
-  due = numbered_lines(lines, "*******")
-  var at = 0
-  for line in seen.lines() {
-    if line.strip_prefix("{name}> ") is some(text) {
-      piece = "{text}\n".trim_suffix("\\\n")
-      if not due[at..].starts_with(piece) { panic("wrong text") }
-      at += piece.size
-    } else if line.strip_prefix("skipped {name} ") is some(rest) {
-      at += rest.trim_suffix(" from {at}").to_int() else panic("a skip began in the wrong place")
-    }
-  }
-
-  if at < size { panic("an observer missed text that had reached the relay") }
+  var tally = Tally(name, numbered_lines(lines, "*******"))
+  for line in seen.lines() { _ = tally.add(line) }
+  if tally.size < size { panic("an observer missed text that had reached the relay") }
 }
 
 fn check_ending(ports: Ports, ending: Ending) {
@@ -128,7 +113,7 @@ fn check_ending(ports: Ports, ending: Ending) {
   }
 
   Net.close(bob_stream.socket)
-  expect_copy(expect_ended(edit carol), "ann", ending.lines, heard.size)
+  expect_copy(carol.read_copy(), "ann", ending.lines, heard.size)
 }
 
 // The text fits in the other caller's socket, or in the relay's too, or doesn't fit at all.
@@ -158,7 +143,7 @@ fn both_leave(ports: Ports, exit: Exit) {
   (from_ann, from_bob) = (send_what_fits(ann, text), send_what_fits(bob, text))
   net.reset(ann)
   leave(bob, exit)
-  seen = expect_ended(edit carol)
+  seen = carol.read_copy()
   expect_copy(seen, "ann", 20_000, from_ann)
   expect_copy(seen, "bob", 20_000, from_bob)
 }
@@ -182,7 +167,7 @@ fn nothing_is_taken(ports: Ports) {
   expect_end_after(edit call.pair.bob, 10s)
   (heard, reason) = call.bob_stream.read_rest()
   if heard.size >= reached or reason is not :aborted { panic("a stalled caller wasn't reset") }
-  expect_copy(expect_ended(edit carol), "ann", 20_000, reached)
+  expect_copy(carol.read_copy(), "ann", 20_000, reached)
 }
 
 fn some_is_taken(ports: Ports) {

@@ -96,14 +96,6 @@ fn busy_call(ports: Ports) -> Call {
   call
 }
 
-fn read_to_end(edit observer: Client) {
-  var tail = List<u8>()
-  while not tail.ends_with("\nended\n") {
-    more = observer.connection.read_some(1 << 16) catch _ { panic("an observer was cut off") }
-    tail = tail.last_items(8) + more
-  }
-}
-
 // The observers stall while the callers already hold all that they can. If memory then ran low, the
 // listener would give them only two seconds to read.
 fn keep_stalled_observers(ports: Ports) {
@@ -111,7 +103,7 @@ fn keep_stalled_observers(ports: Ports) {
   for _ in 0..6 { calls.push(busy_call(ports)) }
   var observers = fill_observers_port(ports)
   _ = tasks.sleep(3s)
-  for edit observer in observers { read_to_end(edit observer) }
+  for edit observer in observers { _ = observer.read_copy() }
   for edit call in calls { flood(edit call) }
 
   // The observers have had everything, but their connections are still open.

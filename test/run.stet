@@ -3,29 +3,20 @@
 import tasks
 import server/listener
 import ./clients { Call, Client, Ports, close_marker, open_marker, prompts, secrets, start_call }
+import ./tally { Tally }
 
 // Reads a whole transcript of `count` repeats of a block from ann, and returns how much was
 // skipped.
 fn check_transcript(edit observer: Client, masked_block: [u8], count: Int) -> Int {
-  var at = 0, skipped = 0
+  var tally = Tally("ann", masked_block, count)
   loop {
     line = observer.line()
     if line == "ended" { break }
-    if line.strip_prefix("ann> ") is some(text) {
-      piece = "{text}\n".trim_suffix("\\\n")
-      if not masked_block[at % masked_block.size..].starts_with(piece) { panic("wrong text") }
-      at += piece.size
-    } else {
-      ["skipped", "ann", size, "from", offset] = line.words().list() else panic("unknown notice")
-      if offset.to_int() != at { panic("a skip began in the wrong place") }
-      gap = size.to_int() else panic("a skip had no size")
-      at += gap
-      skipped += gap
-    }
+    if not tally.add(line) { panic("unknown notice") }
   }
 
-  if at != count * masked_block.size { panic("some bytes were neither shown nor reported") }
-  skipped
+  if tally.size != count * masked_block.size { panic("some bytes were neither shown nor reported") }
+  tally.skipped
 }
 
 // Each caller declares all that it may, at full length. Half of the 32 observers read nothing until
@@ -157,17 +148,12 @@ fn many_topics(ports: Ports) {
   for observer in stalled { check_topics(observer) }
 }
 
-fn end_reason(edit client: Client) -> listener.EndReason {
-  _ = client.connection.read_some(1) catch reason { return reason }
-  panic("the stream had more bytes than were sent")
-}
-
 fn half_close(ports: Ports) {
   var call = start_call(ports, [])
   call.ann_stream.say("question")
   Net.shutdown(call.ann_stream.socket)
   _ = call.bob_stream.wait_for("question")
-  if end_reason(edit call.bob_stream) is not :closed { panic("a close wasn't passed on") }
+  if call.bob_stream.read_rest() != ("", :closed) { panic("a close wasn't passed on") }
 
   // Much of this is still in the relay's socket when the session ends.
   answer = "answer".repeat(50_000)
@@ -175,7 +161,7 @@ fn half_close(ports: Ports) {
   Net.shutdown(call.bob_stream.socket)
   _ = tasks.sleep(3s)
   if call.ann_stream.line() != answer { panic("the end of the traffic was lost") }
-  if end_reason(edit call.ann_stream) is not :closed { panic("the last close wasn't clean") }
+  if call.ann_stream.read_rest() != ("", :closed) { panic("the last close wasn't clean") }
 }
 
 // The prompt's own line ends with its stream, but the answer goes on.
@@ -185,7 +171,7 @@ fn answer_after_half_close(ports: Ports) {
   call.bob_stream.socket.add("PIN: ".bytes)
   Net.shutdown(call.bob_stream.socket)
   _ = call.ann_stream.connection.read_exact(5)
-  if end_reason(edit call.ann_stream) is not :closed { panic("a close wasn't passed on") }
+  if call.ann_stream.read_rest() != ("", :closed) { panic("a close wasn't passed on") }
   call.ann_stream.say("1234\nok")
   for line in ["bob> PIN:*\\", "ann> ****", "ann> ok"] {
     if observer.line() != line { panic("wrong text") }
@@ -196,12 +182,12 @@ fn reset(ports: Ports, is_half_closed: Bool) {
   var call = start_call(ports, [])
   if is_half_closed {
     Net.shutdown(call.bob_stream.socket)
-    if end_reason(edit call.ann_stream) is not :closed { panic("a close wasn't passed on") }
+    if call.ann_stream.read_rest() != ("", :closed) { panic("a close wasn't passed on") }
   }
 
   Net.reset_on_close(call.ann_stream.socket)
   Net.close(call.ann_stream.socket)
-  if end_reason(edit call.bob_stream) is not :aborted { panic("a reset looked like a clean close") }
+  if call.bob_stream.read_rest() != ("", :aborted) { panic("a reset looked like a clean close") }
   _ = call.pair.bob.wait_for("ended")
 }
 
