@@ -170,13 +170,13 @@ A failure of one of these would be a bug, and would end just that connection.
 - That sessions are kept apart, that tokens work once, and that a connection's end is noticed. The whole relay is compared with a plain model of its guests and topics, beside a second session.
 - That a prompt which one stream has counted reaches the other stream, even if the answer comes at once. The whole relay is compared with a plain model of prompts and switches, with packets whole and split.
 - Which refusal `hide`, `show` or `topic` gets.
-- That a topic leaves the streams, the offsets and the masking of traffic alone. test/run.stet sets 2,000 of the longest between lines of traffic, with the most rules and 32 observers.
+- That a topic leaves the streams, the offsets and the masking of traffic alone. test/largest.stet sets 2,000 of the longest between lines of traffic, with the most rules and 32 observers.
 - That the two directions are merged in the order they were released, and that waiting connections are woken.
 - Parsing commands and passing each to the session, writing notices, and labeling, escaping and cutting the transcript into parts.
 - That an observer who keeps up misses none of a burst, that a slow one stays while the session lasts, and the limit of ten minutes after that.
 - That the relay refuses to start with one port for callers and observers.
 - The limits on a line's length and on unread output, and that quiet connections stay open.
-- That the callers' bytes arrive, and that stalled observers don't hold them up. test/run.stet sends 66 MB with the most rules and 32 observers, half of them stalled.
+- That the callers' bytes arrive, and that stalled observers don't hold them up. test/largest.stet sends 66 MB with the most rules and 32 observers, half of them stalled.
 - That what has reached the relay is passed on however a stream ends, and the limit of ten seconds. test/endings.stet tries closes and resets on real sockets, early and late, while the other caller sends or pauses.
 - That an observer or a control connection that's behind at the end gets the rest, whatever it sends (test/behind.stet).
 - That a full relay refuses newcomers on both ports, and disturbs no session or stalled observer. test/full.stet fills one that has 96 MB with stalled observers and the largest sessions. The ports fill before memory does, so no test reaches the refusal of `open` for lack of memory, though it's proved that `open` checks for that first.

@@ -2,32 +2,8 @@
 // does. README.md says how to run this.
 import exec
 import tasks
+import /test/behind
 import /test/clients { Call, Client, Ports, long_line, start_call }
-
-fn observer_reads_late(ports: Ports) {
-  var call = start_call(ports, [])
-  var carol = call.pair.admit("carol", 1)
-  lines = call.pass_lines(2000)
-  call.set_last_topic()
-  call.close_streams()
-  _ = tasks.sleep(8m)
-  if carol.read_rest() != ("{lines}topic ann Last\nended\n", :closed) {
-    panic("an observer who read late lost the end of her copy")
-  }
-}
-
-fn caller_reads_late(ports: Ports) {
-  var call = start_call(ports, [])
-  Net.shutdown(call.bob_stream.socket)
-  call.send_lines(2500)
-  Net.shutdown(call.ann_stream.socket)
-  _ = call.pair.ann.wait_for("ended")
-  _ = call.pair.bob.wait_for("ended")
-  _ = tasks.sleep(12m)
-  if call.bob_stream.read_rest() != (long_line.repeat(2500), :closed) {
-    panic("a caller who read late lost the end of the traffic")
-  }
-}
 
 // Ann's system forgets her socket, and answers the relay's keepalive with a reset. The relay is
 // still holding some of her traffic then, and mustn't take her stream to have broken.
@@ -82,8 +58,8 @@ fn observer_never_reads(ports: Ports) {
 fn main() {
   clients.with_relay([exec.EnvVar { name: "STET_MEMORY", value: "160M" }], ports => {
     _ = tasks.all(
-      () => observer_reads_late(ports),
-      () => caller_reads_late(ports),
+      () => behind.observer_pauses(ports, 8m, is_removed: false, presses_enter: false),
+      () => behind.caller_pauses(ports, 12m),
       () => sender_is_long_gone(ports),
       () => observer_reads_slowly(ports),
       () => observer_never_reads(ports),

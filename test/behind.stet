@@ -1,14 +1,14 @@
 // Checks that a client who is behind when its session ends still gets all that it's owed. That
-// takes real sockets, since a simulated one holds nothing back. slow/pauses.stet has the longest
-// pauses.
+// takes real sockets, since a simulated one holds nothing back. slow/pauses.stet runs the pub
+// checks with the longest pauses.
 import net
 import tasks
 import ./clients { Client, Ports, long_line, start_call }
 
 // This is longer than the listener waits for a client after its task has returned.
-const pause = 4s
+const short_pause = 4s
 
-fn presses_enter(ports: Ports, is_removed: Bool) {
+pub fn observer_pauses(ports: Ports, pause: Duration, is_removed: Bool, presses_enter: Bool) {
   var call = start_call(ports, [])
   var carol = call.pair.admit("carol", 1)
   lines = call.pass_lines(2000)
@@ -21,14 +21,15 @@ fn presses_enter(ports: Ports, is_removed: Bool) {
   }
 
   _ = tasks.sleep(pause)
-  carol.say("")
+  if presses_enter { carol.say("") }
   last_lines = if is_removed { "removed\n" } else { "topic ann Last\nended\n" }
   if carol.read_rest() != ("{lines}{last_lines}", :closed) {
     panic("an observer lost the end of her copy")
   }
 }
 
-type Ending = streams_close | stream_breaks | caller_hangs_up | removal
+// Why an observer's copy stops.
+type Cause = streams_close | stream_breaks | caller_hangs_up | removal
 type Input = two_lines | flood | line_per_read | close
 
 // Every write has to succeed, since a client may give up at one that fails.
@@ -52,20 +53,20 @@ fn send_and_read(edit client: Client, input: Input) -> Text {
   first.utf8_lossy() + rest
 }
 
-fn observer_is_behind(ports: Ports, ending: Ending, count: Int, input: Input) {
+fn observer_is_behind(ports: Ports, cause: Cause, count: Int, input: Input) {
   var call = start_call(ports, [])
   var carol = call.pair.admit("carol", 1)
   lines = call.pass_lines(count)
-  match ending {
+  match cause {
     :streams_close => call.close_streams()
     :stream_breaks => net.reset(call.bob_stream.socket)
     :caller_hangs_up => Net.close(call.pair.bob.socket)
     :removal => call.pair.ann.say("remove 1")
   }
 
-  _ = tasks.sleep(pause)
+  _ = tasks.sleep(short_pause)
   seen = send_and_read(edit carol, input)
-  is_whole = if ending is :removal {
+  is_whole = if cause is :removal {
     seen.strip_suffix("removed\n") is some(sent) and lines.starts_with(sent.trim_suffix("\\\n"))
   } else {
     seen == "{lines}ended\n"
@@ -76,14 +77,14 @@ fn observer_is_behind(ports: Ports, ending: Ending, count: Int, input: Input) {
 
 // The copy fits in the observer's socket, or in the relay's too, or doesn't fit at all.
 fn observers_are_behind(ports: Ports) {
-  var cases = List<(Ending, Int, Input)>()
-  for ending in Ending.all {
+  var cases = List<(Cause, Int, Input)>()
+  for cause in Cause.all {
     for count in [1, 2000, 6000] {
-      for input in Input.all { cases.push((ending, count, input)) }
+      for input in Input.all { cases.push((cause, count, input)) }
     }
   }
 
-  _ = tasks.map(cases, ((ending, count, input)) => observer_is_behind(ports, ending, count, input))
+  _ = tasks.map(cases, ((cause, count, input)) => observer_is_behind(ports, cause, count, input))
 }
 
 fn notices_are_unread(ports: Ports) {
@@ -96,22 +97,21 @@ fn notices_are_unread(ports: Ports) {
 
   Net.close(call.ann_stream.socket)
   Net.close(call.bob_stream.socket)
-  _ = tasks.sleep(pause)
+  _ = tasks.sleep(short_pause)
   call.pair.ann.say("who")
   if call.pair.ann.read_rest() != ("{"topic bob {topic}\n".repeat(1000)}ended\n", :closed) {
     panic("a caller lost its last notices")
   }
 }
 
-// This is longer than a caller is given once a stream has broken.
-fn caller_pauses(ports: Ports) {
+pub fn caller_pauses(ports: Ports, pause: Duration) {
   var call = start_call(ports, [])
   Net.shutdown(call.bob_stream.socket)
   call.send_lines(2500)
   Net.shutdown(call.ann_stream.socket)
   _ = call.pair.ann.wait_for("ended")
   _ = call.pair.bob.wait_for("ended")
-  _ = tasks.sleep(12s)
+  _ = tasks.sleep(pause)
   if call.bob_stream.read_rest() != (long_line.repeat(2500), :closed) {
     panic("a caller who paused lost the end of the traffic")
   }
@@ -120,11 +120,12 @@ fn caller_pauses(ports: Ports) {
 fn main() {
   clients.with_relay([], ports => {
     _ = tasks.all(
-      () => presses_enter(ports, is_removed: false),
-      () => presses_enter(ports, is_removed: true),
+      () => observer_pauses(ports, short_pause, is_removed: false, presses_enter: true),
+      () => observer_pauses(ports, short_pause, is_removed: true, presses_enter: true),
       () => observers_are_behind(ports),
       () => notices_are_unread(ports),
-      () => caller_pauses(ports),
+      // This is longer than a caller is given once a stream has broken.
+      () => caller_pauses(ports, 12s),
     )
   })
 }

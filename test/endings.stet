@@ -1,10 +1,52 @@
-// Checks that what has reached the relay from a stream is passed on, however the stream ends. That
-// takes real sockets, since a simulated reset loses the bytes that had already arrived.
+// Checks that a stream's close or reset is passed on, after all that had reached the relay from it.
+// That takes real sockets, since a simulated reset loses the bytes that had already arrived.
 import net
 import tasks
 import server/listener
 import ./clients { Client, Ports, connect, start_call }
 import ./tally { Tally }
+
+fn half_close(ports: Ports) {
+  var call = start_call(ports, [])
+  call.ann_stream.say("question")
+  Net.shutdown(call.ann_stream.socket)
+  _ = call.bob_stream.wait_for("question")
+  if call.bob_stream.read_rest() != ("", :closed) { panic("a close wasn't passed on") }
+
+  // Much of this is still in the relay's socket when the session ends.
+  answer = "answer".repeat(50_000)
+  call.bob_stream.say(answer)
+  Net.shutdown(call.bob_stream.socket)
+  _ = tasks.sleep(3s)
+  if call.ann_stream.line() != answer { panic("the end of the traffic was lost") }
+  if call.ann_stream.read_rest() != ("", :closed) { panic("the last close wasn't clean") }
+}
+
+// The prompt's own line ends with its stream, but the answer goes on.
+fn answer_after_half_close(ports: Ports) {
+  var call = start_call(ports, ["prompt PIN:"])
+  var observer = call.pair.admit("carol", 1)
+  call.bob_stream.socket.add("PIN: ".bytes)
+  Net.shutdown(call.bob_stream.socket)
+  _ = call.ann_stream.connection.read_exact(5)
+  if call.ann_stream.read_rest() != ("", :closed) { panic("a close wasn't passed on") }
+  call.ann_stream.say("1234\nok")
+  for line in ["bob> PIN:*\\", "ann> ****", "ann> ok"] {
+    if observer.line() != line { panic("wrong text") }
+  }
+}
+
+fn reset_is_passed_on(ports: Ports, is_half_closed: Bool) {
+  var call = start_call(ports, [])
+  if is_half_closed {
+    Net.shutdown(call.bob_stream.socket)
+    if call.ann_stream.read_rest() != ("", :closed) { panic("a close wasn't passed on") }
+  }
+
+  net.reset(call.ann_stream.socket)
+  if call.bob_stream.read_rest() != ("", :aborted) { panic("a reset looked like a clean close") }
+  _ = call.pair.bob.wait_for("ended")
+}
 
 fn early_traffic(ports: Ports) {
   var pair = clients.pair(ports, ["secret hunter2"])
@@ -50,7 +92,7 @@ fn last_words(ports: Ports, packet: Str, pause: Duration, size: Int) {
 type Exit = close | reset
 
 // Ann sends up to this many lines and leaves. Meanwhile Bob may keep sending, or not read.
-data Ending { exit: Exit, lines: Int, is_early: Bool, is_bob_sending: Bool, bob_pause: Duration }
+data Departure { exit: Exit, lines: Int, is_early: Bool, is_bob_sending: Bool, bob_pause: Duration }
 
 fn numbered_lines(count: Int, word: Str) -> Text {
   List.filled_by(count, number => "{number.zero_pad(91)} {word}\n").join("")
@@ -77,15 +119,15 @@ fn expect_copy(seen: Str, name: Str, lines: Int, size: Int) {
   if tally.size < size { panic("an observer missed text that had reached the relay") }
 }
 
-fn check_ending(ports: Ports, ending: Ending) {
+fn check_departure(ports: Ports, departure: Departure) {
   var pair = clients.pair(ports, ["secret hunter2"])
   var carol = pair.admit("carol", 1)
   ann_stream = connect(ports.callers, pair.ann_greeting)
-  (ann, text) = (ann_stream.socket.id(), numbered_lines(ending.lines, "hunter2"))
+  (ann, text) = (ann_stream.socket.id(), numbered_lines(departure.lines, "hunter2"))
   var reached = 0
-  if ending.is_early {
+  if departure.is_early {
     reached = send_what_fits(ann, text)
-    leave(ann, ending.exit)
+    leave(ann, departure.exit)
     _ = tasks.sleep(20ms)
   }
 
@@ -93,45 +135,45 @@ fn check_ending(ports: Ports, ending: Ending) {
   bob = bob_stream.socket.id()
   ((heard, reason), _) = tasks.all(
     () => {
-      if not ending.is_early {
+      if not departure.is_early {
         _ = pair.ann.wait_for("started")
         reached = send_what_fits(ann, text)
-        leave(ann, ending.exit)
+        leave(ann, departure.exit)
       }
 
-      _ = tasks.sleep(ending.bob_pause)
+      _ = tasks.sleep(departure.bob_pause)
       bob_stream.read_rest()
     },
-    () => if ending.is_bob_sending { keep_sending(bob, ".", 1ms) },
+    () => if departure.is_bob_sending { keep_sending(bob, ".", 1ms) },
   )
   if heard.size < reached or not text.starts_with(heard) {
     panic("a caller missed text that had reached the relay")
   }
 
-  if reason is :closed and (ending.exit is :reset or heard != text) {
+  if reason is :closed and (departure.exit is :reset or heard != text) {
     panic("a reset looked like a clean close")
   }
 
   Net.close(bob_stream.socket)
-  expect_copy(carol.read_copy(), "ann", ending.lines, heard.size)
+  expect_copy(carol.read_copy(), "ann", departure.lines, heard.size)
 }
 
 // The text fits in the other caller's socket, or in the relay's too, or doesn't fit at all.
-fn every_ending() -> List<Ending> {
-  var endings = List<Ending>()
+fn every_departure() -> List<Departure> {
+  var departures = List<Departure>()
   for exit in Exit.all {
     for lines in [1, 1000, 3000, 20_000] {
       for is_early in [false, true] {
         for is_bob_sending in [false, true] {
           for bob_pause in [0ms, 300ms] {
-            endings.push(Ending { exit, lines, is_early, is_bob_sending, bob_pause })
+            departures.push(Departure { exit, lines, is_early, is_bob_sending, bob_pause })
           }
         }
       }
     }
   }
 
-  endings
+  departures
 }
 
 // Neither caller reads, so the relay is holding text from each when the first one leaves.
@@ -199,13 +241,16 @@ fn sends_before_reading(ports: Ports) {
 
 fn main() {
   clients.with_relay([], ports => {
+    half_close(ports)
+    answer_after_half_close(ports)
+    for is_half_closed in [false, true] { reset_is_passed_on(ports, is_half_closed) }
     for _ in 0..30 { early_traffic(ports) }
     for _ in 0..300 {
       last_words(ports, "x".repeat(16_000), 0ms, size: 100_000)
       last_words(ports, "x", 1ms, size: 5)
     }
 
-    _ = tasks.map(every_ending(), max_tasks: 8, ending => check_ending(ports, ending))
+    _ = tasks.map(every_departure(), max_tasks: 8, departure => check_departure(ports, departure))
     for exit in Exit.all { both_leave(ports, exit) }
     _ = tasks.all(
       () => nothing_is_taken(ports),

@@ -1,5 +1,5 @@
-// Checks the built relay for what a simulation can't show: real sockets, threads and the largest
-// sizes.
+// Runs the largest sessions through the built relay: the most and longest rules, topics and
+// traffic, with the most observers. A simulation can't show what those take in time and memory.
 import tasks
 import server/listener
 import ./clients { Call, Client, Ports, close_marker, open_marker, prompts, secrets, start_call }
@@ -148,57 +148,11 @@ fn many_topics(ports: Ports) {
   for observer in stalled { check_topics(observer) }
 }
 
-fn half_close(ports: Ports) {
-  var call = start_call(ports, [])
-  call.ann_stream.say("question")
-  Net.shutdown(call.ann_stream.socket)
-  _ = call.bob_stream.wait_for("question")
-  if call.bob_stream.read_rest() != ("", :closed) { panic("a close wasn't passed on") }
-
-  // Much of this is still in the relay's socket when the session ends.
-  answer = "answer".repeat(50_000)
-  call.bob_stream.say(answer)
-  Net.shutdown(call.bob_stream.socket)
-  _ = tasks.sleep(3s)
-  if call.ann_stream.line() != answer { panic("the end of the traffic was lost") }
-  if call.ann_stream.read_rest() != ("", :closed) { panic("the last close wasn't clean") }
-}
-
-// The prompt's own line ends with its stream, but the answer goes on.
-fn answer_after_half_close(ports: Ports) {
-  var call = start_call(ports, ["prompt PIN:"])
-  var observer = call.pair.admit("carol", 1)
-  call.bob_stream.socket.add("PIN: ".bytes)
-  Net.shutdown(call.bob_stream.socket)
-  _ = call.ann_stream.connection.read_exact(5)
-  if call.ann_stream.read_rest() != ("", :closed) { panic("a close wasn't passed on") }
-  call.ann_stream.say("1234\nok")
-  for line in ["bob> PIN:*\\", "ann> ****", "ann> ok"] {
-    if observer.line() != line { panic("wrong text") }
-  }
-}
-
-fn reset(ports: Ports, is_half_closed: Bool) {
-  var call = start_call(ports, [])
-  if is_half_closed {
-    Net.shutdown(call.bob_stream.socket)
-    if call.ann_stream.read_rest() != ("", :closed) { panic("a close wasn't passed on") }
-  }
-
-  Net.reset_on_close(call.ann_stream.socket)
-  Net.close(call.ann_stream.socket)
-  if call.bob_stream.read_rest() != ("", :aborted) { panic("a reset looked like a clean close") }
-  _ = call.pair.bob.wait_for("ended")
-}
-
 fn main() {
   clients.with_relay([], ports => {
     largest_session(ports)
     overlapping_markers(ports)
     overlapping_prompts(ports)
     many_topics(ports)
-    half_close(ports)
-    answer_after_half_close(ports)
-    for is_half_closed in [false, true] { reset(ports, is_half_closed) }
   })
 }
