@@ -334,6 +334,10 @@ fn check_masking(declaration: Str, sent: Str, seen: Str) {
   })
 }
 
+test "a secret that's mistyped and corrected is shown" with scenarios {
+  check_masking("secret hunter2", "huntr\u{7f}er2 hunter2", `ann> huntr\x7fer2 *******`)
+}
+
 test "a closing marker that overlaps an opening one doesn't end private text" with scenarios {
   (declaration, sent, seen) = each(
     ("markers /* */", "/*a*/*2 /*/pw*/ ok", "ann> /*{"*".repeat(13)} ok"),
@@ -787,6 +791,30 @@ test "either caller can remove an observer, and the others go on watching" with 
     say("ann", "later\n")
     expect send_last("carol", "") == "removed\n"
     expect receive("dave") == "ann> later\n"
+  })
+}
+
+test "an invitation can be withdrawn before it's used, and its number isn't used again"
+    with scenarios {
+  with_server(() => {
+    start_plain()
+    ticket = token_in(send("ann", "invite dave\n"))
+    _ = receive("bob")
+    switch("bob", "remove 2", "removed 2 dave by bob")
+    connect_observer("dave")
+    expect send_last("dave", "watch {ticket}\n") == bad_token
+    expect send("ann", "invite dave\n").starts_with("invited 3 dave by ann\n")
+  })
+}
+
+test "an observer who closes her sending side has left, and gets no more" with scenarios {
+  with_server(() => {
+    carol = start_with_socket()
+    Net.shutdown(carol)
+    for name in ["ann", "bob"] { expect receive(name) == "left 1 carol\n" }
+    say("ann", "ls\n")
+    expect read_up_to(carol, 100) == ""
+    expect send("ann", "who\n") == "watchers\n"
   })
 }
 

@@ -13,6 +13,19 @@ test "nobody is invited while a caller isn't reading its notices" {
   expect session.invite(:opener, "carol", Token.new(1)) succeeds
 }
 
+test "an invitation is refused for the opener's name or notices before the joiner's" {
+  code = Token.new(1)
+  var session = Session.open("ann", code)
+  session.join(code, "bob")
+  sleeper = each(Side.all)
+  for side in Side.all { _ = session.take_notices(side) }
+  for _ in 0..256 { session.list_watchers(sleeper) }
+
+  expect session.invite(:joiner, "ann", Token.new(1)) fails :name_taken
+  expect session.invite(:joiner, "bob", Token.new(1)) fails refusal
+    and refusal == if sleeper is :opener { :unread_notices } else { :name_taken }
+}
+
 test "nothing more can begin once a caller has hung up" {
   (code, stream, ticket) = (Token.new(1), Token.new(1), Token.new(1))
   start = Cursor { piece: 0, offsets: Both { opener: 0, joiner: 0 } }

@@ -153,7 +153,8 @@ pub fn most_declarations() -> List<Text> {
     + prompts.map(prompt => "prompt-hex {codec.hex(prompt)}")
 }
 
-pub fn with_relay<E>(variables: [exec.EnvVar], check: fn(Ports) fails E) {
+// Runs the check on a new relay, and returns its result once SIGTERM has stopped that relay.
+pub fn with_relay<R, E>(variables: [exec.EnvVar], check: fn(Ports) -> R fails E) -> R {
   program = Env.get("PROGRAM") else panic("PROGRAM isn't set")
   callers = settings.port("PORT") else panic("PORT isn't set")
   ports = Ports { callers, observers: net.Port.of(Int(callers) + 1) else panic("PORT is too high") }
@@ -171,11 +172,13 @@ pub fn with_relay<E>(variables: [exec.EnvVar], check: fn(Ports) fails E) {
     ready_lines += (output.next() else panic("the relay didn't start")).count(byte => byte == '\n')
   }
 
-  check(ports)
+  outcome = check(ports)
 
   // On Windows, :term is a kill.
   stopped = exec.stop(server, :term, 10s)
   if stopped is not :exited(0) and Process.system() is not :windows {
     panic("the relay didn't stop cleanly")
   }
+
+  outcome
 }

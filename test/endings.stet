@@ -48,6 +48,44 @@ fn reset_is_passed_on(ports: Ports, is_half_closed: Bool) {
   _ = call.pair.bob.wait_for("ended")
 }
 
+fn reset_within_secret(ports: Ports) {
+  var call = start_call(ports, ["secret hunter2"])
+  var carol = call.pair.admit("carol", 1)
+  call.ann_stream.socket.add("try hun".bytes)
+  if call.bob_stream.connection.read_exact(7) != "try hun" { panic("the traffic was altered") }
+  net.reset(call.ann_stream.socket)
+  if call.bob_stream.read_rest() != ("", :aborted) { panic("a reset looked like a clean close") }
+  if carol.read_copy() != "ann> try ***\\\nended\n" { panic("wrong text") }
+}
+
+// The reset only counts once a write to that stream has failed.
+fn reset_after_close(ports: Ports) {
+  var call = start_call(ports, [])
+  var carol = call.pair.admit("carol", 1)
+  call.ann_stream.say("hi")
+  Net.shutdown(call.ann_stream.socket)
+  if call.bob_stream.read_rest() != ("hi\n", :closed) { panic("a close wasn't passed on") }
+  net.reset(call.ann_stream.socket)
+  _ = tasks.sleep(1s)
+  call.pair.bob.say("who")
+  if call.pair.bob.wait_for("watchers") != "watchers 1 carol" { panic("the watching stopped") }
+  call.bob_stream.say("ok")
+  if call.pair.bob.line() != "ended" { panic("a failed write didn't end the session") }
+  if carol.read_copy() != "ann> hi\nbob> ok\nended\n" { panic("wrong text") }
+}
+
+fn reset_before_start(ports: Ports) {
+  var pair = clients.pair(ports, [])
+  var carol = pair.admit("carol", 1)
+  ann_stream = connect(ports.callers, pair.ann_greeting)
+  _ = send_what_fits(ann_stream.socket.id(), "hello\n")
+  net.reset(ann_stream.socket)
+  _ = tasks.sleep(5s)
+  var bob_stream = connect(ports.callers, pair.bob_greeting)
+  if bob_stream.read_rest() != ("hello\n", :aborted) { panic("early traffic was lost") }
+  if carol.read_copy() != "ann> hello\nended\n" { panic("an observer missed early traffic") }
+}
+
 fn early_traffic(ports: Ports) {
   var pair = clients.pair(ports, ["secret hunter2"])
   var carol = pair.admit("carol", 1)
@@ -239,11 +277,27 @@ fn sends_before_reading(ports: Ports) {
   if call.bob_stream.read_rest().0.size < reached { panic("a caller who was sending lost text") }
 }
 
+fn shutdown_resets_streams() {
+  var (call, _carol) = clients.with_relay([], ports => {
+    var live = start_call(ports, [])
+    carol = live.pair.admit("carol", 1)
+    live.ann_stream.say("ls")
+    if live.bob_stream.line() != "ls" { panic("the traffic was altered") }
+    (live, carol)
+  })
+
+  for rest in [call.ann_stream.read_rest(), call.bob_stream.read_rest()] {
+    if rest != ("", :aborted) { panic("a shutdown looked like a clean close") }
+  }
+}
+
 fn main() {
+  shutdown_resets_streams()
   clients.with_relay([], ports => {
     half_close(ports)
     answer_after_half_close(ports)
     for is_half_closed in [false, true] { reset_is_passed_on(ports, is_half_closed) }
+    reset_within_secret(ports)
     for _ in 0..30 { early_traffic(ports) }
     for _ in 0..300 {
       last_words(ports, "x".repeat(16_000), 0ms, size: 100_000)
@@ -253,6 +307,8 @@ fn main() {
     _ = tasks.map(every_departure(), max_tasks: 8, departure => check_departure(ports, departure))
     for exit in Exit.all { both_leave(ports, exit) }
     _ = tasks.all(
+      () => reset_after_close(ports),
+      () => reset_before_start(ports),
       () => nothing_is_taken(ports),
       () => some_is_taken(ports),
       () => nobody_comes(ports, "hello", 10s),
