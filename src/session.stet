@@ -2,6 +2,7 @@
 part proofs/session
 
 import ./backlog { Cursor }
+import ./flow { Flow }
 import ./guests { Guests }
 import ./mask { Markers, Rules }
 import ./matcher { Pattern }
@@ -22,16 +23,22 @@ const max_unread_notices = 256
 // A session is live from when both streams are attached until no more will be relayed from either.
 pub type Phase = pairing(code: Token) | preparing | live | over
 
-type Stream = not_ready | awaited(Token) | attached | detached
+// A detached stream keeps its flow, since that decides how the other one ends.
+type Stream = not_ready | awaited(Token) | attached(Flow) | detached(Flow)
+
+fn Stream.flow(self) -> edit Flow {
+  match edit self {
+    :attached(flow) | :detached(flow) => flow
+    :not_ready | :awaited(_) => panic("only a stream that has been attached has a flow")
+  }
+}
 
 type Caller {
   name: Name? = none,
   is_connected: Bool = false,                  // whether the control connection is open
   rules: Frozen<Rules> = Frozen.of(Rules {}),  // so that a change to the session doesn't copy them
   stream: Stream = :not_ready,
-  is_broken: Bool = false,     // whether its stream broke, though there may be more to read
-  has_finished: Bool = false,  // whether no more of its traffic will be read
-  is_hiding: Bool = false,     // whether its own switch is on
+  is_hiding: Bool = false,  // whether its own switch is on
   outbox: List<Notice> = [],
   taken: ProofOnly<List<Notice>> = proof_only([]),  // all that has left the outbox to be sent
 }
@@ -224,8 +231,8 @@ pub fn Session.attach_stream(edit self, token: Token) -> Side fails Refusal {
     each => @callers.of(each).stream is :awaited(expected) and expected.matches(token)
   ) else fail Refusal.bad_token
   if @phase is :over { fail Refusal.session_over }
-  @callers.of(side).stream = :attached
-  if @callers.of(side.other()).stream is :attached {
+  @callers.of(side).stream = :attached(:open)
+  if @callers.of(side.other()).stream is :attached(_) {
     @phase = :live
     tell_both(edit @callers, :started)
   }
@@ -239,30 +246,30 @@ pub fn Session.is_over(self) -> Bool { @phase is :over }
 
 // Whether this side's stream is sound, and has yet to be joined to the other's.
 pub fn Session.is_awaiting_peer(self, side: Side) -> Bool {
-  @is_before_start() and not @is_broken(side)
+  @is_before_start() and not @flow_of(side).is_broken
 }
 
-pub fn Session.break_stream(edit self, side: Side) { @callers.of(side).is_broken = true }
+fn Session.flow_of(self, side: Side) -> Flow { @callers.of(side).stream.flow() }
 
-pub fn Session.is_broken(self, side: Side) -> Bool { @callers.of(side).is_broken }
+pub fn Session.break_stream(edit self, side: Side) {
+  @callers.of(side).stream.flow() = @flow_of(side).after_break()
+}
 
 // Whether there's nobody left to take this side's traffic.
 pub fn Session.has_lost_peer(self, side: Side) -> Bool {
-  @phase is :over or @is_broken(side.other())
+  @phase is :over or @flow_of(side.other()).is_broken
 }
 
 pub fn Session.finish_stream(edit self, side: Side) {
-  @callers.of(side).has_finished = true
-  if @callers.of(side.other()).has_finished { @end() }
+  @callers.of(side).stream.flow() = @flow_of(side).after_finish()
+  if @flow_of(side.other()).has_finished { @end() }
 }
 
 // Whether all of each caller's traffic, and then its close, was passed on.
-pub fn Session.is_complete(self) -> Bool {
-  Side.all.all(side => @callers.of(side).has_finished and not @is_broken(side))
-}
+pub fn Session.is_complete(self) -> Bool { Side.all.all(side => @flow_of(side) is :closed) }
 
 pub fn Session.detach_stream(edit self, side: Side) {
-  @callers.of(side).stream = :detached
+  @callers.of(side).stream = :detached(@flow_of(side))
   @end()
 }
 
@@ -463,7 +470,7 @@ pub fn Session.is_deserted(self) -> Bool {
     and not @guests.has_connection()
 }
 
-fn Caller.has_connection(self) -> Bool { @is_connected or @stream is :attached }
+fn Caller.has_connection(self) -> Bool { @is_connected or @stream is :attached(_) }
 
 fn Caller.is_behind(self) -> Bool { @outbox.size >= max_unread_notices }
 
