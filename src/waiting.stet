@@ -1,5 +1,8 @@
+// Waits that a shutdown ends, with `EndReason.draining`.
 import tasks
 import server/listener
+import ./session { Session }
+import ./state
 
 // A shutdown doesn't end the listener's `wait_for`, so this is how often to look for one.
 const shutdown_check_interval = 500ms
@@ -18,12 +21,17 @@ pub fn wait_unless_draining(
   }
 }
 
-// Waits until `test` is true or the time is up, whatever becomes of the connection.
-pub fn wait_until(key: tasks.Notify, timeout: Duration, test: concurrent nonblocking fn() -> Bool) {
+// Waits until `test` is true of the session or the time is up. Unlike a connection's own waits,
+// this works on one that has broken.
+pub fn wait_for_session(
+  id: Int,
+  timeout: Duration,
+  test: concurrent nonblocking fn(Session) -> Bool,
+) {
   start = Clock.monotonic()
-  while not test() and Clock.monotonic() - start < timeout {
+  while not state.read(id, test) and Clock.monotonic() - start < timeout {
     if is_interrupted() { fail listener.EndReason.draining }
-    _ = key.wait_until(shutdown_check_interval, test)
+    _ = state.session_changed(id).wait_until(shutdown_check_interval, () => state.read(id, test))
   }
 }
 
