@@ -9,103 +9,141 @@ type Ending = closed | cut_short
 // Reads the stream to its end. If the other one breaks first, it reads what has already arrived,
 // for the observers.
 fn forward(edit connection: Connection, attachment: Attachment, peer_socket: net.ConnId) -> Ending {
-  // One masker, which has this session's rules, is fed each chunk that's read, once.
+  // Every chunk takes one route, which has this session's rules, and nothing goes around it.
   claim Masker.new.calls.size <= 1
-  claim before Masker.feed(masker, _, _) {
-    last state.rules(session_id) returned rules
+  claim never uses Connection.read_some except [Route.forward_chunk]
+  claim never uses cover_chunk except [Route.forward_chunk]
+  claim never uses Masker.feed except [Route.forward_chunk]
+  claim never uses state.add_text except [Route.forward_chunk]
+  claim never uses Connection.send except [Route.forward_chunk]
+  claim before Route.forward_chunk(route, _, sender) {
+    (sender.session_id, sender.side) == (attachment.session_id, attachment.side)
+      and last state.rules(session_id) returned rules
       and session_id == attachment.session_id
-      and masker.rules == rules
+      and route.masker.rules == rules
+      and route.cover.history.prompts == rules.prompts
   }
 
   // It remembers all of the earlier chunks, or it would miss a secret that's split between two.
-  claim before Masker.feed(masker, _, _) {
-    Masker.feed never called
-      or (last Masker.feed(fed, _, _) returned _ and masker.stream == fed.stream)
+  claim before Route.forward_chunk(route, _, _) {
+    Route.forward_chunk never called
+      or (last Route.forward_chunk(used, _, _) returned _
+        and route.masker.stream == used.masker.stream
+        and route.cover.history == used.cover.history)
   }
 
-  claim before Masker.feed(_, bytes, _) {
-    Connection.read_some.calls.size == Masker.feed.calls.size + 1
-      and last Connection.read_some returned chunk
-      and bytes == chunk
+  var route = Route(state.rules(attachment.session_id), peer_socket)
+  {
+    while route.forward_chunk(edit connection, attachment).is_sent {}
+    route.drain(edit connection, attachment)
+  } catch reason {
+    if reason is :closed { return :closed }
   }
 
-  // So is one cover, which has this session's prompts. The masker's masks go on its copy.
+  :cut_short
+}
+
+// The way from a stream to the observers and the other caller. The masker and the cover run from
+// the first byte even with nobody watching, since an observer may arrive in the middle of a secret.
+type Route { masker: Masker, cover: Cover, peer: Connection }
+
+// The rules are dropped once this has them, rather than kept for as long as the stream lasts.
+fn Route.new(rules: Rules, peer_socket: net.ConnId) -> Route {
+  claim result.masker.rules == rules and result.masker.stream == []
+  claim result.cover.history.prompts == rules.prompts and result.cover.history.text == []
+
+  Route {
+    masker: Masker(rules),
+    cover: Cover(rules.prompts),
+    peer: listener.wrap_outgoing(peer_socket, forever),
+  }
+}
+
+data Forwarded { size: Int, is_sent: Bool }
+
+// Fails only if the read does. A write that fails means that the other stream has broken.
+fn Route.forward_chunk(
+  edit self,
+  edit connection: Connection,
+  attachment: Attachment,
+) -> Forwarded {
+  // One chunk is read, and it takes each of the steps below once.
+  claim Connection.read_some.calls.size == 1
+  claim succeeds == (last Connection.read_some returned _)
+  claim if succeeds { Connection.send.calls.size == 1 }
+
+  // The route's own cover has it first.
   claim before cover_chunk(cover, session_id, side, bytes) {
-    session_id == attachment.session_id
-      and side == attachment.side
-      and last state.rules returned rules
-      and cover.history.prompts == rules.prompts
-      and Connection.read_some.calls.size == cover_chunk.calls.size + 1
+    cover_chunk never called
+      and (session_id, side) == (attachment.session_id, attachment.side)
+      and cover.history == (old self).cover.history
       and last Connection.read_some returned chunk
       and bytes == chunk
   }
 
-  claim before cover_chunk(cover, _, _, _) {
-    cover_chunk never called
-      or (last cover_chunk(fed, _, _, _) returned _ and cover.history == fed.history)
-  }
-
-  claim before Masker.feed(_, _, covered) {
-    cover_chunk.calls.size == Masker.feed.calls.size + 1
+  // The masks of the route's own masker go on the cover's copy.
+  claim before Masker.feed(masker, bytes, covered) {
+    Masker.feed never called
+      and masker.rules == (old self).masker.rules
+      and masker.stream == (old self).masker.stream
+      and last Connection.read_some returned chunk
+      and bytes == chunk
       and last cover_chunk returned text
       and covered == text
   }
 
-  // What the masker returns goes to this side of this session's backlog, once, and nothing else
-  // does.
+  // Both are kept as the chunk left them.
+  claim if succeeds {
+    last cover_chunk(cover_fed, _, _, _) returned _
+      and @cover.history == cover_fed.history
+      and last Masker.feed(masker_fed, _, _) returned _
+      and @masker.stream == masker_fed.stream
+  }
+
+  claim @masker.rules == (old self).masker.rules
+  claim @cover.history.prompts == (old self).cover.history.prompts
+
+  // What the masker returns goes to this side of this session's backlog, and nothing else does.
   claim before state.add_text(session_id, side, size, text) {
-    session_id == attachment.session_id
-      and side == attachment.side
-      and Masker.feed.calls.size == state.add_text.calls.size + 1
+    state.add_text never called
+      and (session_id, side) == (attachment.session_id, attachment.side)
       and last Masker.feed(_, chunk, _) returned masked
       and text == masked
       and size == chunk.size
   }
 
-  // Each chunk is sent on once, unchanged, before the next is read.
+  // Then the chunk is sent on, unchanged.
   claim before Connection.send(_, bytes) {
-    Connection.read_some.calls.size == Connection.send.calls.size + 1
-      and state.add_text.calls.size == Connection.read_some.calls.size
+    Connection.send never called
+      and state.add_text called
       and last Connection.read_some returned chunk
       and bytes == chunk
   }
 
-  claim before Connection.read_some(_, _) {
-    Connection.send.calls.size == Connection.read_some.calls.size
+  (id, side) = (attachment.session_id, attachment.side)
+  connection.mark_idle()
+  chunk = connection.read_some(max_chunk_size)
+
+  // This never waits. It comes before the write so that no answer can be shown before its prompt,
+  // or be relayed before that has been counted.
+  text = @masker.feed(chunk, cover_chunk(edit @cover, id, side, chunk))
+  state.add_text(id, side, chunk.size, text)
+  {
+    @peer.send(chunk)
+    @peer.flush()
+  } catch _ {
+    break_stream(id, side.other())
+    return Forwarded { size: chunk.size, is_sent: false }
   }
 
-  id = attachment.session_id
+  Forwarded { size: chunk.size, is_sent: true }
+}
 
-  // These run from the first byte even with nobody watching, since an observer may arrive in the
-  // middle of a secret.
-  var (masker, cover) = followers(state.rules(id))
-  var peer = listener.wrap_outgoing(peer_socket, forever)
-  var allowance: Int? = none  // how much more to read, once nothing can be sent on
-  loop {
-    invariant cover_chunk.calls.size == Connection.read_some.calls.size
-    invariant Masker.feed.calls.size == Connection.read_some.calls.size
-    invariant state.add_text.calls.size == Connection.read_some.calls.size
-    invariant Connection.send.calls.size == Connection.read_some.calls.size
-
-    connection.mark_idle()
-    chunk = connection.read_some(max_chunk_size) catch reason {
-      return if reason is :closed { :closed } else { :cut_short }
-    }
-
-    // This never waits. It comes before the write so that no answer can be shown before its
-    // question, or be relayed before its prompt has been counted.
-    text = masker.feed(chunk, cover_chunk(edit cover, id, attachment.side, chunk))
-    state.add_text(id, attachment.side, chunk.size, text)
-    {
-      peer.send(chunk)
-      peer.flush()
-    } catch _ {
-      break_stream(id, attachment.side.other())
-      left = if allowance is some(size) { size - chunk.size } else { most_unread(connection) }
-      if left < 0 { return :cut_short }
-      allowance = left
-    }
-  }
+// Once the other stream has broken, only observers get the chunks. They're owed what had arrived by
+// then, so a caller who keeps sending is cut off after that much.
+fn Route.drain(edit self, edit connection: Connection, attachment: Attachment) {
+  var left = most_unread(connection)
+  while left >= 0 { left -= @forward_chunk(edit connection, attachment).size }
 }
 
 // Returns once there's nobody to pass a stream's traffic on to, and none has arrived to be read.
@@ -144,12 +182,4 @@ fn cover_chunk(edit cover: Cover, id: Int, side: Side, chunk: [u8]) -> List<u8> 
   covered = cover.feed(chunk, state.cues(id, side))
   if covered.has_prompt { state.ask(id, side.other()) }
   covered.text
-}
-
-// The rules are dropped once these have them, rather than kept for as long as the stream lasts.
-fn followers(rules: Rules) -> (Masker, Cover) {
-  claim result.0.rules == rules and result.0.stream == []
-  claim result.1.history.prompts == rules.prompts and result.1.history.text == []
-
-  (Masker(rules), Cover(rules.prompts))
 }
