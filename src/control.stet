@@ -9,7 +9,7 @@ import ./state
 import ./token { Token }
 
 // How long a caller may take none of its notices.
-pub const stall_timeout = 1m
+pub const notice_timeout = 1m
 
 // However the connection ends, even in a panic, its Seat is dropped, and that runs the cleanup.
 unique type Seat { session_id: Int, side: Side } cleanup hang_up(session_id, side)
@@ -41,7 +41,7 @@ fn serve(edit connection: listener.Connection, seat: Seat) {
     send_notices(edit connection, notices)
     if notices.any(notice => notice is :ended) {
       connection.flush()
-      _ = delivery.finish(connection.socket, stall_timeout)
+      _ = delivery.finish(connection.socket, notice_timeout)
       return
     }
 

@@ -1,8 +1,12 @@
 // A write only hands bytes to the relay's own system. A reset discards what the client has yet to
 // take, and so does a close, if the client then sends anything or pauses for a few minutes. So a
 // connection's task waits here before it lets go of its socket.
+//
+// `patience` is how long the client may take nothing, which can be `forever`. What the client sends
+// meanwhile is dropped, since it may not read until it has sent that.
 import net
 import tasks
+import server/listener
 import ./waiting
 
 // No event says that a client has taken more, so this looks again after pauses that keep doubling.
@@ -14,17 +18,17 @@ const max_discard_size = 16 << 10
 
 pub type Outcome = taken | stalled | broken | interrupted
 
-spec fn was_seen(outcome: Outcome, socket: net.ConnId, patience: Duration?) -> Bool {
+spec fn was_seen(outcome: Outcome, socket: net.ConnId, patience: Duration) -> Bool {
   match outcome {
     :taken => last Net.unacked_bytes(socket) returned 0
-    :stalled => patience is not none
+    :stalled => patience < forever
     :broken => last Net.peek(socket) returned :broken
     :interrupted => last waiting.is_interrupted returned true
   }
 }
 
 // Ends a connection's output, and waits for the client to take all of it.
-pub fn finish(socket: net.ConnId, patience: Duration?) -> Outcome {
+pub fn finish(socket: net.ConnId, patience: Duration) -> Outcome {
   claim was_seen(result, socket, patience)
 
   Net.shutdown(socket)
@@ -35,29 +39,74 @@ pub fn finish(socket: net.ConnId, patience: Duration?) -> Outcome {
   outcome
 }
 
-// Waits until there's no more to write and the client has taken it all, or until it has taken
-// nothing for as long as `patience`, if that's given. What it sends is dropped, since it may not
-// read until it has sent that.
-pub fn wait(socket: net.ConnId, patience: Duration?, is_all_written: fn() -> Bool) -> Outcome {
+// Waits until there's no more to write and the client has taken it all.
+pub fn wait(socket: net.ConnId, patience: Duration, is_all_written: fn() -> Bool) -> Outcome {
   claim was_seen(result, socket, patience)
 
-  var progress = progress_of(socket), since = Clock.monotonic()
-  var pause = shortest_pause, input = List<u8>()
+  var poller = Poller(socket)
   loop {
     if Net.peek(socket) is :broken { return :broken }
     if is_all_written() and Net.unacked_bytes(socket) == 0 { return :taken }
-    if patience is some(limit) and Clock.monotonic() - since >= limit { return :stalled }
+    if poller.has_stalled_for(patience) { return :stalled }
     if waiting.is_interrupted() { return :interrupted }
+    poller.pause()
+  }
+}
 
-    _ = tasks.sleep(pause)
-    input.clear()
-    _ = Net.read_some(socket, edit input, max_discard_size)
-    pause = if input.is_empty() { min(pause * 2, longest_pause) } else { shortest_pause }
-    latest = progress_of(socket)
-    if latest != progress {
-      progress = latest
-      since = Clock.monotonic()
-    }
+// Runs beside a task that's still writing. Returns true once the client has stalled or its socket
+// has broken, and false if a cancel or a shutdown comes first.
+pub fn wait_for_stall(socket: net.ConnId, patience: Duration) -> Bool {
+  var poller = Poller(socket)
+  loop {
+    if Net.peek(socket) is :broken or poller.has_stalled_for(patience) { return true }
+    if waiting.is_interrupted() { return false }
+    poller.pause()
+  }
+}
+
+// The client's system has taken everything, but the client may have yet to read that. A closed
+// socket would answer what it sends with a reset, so this one stays open unless a newcomer needs
+// its place.
+pub fn linger(edit connection: listener.Connection, patience: Duration) {
+  connection.idle_timeout = forever
+  connection.evict_when_full = :any_idle
+  tasks.limit_waits(
+    patience,
+    () => while tasks.sleep(shortest_pause) is :woke {
+      // Unlike a Poller's, this read waits in the listener, which can then give the place away.
+      connection.mark_idle()
+      _ = connection.read_some(max_discard_size)
+    },
+  ) catch _ {}
+}
+
+// Keeps track of when a client last took something.
+type Poller {
+  socket: net.ConnId,
+  progress: (Int, Int),
+  last_progress_at: MonotonicTime,
+  next_pause: Duration = shortest_pause,
+  input: List<u8> = [],
+}
+
+fn Poller.new(socket: net.ConnId) -> Poller {
+  Poller { socket, progress: progress_of(socket), last_progress_at: Clock.monotonic() }
+}
+
+fn Poller.has_stalled_for(self, patience: Duration) -> Bool {
+  patience < forever and Clock.monotonic() - @last_progress_at >= patience
+}
+
+// Sleeps, drops what the client has sent, and looks at its progress again.
+fn Poller.pause(edit self) {
+  _ = tasks.sleep(@next_pause)
+  @input.clear()
+  _ = Net.read_some(@socket, edit @input, max_discard_size)
+  @next_pause = if @input.is_empty() { min(@next_pause * 2, longest_pause) } else { shortest_pause }
+  latest = progress_of(@socket)
+  if latest != @progress {
+    @progress = latest
+    @last_progress_at = Clock.monotonic()
   }
 }
 

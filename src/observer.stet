@@ -21,15 +21,15 @@ const batch_size = 32 << 10
 const rest_time = 10ms
 
 // Once an observer is removed or its copy has ended, it may take nothing for this long.
-const stall_timeout = 10m
+const timeout_after_visit = 10m
 
 // However the connection ends, even in a panic, this is dropped, and that runs the cleanup.
 unique type Visit { session_id: Int, number: Int } cleanup state.leave(session_id, number)
 
 pub fn serve(edit connection: listener.Connection, ticket: Token) {
   watch(edit connection, ticket)
-  match delivery.finish(connection.socket, stall_timeout) {
-    :taken => linger(edit connection)
+  match delivery.finish(connection.socket, timeout_after_visit) {
+    :taken => delivery.linger(edit connection, timeout_after_visit)
     :stalled => fail listener.EndReason.aborted
     :broken | :interrupted => {}
   }
@@ -43,44 +43,30 @@ fn watch(edit connection: listener.Connection, ticket: Token) {
   visit = Visit { session_id: id, number }
   connection.write_timeout = forever
   socket = connection.socket
-  tasks.cancel_when(
+
+  // A write may already be waiting when the visit ends, so the limit runs beside the writes. A
+  // shutdown has a limit of its own, and leaves them to that.
+  _ = tasks.all(
     () => {
       send_copy(edit connection, visit, names)
       connection.flush()
+      tasks.cancel_siblings()
     },
-    () => wait_until_stalled(socket, visit),
+    () => {
+      wait_for_end_of_visit(socket, visit)
+      if delivery.wait_for_stall(socket, timeout_after_visit) { tasks.cancel_siblings() }
+    },
   )
 }
 
-// Runs beside the writes, since one may be waiting when the limit starts. An observer that closes
-// its sending side has left, so that starts it too.
-fn wait_until_stalled(socket: net.ConnId, visit: Visit) {
+// An observer that closes its sending side has left, so that ends the visit too.
+fn wait_for_end_of_visit(socket: net.ConnId, visit: Visit) {
   id = visit.session_id
   _ = tasks.race(
     () => state.session_changed(id)
       .wait_until(forever, () => state.is_visit_over(id, visit.number)),
     () => Net.wait_for_close(socket),
   )
-
-  // A shutdown has a limit of its own.
-  if delivery.wait(socket, stall_timeout, () => false) is :interrupted { _ = tasks.sleep(forever) }
-}
-
-// The observer's system has all of its copy, but it may have yet to read that. A closed socket
-// would answer what it sends with a reset, so this one stays open unless a newcomer needs its
-// place.
-fn linger(edit connection: listener.Connection) {
-  connection.idle_timeout = forever
-  connection.evict_when_full = :any_idle
-  tasks.limit_waits(stall_timeout, () => ignore_input(edit connection)) catch _ {}
-}
-
-// The pause keeps a flood from taking the other observers' time.
-fn ignore_input(edit connection: listener.Connection) {
-  while tasks.sleep(1ms) is :woke {
-    connection.mark_idle()
-    _ = connection.read_some(16 << 10)
-  }
 }
 
 fn send_copy(edit connection: listener.Connection, visit: Visit, names: Both<Name>) {

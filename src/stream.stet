@@ -97,7 +97,7 @@ fn relay(edit connection: Connection, attachment: Attachment) {
   // The other caller may still be sending to this socket.
   wait_for_session(id, forever, session => session.has_lost_peer(side))
   if state.read(id, Session.is_complete) {
-    _ = delivery.finish(socket, patience: none)
+    _ = delivery.finish(socket, patience: forever)
   } else {
     reset_after_delivery(socket, id)
     fail listener.EndReason.aborted

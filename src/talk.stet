@@ -15,7 +15,7 @@ pub type Audience = callers | observers
 // limit. If a listener let in more than fit, stalled observers would be cut off, and then live
 // streams reset.
 pub const options: listener.Options = listener.Options {
-  write_timeout: control.stall_timeout,
+  write_timeout: control.notice_timeout,
   shutdown_timeout: 4s,
   memory_per_connection: 1536 << 10,
   limits: tasks.Limits { cpu: :per_slice(10s), memory: 8 << 20 },
