@@ -287,8 +287,9 @@ fn Session.end(edit self) {
   tell_both(edit @callers, :ended)
 }
 
-// Watching needs both callers to be there, to be told of it and to be able to stop it.
-fn Session.refusal_to_watch(self) -> Refusal? {
+// Guests, switches and topics all need both callers to be there and the session not to be over,
+// since both are told of each, and either has to be able to stop a guest.
+fn Session.refusal_unless_both_present(self) -> Refusal? {
   match @phase {
     :pairing(_) => :not_paired
     :over => :session_over
@@ -300,6 +301,10 @@ fn Session.refusal_to_watch(self) -> Refusal? {
   }
 }
 
+fn Session.check_both_present(self) fails Refusal {
+  if @refusal_unless_both_present() is some(refusal) { fail refusal }
+}
+
 // Once this is false, it stays false.
 pub fn Session.can_be_watched(self) -> Bool {
   claim result == match @phase {
@@ -308,14 +313,14 @@ pub fn Session.can_be_watched(self) -> Bool {
     :over => false
   }
 
-  @refusal_to_watch() is none | some(:not_paired)
+  @refusal_unless_both_present() is none | some(:not_paired)
 }
 
 pub fn Session.invite(edit self, side: Side, name: Name, ticket: Token) fails Refusal {
-  if @refusal_to_watch() is some(refusal) { fail refusal }
+  @check_both_present()
   for each in Side.all {
     if @name_of(each) == name { fail Refusal.name_taken }
-    if @callers.of(each).is_behind() { fail Refusal.unread_notices }
+    @callers.of(each).check_reading_notices()
   }
 
   number = @guests.invite(name, ticket)
@@ -326,13 +331,13 @@ pub fn Session.invite(edit self, side: Side, name: Name, ticket: Token) fails Re
 // Returns the guest's number.
 pub fn Session.arrive(edit self, ticket: Token, address: Str) -> Int fails Refusal {
   number = @guests.arrive(ticket)
-  if @refusal_to_watch() is some(refusal) { fail refusal }
+  @check_both_present()
   tell_both(edit @callers, :guest(number, @guests.name(number), :asking(address)))
   number
 }
 
 pub fn Session.allow(edit self, side: Side, number: Int, start: Cursor) fails Refusal {
-  if @refusal_to_watch() is some(refusal) { fail refusal }
+  @check_both_present()
   by = @name_of(side)
   @guests.allow(number, side, start)
   name = @guests.name(number)
@@ -367,7 +372,7 @@ pub fn Session.hide(edit self, side: Side) fails Refusal {
   claim succeeds == ((old self).has_both_callers() and not (old self).is_hiding(side))
   claim if succeeds { @has_switched(old self, side, true) } else { identical(self, old self) }
 
-  if @refusal_to_watch() is some(refusal) { fail refusal }
+  @check_both_present()
   if @is_hiding(side) { fail Refusal.already_hiding }
   @callers.of(side).is_hiding = true
   tell_both(edit @callers, @switch_notice())
@@ -380,9 +385,9 @@ pub fn Session.show(edit self, side: Side) fails Refusal {
       and every each: Side { (old @callers).of(each).outbox.size < 256 })
   claim if succeeds { @has_switched(old self, side, false) } else { identical(self, old self) }
 
-  if @refusal_to_watch() is some(refusal) { fail refusal }
+  @check_both_present()
   if not @is_hiding(side) { fail Refusal.not_hiding }
-  if @callers.opener.is_behind() or @callers.joiner.is_behind() { fail Refusal.unread_notices }
+  for each in Side.all { @callers.of(each).check_reading_notices() }
   @callers.of(side).is_hiding = false
   tell_both(edit @callers, @switch_notice())
 }
@@ -435,8 +440,8 @@ pub fn Session.set_topic(edit self, side: Side, text: TopicText) fails Refusal {
       }
   }
 
-  if @refusal_to_watch() is some(refusal) { fail refusal }
-  if @callers.opener.is_behind() or @callers.joiner.is_behind() { fail Refusal.unread_notices }
+  @check_both_present()
+  for each in Side.all { @callers.of(each).check_reading_notices() }
   by = @name_of(side)
   @topic = Topic { number: (@topic?.number else 0) + 1, by, text }
   tell_both(edit @callers, :topic(by, text))
@@ -472,7 +477,9 @@ pub fn Session.is_deserted(self) -> Bool {
 
 fn Caller.has_connection(self) -> Bool { @is_connected or @stream is :attached(_) }
 
-fn Caller.is_behind(self) -> Bool { @outbox.size >= max_unread_notices }
+fn Caller.check_reading_notices(self) fails Refusal {
+  if @outbox.size >= max_unread_notices { fail Refusal.unread_notices }
+}
 
 fn Caller.tell(edit self, notice: Notice) {
   if @is_connected { @outbox.push(notice) }
