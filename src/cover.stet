@@ -6,9 +6,9 @@ part covered_text, proofs/cover
 import ./mask { mask_byte }
 import ./matcher { Matcher, Pattern, has_match_before }
 
-// How the session stands at the moment that a chunk is relayed. A question is a chunk from the
-// other caller in which a prompt ended.
-pub data Cues { is_hiding: Bool, questions: Int }
+// How the session stands at the moment that a chunk is relayed. `prompts_heard` counts the other
+// caller's chunks in which a prompt ended.
+pub data Cues { is_hiding: Bool, prompts_heard: Int }
 
 // A copy of a chunk, with a mask for each byte that's covered.
 pub data Covered { text: List<u8>, has_prompt: Bool }
@@ -17,13 +17,13 @@ pub type Cover {
   prompts: List<Matcher>,
   is_prompted: Bool = false,  // whether a prompt from either caller hides the rest of this line
   is_after_cr: Bool = false,  // if so, an LF wouldn't end a line
-  questions: Int = 0,         // as of the last chunk
+  prompts_heard: Int = 0,     // as of the last chunk
   pub readonly history: ProofOnly<History>,
 }
   claim follow_prompts(@prompts, @history) and @history.cues.size == @history.text.size
   claim @is_prompted == @history.is_prompted(@history.text.size)
   claim @is_after_cr == @history.is_after_cr(@history.text.size)
-  claim @questions == @history.questions_before(@history.text.size)
+  claim @prompts_heard == @history.prompts_heard_before(@history.text.size)
 
 pub fn Cover.new(prompts: [Pattern]) -> Cover {
   claim result.history.prompts == prompts and result.history.text == []
@@ -58,11 +58,11 @@ pub fn Cover.feed(edit self, chunk: [u8], cues: Cues) -> Covered {
   for edit prompt in @prompts { mark_ends(edit prompt, chunk, edit ends_prompt) }
 
   var text = if cues.is_hiding { List.filled(chunk.size, mask_byte) } else { copy chunk }
-  was_prompted = @is_prompted or cues.questions != @questions
+  was_prompted = @is_prompted or cues.prompts_heard != @prompts_heard
   @is_prompted =
     mask_lines(chunk, ends_prompt, was_prompted, @is_after_cr, edit text, proof_only(whole))
   @is_after_cr = last == '\r'
-  @questions = cues.questions
+  @prompts_heard = cues.prompts_heard
   @history = proof_only(whole)
   Covered { text, has_prompt: not ends_prompt.is_empty() }
 }
@@ -104,7 +104,7 @@ fn mask_lines(
   proved require was_after_cr == history.is_after_cr(base)
   proved require every end in base + 1..history.text.size + 1 {
     is_marked(ends_prompt, end - base - 1) == history.has_prompt_before(end)
-      and not history.is_asked(end)
+      and not history.has_just_heard_prompt(end)
   }
 
   claim result == history.is_prompted(history.text.size)

@@ -1,5 +1,5 @@
-const showing = Cues { is_hiding: false, questions: 0 }
-const hiding = Cues { is_hiding: true, questions: 0 }
+const showing = Cues { is_hiding: false, prompts_heard: 0 }
+const hiding = Cues { is_hiding: true, prompts_heard: 0 }
 
 fn cover_for(prompts: [Str]) -> Cover { Cover(prompts.map(prompt => copy prompt.bytes)) }
 
@@ -42,18 +42,18 @@ test "prompts and line ends are followed while a caller is hiding" {
   expect cover.feed("ok", showing).text == "ok"
 }
 
-test "an answer is hidden up to one line end, however many questions came before it" {
+test "an answer is hidden up to one line end, however many prompts came before it" {
   var cover = cover_for([])
-  expect cover.feed("pw\rls\r", Cues { ..showing, questions: 2 }).text == "**\rls\r"
-  expect cover.feed("\nls\r", Cues { ..showing, questions: 2 }).text == "\nls\r"
-  expect cover.feed("\npw\nls", Cues { ..showing, questions: 3 }).text == "\n**\nls"
+  expect cover.feed("pw\rls\r", Cues { ..showing, prompts_heard: 2 }).text == "**\rls\r"
+  expect cover.feed("\nls\r", Cues { ..showing, prompts_heard: 2 }).text == "\nls\r"
+  expect cover.feed("\npw\nls", Cues { ..showing, prompts_heard: 3 }).text == "\n**\nls"
 }
 
-// A slow, plain version for one direction, in which the other caller's prompt comes at `asked_at`.
-fn plain_covered(prompt: [u8], asked_at: Int, text: [u8]) -> List<u8> {
+// A slow, plain version for one direction, in which the other caller's prompt comes at `heard_at`.
+fn plain_covered(prompt: [u8], heard_at: Int, text: [u8]) -> List<u8> {
   var shown = copy text
   for start in 0..text.size {
-    if start != asked_at and not text[..start].ends_with(prompt) { continue }
+    if start != heard_at and not text[..start].ends_with(prompt) { continue }
     for at in start..text.size {
       if text[at] == '\r' or (text[at] == '\n' and not text[..at].ends_with("\r")) { break }
       if text[at] != '\n' { shown[at] = '*' }
@@ -71,19 +71,19 @@ fn spellings(size: Int) -> List<List<u8>> {
   )
 }
 
-test "a short prompt and a question cover what the plain version says, wherever they fall" {
+test "a short prompt and one from the other caller cover what the plain version says, wherever they fall" {
   prompt = each(spellings(1) + spellings(2))
   for text in spellings(5) {
-    for asked_at in 0..=5 {
+    for heard_at in 0..=5 {
       for piece_size in [1, 2, 5] {
         var cover = Cover([prompt]), shown = List<u8>()
-        for questions, part in [text[..asked_at], text[asked_at..]] {
+        for prompts_heard, part in [text[..heard_at], text[heard_at..]] {
           for piece in part.chunks(piece_size) {
-            shown.extend(cover.feed(piece, Cues { ..showing, questions }).text)
+            shown.extend(cover.feed(piece, Cues { ..showing, prompts_heard }).text)
           }
         }
 
-        expect shown == plain_covered(prompt, asked_at, text)
+        expect shown == plain_covered(prompt, heard_at, text)
       }
     }
   }

@@ -17,14 +17,14 @@ spec fn History.is_line_end(self, at: Int) -> Bool {
   0 <= at < @text.size and (@text[at] == '\r' or (@text[at] == '\n' and not @is_after_cr(at)))
 }
 
-// How many questions had come when the byte before `at` was relayed.
-spec fn History.questions_before(self, at: Int) -> Int {
-  if 0 < at <= @cues.size { @cues[at - 1].questions } else { 0 }
+// How many prompts had been heard when the byte before `at` was relayed.
+spec fn History.prompts_heard_before(self, at: Int) -> Int {
+  if 0 < at <= @cues.size { @cues[at - 1].prompts_heard } else { 0 }
 }
 
 // A prompt from the other caller was relayed between the byte at `at` and the one before it.
-spec fn History.is_asked(self, at: Int) -> Bool {
-  0 <= at < @cues.size and @cues[at].questions != @questions_before(at)
+spec fn History.has_just_heard_prompt(self, at: Int) -> Bool {
+  0 <= at < @cues.size and @cues[at].prompts_heard != @prompts_heard_before(at)
 }
 
 pub spec fn History.has_prompt_before(self, end: Int) -> Bool {
@@ -33,7 +33,8 @@ pub spec fn History.has_prompt_before(self, end: Int) -> Bool {
 
 // A prompt from either caller ended just before `start`, and no line has ended from there to `at`.
 spec fn History.is_prompted_since(self, start: Int, at: Int) -> Bool {
-  (@is_asked(start) or @has_prompt_before(start)) and every i in start..at { not @is_line_end(i) }
+  (@has_just_heard_prompt(start) or @has_prompt_before(start))
+    and every i in start..at { not @is_line_end(i) }
 }
 
 spec fn History.is_prompted(self, at: Int) -> Bool {
@@ -53,12 +54,12 @@ pub proof fn covering_is_final(history: History, chunk: [u8], cues: Cues, at: In
   claim history.followed_by(chunk, cues).is_covered(at) == history.is_covered(at)
 }
 
-// Once a question has been counted, every byte is covered until a CR or an LF, whatever came before
+// Once a prompt has been heard, every byte is covered until a CR or an LF, whatever came before
 // it and whatever the switches do.
 pub proof fn no_answer_is_shown(history: History, start: Int, at: Int) {
   require 0 <= start <= at < history.text.size and history.cues.size == history.text.size
-  require history.cues[start].questions
-    > if start == 0 { 0 } else { history.cues[start - 1].questions }
+  require history.cues[start].prompts_heard
+    > if start == 0 { 0 } else { history.cues[start - 1].prompts_heard }
   require not history.text[start..at + 1].has('\r') and not history.text[start..at + 1].has('\n')
   claim history.is_covered(at)
 }

@@ -1,4 +1,4 @@
-// Moves one stream's traffic. Each chunk is masked for the observers, and then written straight to
+// Moves one stream's traffic. Each chunk is mhearer for the observers, and then written straight to
 // the other caller's socket, so only that caller can hold it up.
 part of stream
 
@@ -107,8 +107,8 @@ fn Route.forward_chunk(
   claim before state.add_text(session_id, side, size, text) {
     state.add_text never called
       and (session_id, side) == (attachment.session_id, attachment.side)
-      and last Masker.feed(_, chunk, _) returned masked
-      and text == masked
+      and last Masker.feed(_, chunk, _) returned mhearer
+      and text == mhearer
       and size == chunk.size
   }
 
@@ -170,16 +170,17 @@ fn cover_chunk(edit cover: Cover, id: Int, side: Side, chunk: [u8]) -> List<u8> 
   claim Cover.feed.calls.size == 1 and last Cover.feed returned fed and result == fed.text
   claim before Cover.feed(_, bytes, cues) {
     bytes == chunk
-      and last state.cues(session_id, asked) returned found
-      and (session_id, asked) == (id, side)
+      and last state.cues(session_id, sender) returned found
+      and (session_id, sender) == (id, side)
       and cues == found
   }
 
-  // The other caller is asked exactly when a prompt has ended in the chunk.
-  claim last Cover.feed returned fed and state.ask.calls.size == if fed.has_prompt { 1 } else { 0 }
-  claim before state.ask(session_id, asked) { session_id == id and asked != side }
+  // A prompt is counted for the other caller exactly when one has ended in the chunk.
+  claim last Cover.feed returned fed
+    and state.count_prompt.calls.size == if fed.has_prompt { 1 } else { 0 }
+  claim before state.count_prompt(session_id, hearer) { session_id == id and hearer != side }
 
   covered = cover.feed(chunk, state.cues(id, side))
-  if covered.has_prompt { state.ask(id, side.other()) }
+  if covered.has_prompt { state.count_prompt(id, side.other()) }
   covered.text
 }

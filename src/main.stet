@@ -28,7 +28,7 @@ claim never uses Backlog.add except [state.add_text, Backlog.finish]
 claim never uses state.add_text except [stream.forward]
 claim never uses Session.rules except [state.rules]
 claim never uses state.rules except [stream.forward]
-claim never uses state.ask except [stream.cover_chunk]
+claim never uses state.count_prompt except [stream.cover_chunk]
 claim never uses Backlog.read except [state.State.news]
 claim never uses Session.banner except [state.State.news]
 claim never uses Session.set_topic except [control.obey]

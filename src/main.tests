@@ -526,9 +526,9 @@ test "an answer's echo is hidden too" with scenarios {
 }
 
 test "the LF of an earlier CR doesn't end an answer" with scenarios {
-  ask = ("bob", "Password:\n")
+  prompt = ("bob", "Password:\n")
   with_server(() => {
-    expect seen_with_prompt([ask, ("ann", "one\r"), ask, ("ann", "\ntwo\r\nls\n")])
+    expect seen_with_prompt([prompt, ("ann", "one\r"), prompt, ("ann", "\ntwo\r\nls\n")])
       == "bob> Password:\nann> ***\\r\\\nbob> Password:\nann> \nann> ***\\r\nann> ls\n"
   })
 }

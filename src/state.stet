@@ -14,19 +14,19 @@ import ./topic { Banner }
 
 pub locked port Shared = SharedState<State>
 
-// A change copies each row that it edits. A session's backlog and questions have rows of their own,
-// so that relaying bytes never touches the list of guests.
+// A change copies each row that it edits. A session's backlog and prompt counts have rows of their
+// own, so that relaying bytes never touches the list of guests.
 pub type State {
   sessions: Table<Int, Session> = Table(),
   backlogs: Table<Int, Backlog> = Table(),
-  questions: Table<Int, Both<Int>> = Table(),  // how many each side has been asked
+  prompts_heard: Table<Int, Both<Int>> = Table(),  // how often the other side has prompted each
   last_id: Int = 0,
 }
 
 fn State.visit_tables(edit self, edit visitor: Visitor) {
   @sessions.visit(edit visitor)
   @backlogs.visit_with_rows(edit visitor, Backlog.visit_tables)
-  @questions.visit(edit visitor)
+  @prompts_heard.visit(edit visitor)
 }
 
 pub fn new() -> SharedState<State> { shared_state.new(State {}, State.visit_tables) }
@@ -52,7 +52,7 @@ pub fn open_session(name: Name) -> Int {
     state.last_id += 1
     state.sessions.put(state.last_id, Session.open(name, Token.new(state.last_id)))
     state.backlogs.put(state.last_id, Backlog())
-    state.questions.put(state.last_id, Both { opener: 0, joiner: 0 })
+    state.prompts_heard.put(state.last_id, Both { opener: 0, joiner: 0 })
     state.last_id
   })
 }
@@ -88,7 +88,7 @@ fn State.change_session<R, E>(
   if @sessions.at(id).is_deserted() {
     @sessions.remove(id)
     @backlogs.remove(id)
-    @questions.remove(id)
+    @prompts_heard.remove(id)
   }
 
   tx.wake_all(session_changed(id))
@@ -110,8 +110,8 @@ pub fn rules(id: Int) -> Rules {
 
 // The connection has to be in the session.
 pub fn cues(id: Int, side: Side) -> Cues {
-  claim last State.cues(_, session_id, asked) returned found
-    and (session_id, asked) == (id, side)
+  claim last State.cues(_, session_id, given) returned found
+    and (session_id, given) == (id, side)
     and found == result
 
   shared_state.read(Shared, state => state.cues(id, side))
@@ -120,32 +120,34 @@ pub fn cues(id: Int, side: Side) -> Cues {
 fn State.cues(self, id: Int, side: Side) -> Cues {
   claim @sessions.get(id) is some(found)
     and result.is_hiding == any each: Side { found.is_hiding(each) }
-  claim @questions.get(id) is some(counts) and result.questions == counts.of(side)
+  claim @prompts_heard.get(id) is some(counts) and result.prompts_heard == counts.of(side)
 
   session = @sessions.at(id)
   Cues {
     is_hiding: session.is_hiding(:opener) or session.is_hiding(:joiner),
-    questions: @questions.at(id).of(side),
+    prompts_heard: @prompts_heard.at(id).of(side),
   }
 }
 
-// Records that the other caller has sent a prompt, so what this side sends next is its answer.
-pub fn ask(id: Int, side: Side) {
-  claim last State.ask(_, session_id, asked) returned _ and (session_id, asked) == (id, side)
+// Records that the other caller has sent this side a prompt, so what this side sends next is its
+// answer.
+pub fn count_prompt(id: Int, side: Side) {
+  claim last State.count_prompt(_, session_id, given) returned _
+    and (session_id, given) == (id, side)
 
-  shared_state.change(Shared, (state, _) => state.ask(id, side))
+  shared_state.change(Shared, (state, _) => state.count_prompt(id, side))
 }
 
-fn State.ask(edit self, id: Int, side: Side) {
-  claim (old @questions).get(id) is some(before)
-    and @questions.get(id) is some(counts)
+fn State.count_prompt(edit self, id: Int, side: Side) {
+  claim (old @prompts_heard).get(id) is some(before)
+    and @prompts_heard.get(id) is some(counts)
     and counts.of(side) == before.of(side) + 1
     and counts.of(side.other()) == before.of(side.other())
 
-  @questions.at_to_edit(id).of(side) += 1
+  @prompts_heard.at_to_edit(id).of(side) += 1
 }
 
-// Records that a side has sent `size` more bytes, which released this masked text.
+// Records that a side has sent `size` more bytes, which released this mgiven text.
 pub fn add_text(id: Int, side: Side, size: Size, text: [u8]) {
   claim before Backlog.add(_, sender, relayed, added) {
     sender == side and relayed == size and added == text

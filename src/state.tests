@@ -9,7 +9,7 @@ fn watched_state() -> State {
   _ = session.arrive(ticket, "127.0.0.1")
   state.sessions.put(1, session)
   state.backlogs.put(1, Backlog())
-  state.questions.put(1, Both { opener: 0, joiner: 0 })
+  state.prompts_heard.put(1, Both { opener: 0, joiner: 0 })
   state.allow(edit tx, 1, :opener, 1)
   state.backlogs.at_to_edit(1).add(:opener, 6, "before")
   state.allow(edit tx, 1, :joiner, 1)
@@ -43,6 +43,6 @@ test "a session is forgotten with its last connection, and its guests are then r
 
   expect state.backlogs.at(1).is_closed
   state.change_session(edit tx, 1, session => session.leave(1))
-  expect state.sessions.is_empty() and state.backlogs.is_empty() and state.questions.is_empty()
+  expect state.sessions.is_empty() and state.backlogs.is_empty() and state.prompts_heard.is_empty()
   expect state.news(1, 1, none, none, 100) is some(:removed)
 }
