@@ -2,11 +2,11 @@
 import net
 import tasks
 import server/listener
-import ./backlog { Batch, Cursor, Span }
+import ./backlog { Batch, Span }
 import ./delivery
 import ./protocol { Name }
 import ./side { Both }
-import ./state
+import ./state { Bookmark, News }
 import ./token { Token }
 import ./topic { Banner }
 import ./transcript { Transcript }
@@ -71,8 +71,8 @@ fn wait_for_end_of_visit(socket: net.ConnId, visit: Visit) {
 
 fn send_copy(edit connection: listener.Connection, visit: Visit, names: Both<Name>) {
   // Each read starts where the last one ended, and only once that one has been sent.
-  claim before next_news(_, _, position, _) {
-    match position {
+  claim before next_news(_, _, bookmark) {
+    match bookmark.position {
       none => next_news never called
       some(cursor) => (last next_news returned :admitted(start) and cursor == start)
         or (last next_news returned :update(_, batch)
@@ -86,14 +86,14 @@ fn send_copy(edit connection: listener.Connection, visit: Visit, names: Both<Nam
   }
 
   // A topic is sent before the next read, and counts as had only once it has been.
-  claim before next_news(_, _, _, _) {
+  claim before next_news(_, _, _) {
     if last next_news returned :update(some(banner), _) {
       last send_topic(_, _, sent) returned _ and sent == banner
     }
   }
 
-  claim before next_news(_, _, _, last_topic) {
-    match last_topic {
+  claim before next_news(_, _, bookmark) {
+    match bookmark.last_topic {
       none => send_topic never called
       some(had) => last send_topic(_, _, sent) returned _ and had == sent.number()
     }
@@ -103,21 +103,21 @@ fn send_copy(edit connection: listener.Connection, visit: Visit, names: Both<Nam
   claim before listener.Connection.send(_, bytes) { bytes.size <= 64 << 10 }
 
   connection.send("waiting\n")
-  var transcript = Transcript(names), position: Cursor? = none, last_topic: Int? = none
+  var transcript = Transcript(names), bookmark = Bookmark {}
   loop {
-    match next_news(edit connection, visit, position, last_topic) {
+    match next_news(edit connection, visit, bookmark) {
       :admitted(start) => {
-        position = start
+        bookmark.position = start
         at = start.offsets
         connection.send("watching {names.opener} {at.opener} {names.joiner} {at.joiner}\n")
       }
       :update(banner, batch) => {
         if banner is some(latest) {
-          last_topic = latest.number()
+          bookmark.last_topic = latest.number()
           send_topic(edit connection, edit transcript, latest)
         }
 
-        position = batch.next
+        bookmark.position = batch.next
         send_spans(edit connection, edit transcript, batch.spans)
       }
       :removed => return connection.send(transcript.notice("removed"))
@@ -163,35 +163,25 @@ fn send_spans(
 }
 
 // What an observer sends isn't read here, so a flood of it costs the callers nothing.
-fn next_news(
-  edit connection: listener.Connection,
-  visit: Visit,
-  position: Cursor?,
-  last_topic: Int?,
-) -> state.News {
+fn next_news(edit connection: listener.Connection, visit: Visit, bookmark: Bookmark) -> News {
   claim if succeeds {
-    last state.news(id, number, from, seen, _) returned some(news)
+    last state.news(id, number, from, _) returned some(news)
       and id == visit.session_id
       and number == visit.number
-      and from == position
-      and seen == last_topic
+      and from == bookmark
       and news == result
   }
 
-  id = visit.session_id
+  (id, number) = (visit.session_id, visit.number)
   connection.flush()
-  if not has_news(visit, position, last_topic) { _ = state.rest_ended(id).wait(rest_time) }
+  if not state.has_news(id, number, bookmark) { _ = state.rest_ended(id).wait(rest_time) }
   loop {
     outcome = wait_unless_draining(
       edit connection,
       state.view_changed(id),
-      () => has_news(visit, position, last_topic),
+      () => state.has_news(id, number, bookmark),
     )
     if outcome is :peer_closed { fail listener.EndReason.closed }
-    if state.news(id, visit.number, position, last_topic, batch_size) is some(news) { return news }
+    if state.news(id, number, bookmark, batch_size) is some(news) { return news }
   }
-}
-
-fn has_news(visit: Visit, position: Cursor?, last_topic: Int?) -> Bool {
-  state.news(visit.session_id, visit.number, position, last_topic, budget: 0) is not none
 }

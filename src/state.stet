@@ -220,25 +220,29 @@ pub fn is_visit_over(id: Int, number: Int) -> Bool {
 // An update has a new topic, more text or both, so a flood of either can't hold the other back.
 pub type News = admitted(start: Cursor) | update(banner: Banner?, batch: Batch) | removed | ended
 
-// The only way to read a backlog or a topic. It asks each time whether the guest may still watch.
-// `position` is none until the guest has been told that it's admitted, and `last_topic` is the
-// number of the last topic that it was sent.
-pub fn news(id: Int, number: Int, position: Cursor?, last_topic: Int?, budget: Int) -> News? {
-  claim last State.news(_, session_id, guest, from, seen, limit) returned found
-    and (session_id, guest, from, seen, limit) == (id, number, position, last_topic, budget)
-    and found == result
-
-  shared_state.read(Shared, state => state.news(id, number, position, last_topic, budget))
+// What a guest has been sent so far.
+pub data Bookmark {
+  position: Cursor? = none,  // in the backlog, once it has been told that it's admitted
+  last_topic: Int? = none,   // by number
 }
 
-fn State.news(
-  self,
-  id: Int,
-  number: Int,
-  position: Cursor?,
-  last_topic: Int?,
-  budget: Int,
-) -> News? {
+// The only way to read a backlog or a topic. It asks each time whether the guest may still watch.
+// `budget` is about how much text to copy.
+pub fn news(id: Int, number: Int, bookmark: Bookmark, budget: Int) -> News? {
+  claim last State.news(_, session_id, guest, from, limit) returned found
+    and (session_id, guest, from, limit) == (id, number, bookmark, budget)
+    and found == result
+
+  shared_state.read(Shared, state => state.news(id, number, bookmark, budget))
+}
+
+// This runs each time that a waiting observer is woken. The budget doesn't affect whether there's
+// news, and with one of 0 no text is copied.
+pub fn has_news(id: Int, number: Int, bookmark: Bookmark) -> Bool {
+  news(id, number, bookmark, budget: 0) is not none
+}
+
+fn State.news(self, id: Int, number: Int, bookmark: Bookmark, budget: Int) -> News? {
   claim if result is some(:update(_, _) | :admitted(_)) {
     @sessions.get(id) is some(session) and session.guests.is_watching(number)
   }
@@ -248,7 +252,7 @@ fn State.news(
   // The text is this session's. It carries on from the position, and none of it is from before the
   // second consent, whatever position is passed.
   claim if result is some(:update(_, batch)) {
-    position is some(cursor)
+    bookmark.position is some(cursor)
       and batch.continues(cursor)
       and @stage(id, number) is some(:watching(start))
       and @backlogs.get(id) is some(log)
@@ -261,20 +265,20 @@ fn State.news(
   // A guest who is watching isn't kept waiting, or told of the end, while there's text or a topic
   // to read.
   claim if @stage(id, number) is some(:watching(_)) and @backlogs.get(id) is some(log) {
-    match position {
+    match bookmark.position {
       none => result is some(:admitted(_))
       some(cursor) => (result is some(:update(_, _)))
         == (log.has_more(cursor)
-          or (@sessions.get(id) is some(session) and session.has_new_topic(last_topic)))
+          or (@sessions.get(id) is some(session) and session.has_new_topic(bookmark.last_topic)))
     }
   }
 
   // An update has the latest topic unless the guest has had it, and gets further in any text.
   claim if result is some(:update(banner, batch)) {
     @sessions.get(id) is some(session)
-      and (banner is not none) == session.has_new_topic(last_topic)
+      and (banner is not none) == session.has_new_topic(bookmark.last_topic)
       and (if banner is some(latest) { session.is_current(latest) } else { true })
-      and position is some(cursor)
+      and bookmark.position is some(cursor)
       and @backlogs.get(id) is some(log)
       and if budget > 0 and log.has_more(cursor) { batch.next.piece > cursor.piece }
   }
@@ -285,9 +289,9 @@ fn State.news(
   stage = session.guests.stage(number) else return :removed
   log = @backlogs.at(id)
   if stage is :watching(start) {
-    cursor = position else return :admitted(start)
+    cursor = bookmark.position else return :admitted(start)
     if not cursor.has_reached(start) { panic("an observer's position is before its consent") }
-    banner = session.banner(last_topic)
+    banner = session.banner(bookmark.last_topic)
     if banner is not none or log.has_more(cursor) {
       return :update(banner, log.read(cursor, budget))
     }

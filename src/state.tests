@@ -18,11 +18,10 @@ fn watched_state() -> State {
 
 test "a position from before the second consent is never served" {
   state = watched_state()
-  expect state.news(1, 1, none, none, 100) is some(:admitted(start)) and start.offsets.opener == 6
+  expect state.news(1, 1, Bookmark {}, 100) is some(:admitted(start)) and start.offsets.opener == 6
   sim.allow_panics(1)
-  expect tasks.isolated(() => state.news(1, 1, Backlog().end(), none, 100)) fails tasks.StopReport(
-    _
-  )
+  too_early = Bookmark { position: Backlog().end() }
+  expect tasks.isolated(() => state.news(1, 1, too_early, 100)) fails tasks.StopReport(_)
 }
 
 test "a new topic doesn't take the place of text, so a flood of topics can't starve it" {
@@ -30,7 +29,7 @@ test "a new topic doesn't take the place of text, so a flood of topics can't sta
   start = state.backlogs.at(1).end()
   state.backlogs.at_to_edit(1).add(:opener, 5, "after")
   state.change_session(edit tx, 1, session => session.set_topic(:joiner, "Disk"))
-  expect state.news(1, 1, start, none, 100) is some(:update(some(banner), batch))
+  expect state.news(1, 1, Bookmark { position: start }, 100) is some(:update(some(banner), batch))
     and banner.line() == "topic bob Disk"
     and batch.next.offsets.opener == 11
 }
@@ -44,5 +43,5 @@ test "a session is forgotten with its last connection, and its guests are then r
   expect state.backlogs.at(1).is_closed
   state.change_session(edit tx, 1, session => session.leave(1))
   expect state.sessions.is_empty() and state.backlogs.is_empty() and state.prompts_heard.is_empty()
-  expect state.news(1, 1, none, none, 100) is some(:removed)
+  expect state.news(1, 1, Bookmark {}, 100) is some(:removed)
 }
