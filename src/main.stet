@@ -12,7 +12,7 @@ import server/listener
 import ./backlog { Backlog }
 import ./control
 import ./guests { Guests }
-import ./privacy
+import ./proofs/privacy
 import ./session { Session }
 import ./state { Shared }
 import ./stream { SocketTable, Streams }

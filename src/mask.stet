@@ -4,19 +4,10 @@
 part masked_text, proofs/mask
 
 import ./matcher { Matcher, Pattern, has_match_before, has_prefix_before, is_last_match }
+import ./rules { Markers, Rules }
 
 // Each hidden byte becomes one of these, so the copy keeps the original's offsets.
 pub const mask_byte: u8 = '*'
-
-// These hide what follows each `open`, up to the end of the next `close`. They don't nest.
-pub data Markers { open: Pattern, close: Pattern }
-
-// All that was declared. The prompts are for a Cover, and a Masker ignores them.
-pub data Rules {
-  secrets: List<Pattern> = [],
-  markers: List<Markers> = [],
-  prompts: List<Pattern> = [],
-}
 
 // Follows one pair of markers. `close` reads only the private text.
 type Enclosure {

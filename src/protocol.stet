@@ -1,7 +1,7 @@
 // The lines that clients send, and those that callers get back.
 import codec
-import ./mask { Markers }
 import ./matcher { Pattern, max_pattern_size }
+import ./rules { Markers }
 import ./token { Token }
 
 // The longest command has two patterns in hex.

@@ -4,9 +4,9 @@ part proofs/session
 import ./backlog { Cursor }
 import ./flow { Flow }
 import ./guests { Guests }
-import ./mask { Markers, Rules }
 import ./matcher { Pattern }
 import ./protocol { Declaration, Name, Notice, Refusal, TopicText }
+import ./rules { Markers, Rules }
 import ./side { Both, Side }
 import ./token { Token }
 import ./topic { Banner, Topic }

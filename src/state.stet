@@ -5,8 +5,8 @@ import tasks
 import ./backlog { Backlog, Batch, Cursor, default_capacity }
 import ./cover { Cues }
 import ./guests { Guests, Stage }
-import ./mask { Rules }
 import ./protocol { Name, Refusal, TopicText }
+import ./rules { Rules }
 import ./session { Session }
 import ./side { Both, Side }
 import ./token { Token }

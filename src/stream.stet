@@ -14,7 +14,8 @@ import tasks
 import server/listener { Connection }
 import ./cover { Cover }
 import ./delivery
-import ./mask { Masker, Rules }
+import ./mask { Masker }
+import ./rules { Rules }
 import ./session { Session }
 import ./side { Side }
 import ./state

@@ -1,7 +1,8 @@
 // A session's topic, and what an observer reads of it. A topic is no part of the traffic, but it's
 // masked, since no observer may see a secret or private text wherever it was typed.
-import ./mask { Rules, is_hidden, mask_whole }
+import ./mask { is_hidden, mask_whole }
 import ./protocol { Name, TopicText }
+import ./rules { Rules }
 import ./side { Both, Side }
 
 // A session's topics are numbered from 1, so one that repeats the last is still new.

@@ -1,10 +1,11 @@
 // Proves that a cover, a masker and a backlog together show no secret and nothing that's covered.
-// Nothing calls this code. The claims on `stream.forward` say that it makes the calls that
+// Nothing calls this code. The claims in forwarding.stet say that a stream makes the calls that
 // `covering_reaches_masker` and `relaying_keeps_copy` do.
-import ./backlog { Backlog, Span }
-import ./cover { Cover, Cues, covering_is_final }
-import ./mask { Masker, Rules, is_hidden, is_masked_from, is_release_point }
-import ./side { Side }
+import ../backlog { Backlog, Span }
+import ../cover { Cover, Cues }
+import ../mask { Masker, is_hidden, is_masked_from, is_release_point }
+import ../rules { Rules }
+import ../side { Side }
 
 // The side's text is the masked form of the masker's stream, up to the bytes that are held.
 pub spec fn is_copy(log: Backlog, side: Side, masker: Masker) -> Bool {
