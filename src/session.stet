@@ -305,6 +305,12 @@ fn Session.check_both_present(self) fails Refusal {
   if @refusal_unless_both_present() is some(refusal) { fail refusal }
 }
 
+// A loop here would be too much for the proof in proofs/session.stet.
+fn Session.check_both_reading_notices(self) fails Refusal {
+  @callers.opener.check_reading_notices()
+  @callers.joiner.check_reading_notices()
+}
+
 // Once this is false, it stays false.
 pub fn Session.can_be_watched(self) -> Bool {
   claim result == match @phase {
@@ -318,6 +324,8 @@ pub fn Session.can_be_watched(self) -> Bool {
 
 pub fn Session.invite(edit self, side: Side, name: Name, ticket: Token) fails Refusal {
   @check_both_present()
+
+  // Both refusals that the opener can cause come before the joiner's.
   for each in Side.all {
     if @name_of(each) == name { fail Refusal.name_taken }
     @callers.of(each).check_reading_notices()
@@ -387,7 +395,7 @@ pub fn Session.show(edit self, side: Side) fails Refusal {
 
   @check_both_present()
   if not @is_hiding(side) { fail Refusal.not_hiding }
-  for each in Side.all { @callers.of(each).check_reading_notices() }
+  @check_both_reading_notices()
   @callers.of(side).is_hiding = false
   tell_both(edit @callers, @switch_notice())
 }
@@ -441,7 +449,7 @@ pub fn Session.set_topic(edit self, side: Side, text: TopicText) fails Refusal {
   }
 
   @check_both_present()
-  for each in Side.all { @callers.of(each).check_reading_notices() }
+  @check_both_reading_notices()
   by = @name_of(side)
   @topic = Topic { number: (@topic?.number else 0) + 1, by, text }
   tell_both(edit @callers, :topic(by, text))
