@@ -2,8 +2,8 @@
 // does. README.md says how to run this.
 import exec
 import tasks
-import /test/behind
 import /test/clients { Call, Client, Ports, long_line, start_call }
+import /test/late_readers { caller_pauses, observer_pauses }
 
 // Ann's system forgets her socket, and answers the relay's keepalive with a reset. The relay is
 // still holding some of her traffic then, and mustn't take her stream to have broken.
@@ -58,8 +58,8 @@ fn observer_never_reads(ports: Ports) {
 fn main() {
   clients.with_relay([exec.EnvVar { name: "STET_MEMORY", value: "160M" }], ports => {
     _ = tasks.all(
-      () => behind.observer_pauses(ports, 8m, is_removed: false, presses_enter: false),
-      () => behind.caller_pauses(ports, 12m),
+      () => observer_pauses(ports, 8m, is_removed: false, presses_enter: false),
+      () => caller_pauses(ports, 12m),
       () => sender_is_long_gone(ports),
       () => observer_reads_slowly(ports),
       () => observer_never_reads(ports),

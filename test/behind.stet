@@ -1,32 +1,13 @@
 // Checks that a client who is behind when its session ends still gets all that it's owed. That
-// takes real sockets, since a simulated one holds nothing back. slow/pauses.stet runs the pub
-// checks with the longest pauses.
+// takes real sockets, since a simulated one holds nothing back. slow/pauses.stet has the longest
+// pauses.
 import net
 import tasks
-import ./clients { Client, Ports, long_line, start_call }
+import ./clients { Client, Ports, start_call }
+import ./late_readers { caller_pauses, observer_pauses }
 
 // This is longer than the listener waits for a client after its task has returned.
-const short_pause = 4s
-
-pub fn observer_pauses(ports: Ports, pause: Duration, is_removed: Bool, presses_enter: Bool) {
-  var call = start_call(ports, [])
-  var carol = call.pair.admit("carol", 1)
-  lines = call.pass_lines(2000)
-  _ = tasks.sleep(500ms)
-  if is_removed {
-    call.pair.ann.say("remove 1")
-  } else {
-    call.set_last_topic()
-    call.close_streams()
-  }
-
-  _ = tasks.sleep(pause)
-  if presses_enter { carol.say("") }
-  last_lines = if is_removed { "removed\n" } else { "topic ann Last\nended\n" }
-  if carol.read_rest() != ("{lines}{last_lines}", :closed) {
-    panic("an observer lost the end of her copy")
-  }
-}
+const pause = 4s
 
 // Why an observer's copy stops.
 type Cause = streams_close | stream_breaks | caller_hangs_up | removal
@@ -64,7 +45,7 @@ fn observer_is_behind(ports: Ports, cause: Cause, count: Int, input: Input) {
     :removal => call.pair.ann.say("remove 1")
   }
 
-  _ = tasks.sleep(short_pause)
+  _ = tasks.sleep(pause)
   seen = send_and_read(edit carol, input)
   is_whole = if cause is :removal {
     seen.strip_suffix("removed\n") is some(sent) and lines.starts_with(sent.trim_suffix("\\\n"))
@@ -97,31 +78,18 @@ fn notices_are_unread(ports: Ports) {
 
   Net.close(call.ann_stream.socket)
   Net.close(call.bob_stream.socket)
-  _ = tasks.sleep(short_pause)
+  _ = tasks.sleep(pause)
   call.pair.ann.say("who")
   if call.pair.ann.read_rest() != ("{"topic bob {topic}\n".repeat(1000)}ended\n", :closed) {
     panic("a caller lost its last notices")
   }
 }
 
-pub fn caller_pauses(ports: Ports, pause: Duration) {
-  var call = start_call(ports, [])
-  Net.shutdown(call.bob_stream.socket)
-  call.send_lines(2500)
-  Net.shutdown(call.ann_stream.socket)
-  _ = call.pair.ann.wait_for("ended")
-  _ = call.pair.bob.wait_for("ended")
-  _ = tasks.sleep(pause)
-  if call.bob_stream.read_rest() != (long_line.repeat(2500), :closed) {
-    panic("a caller who paused lost the end of the traffic")
-  }
-}
-
 fn main() {
   clients.with_relay([], ports => {
     _ = tasks.all(
-      () => observer_pauses(ports, short_pause, is_removed: false, presses_enter: true),
-      () => observer_pauses(ports, short_pause, is_removed: true, presses_enter: true),
+      () => observer_pauses(ports, pause, is_removed: false, presses_enter: true),
+      () => observer_pauses(ports, pause, is_removed: true, presses_enter: true),
       () => observers_are_behind(ports),
       () => notices_are_unread(ports),
       // This is longer than a caller is given once a stream has broken.
