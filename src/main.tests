@@ -36,24 +36,62 @@ fn send_last(connection: Str, text: Str) -> Text {
 // A token is the last word of the reply that gives it.
 fn token_in(reply: Str) -> Text { reply.words().last() else panic("there was no reply") }
 
-fn pair() {
-  code = token_in(send("ann", "open ann\n"))
+// Returns the code.
+fn open_session(name: Str) -> Text { token_in(send(name, "open {name}\n")) }
+
+fn join_session(code: Str) {
   expect send("bob", "join {code} bob\n") == "paired ann\n"
   expect receive("ann") == "paired bob\n"
+}
+
+fn pair() { join_session(open_session("ann")) }
+
+fn other_caller(name: Str) -> Text {
+  if name == "ann" { "bob" } else { "ann" }
+}
+
+fn declare(name: Str, declarations: [Str]) {
+  if declarations.is_empty() { return }
+  expect send(name, "{declarations.join("\n")}\n") == "ok\n".repeat(declarations.size)
+}
+
+fn expect_both_told(notices: Str) {
+  for name in ["ann", "bob"] { expect receive(name) == notices }
+}
+
+// Gives a command, and checks that both callers get just this notice.
+fn announce(name: Str, command: Str, notice: Str) {
+  expect send(name, "{command}\n") == "{notice}\n"
+  expect receive(other_caller(name)) == "{notice}\n"
 }
 
 // The streams are the connections "ann-stream" and "bob-stream".
 fn start_streams() {
   for name in ["ann", "bob"] { expect send("{name}-stream", send(name, "ready\n")) == "" }
-  for name in ["ann", "bob"] { expect receive(name) == "started\n" }
+  expect_both_told("started\n")
+}
+
+fn close_streams(pause: Duration = 0s) {
+  for name in ["ann-stream", "bob-stream"] {
+    close(name)
+    if pause > 0s { wait(pause) }
+  }
+}
+
+// Closes what's left of a session that has ended, so that a test can start another.
+fn free_names() {
+  for name in ["ann", "bob", "carol"] { close(name) }
 }
 
 fn connect_observer(connection: Str) { connect_to(connection, 9000) }
 
+// Ann invites a guest. Returns the ticket.
+fn invite(name: Str) -> Text { token_in(send("ann", "invite {name}\n")) }
+
 // The guest's connection has its name.
 fn ask_to_watch(name: Str) {
   connect_observer(name)
-  expect send(name, "watch {token_in(send("ann", "invite {name}\n"))}\n") == "waiting\n"
+  expect send(name, "watch {invite(name)}\n") == "waiting\n"
   for caller in ["ann", "bob"] { _ = receive(caller) }
 }
 
@@ -68,10 +106,24 @@ fn admit(name: Str, number: Int) -> Text {
   receive(name)
 }
 
+// Pairs Ann and Bob, and starts their streams.
+fn start_session(ann_declares: [Str] = [], bob_declares: [Str] = []) {
+  pair()
+  declare("ann", ann_declares)
+  declare("bob", bob_declares)
+  start_streams()
+}
+
+// The same, with Carol watching as guest 1.
+fn start_watched(ann_declares: [Str] = [], bob_declares: [Str] = []) {
+  start_session(ann_declares, bob_declares)
+  expect admit("carol", 1) == "watching ann 0 bob 0\n"
+}
+
 // Sends traffic, and checks that the other caller has all of it at once.
 fn say(name: Str, text: Str) {
   _ = send("{name}-stream", text)
-  expect receive(if name == "ann" { "bob-stream" } else { "ann-stream" }) == text
+  expect receive("{other_caller(name)}-stream") == text
 }
 
 fn start_relay(callers: Str, observers: Str) -> scenarios.HostProcess {
@@ -99,7 +151,7 @@ test "two addresses are refused unless they're sure to be apart, however they're
 
 test "a code pairs two callers, once" with scenarios {
   with_server(() => {
-    code = token_in(send("ann", "open ann\n"))
+    code = open_session("ann")
     expect send_last("guess", "join 1-{"0".repeat(32)} eve\n") == bad_token
     expect send_last("elsewhere", "join 9{code} eve\n") == bad_token
     expect send_last("twin", "join {code} ann\n").starts_with("error name_taken")
@@ -111,7 +163,7 @@ test "a code pairs two callers, once" with scenarios {
 
 test "of several callers who join at once, one is paired" with scenarios {
   with_server(() => {
-    code = token_in(send("ann", "open ann\n"))
+    code = open_session("ann")
     replies = simulate(only: [], () => tasks.map_index(3, i => send("c{i}", "join {code} c{i}\n")))
     expect replies.sorted() == [bad_token, bad_token, "paired ann\n"]
   })
@@ -123,7 +175,7 @@ test "a caller who leaves before the start ends the session" with scenarios {
     close("ann")
     expect send_last("bob", "") == "ended\n"
 
-    code = token_in(send("cy", "open cy\n"))
+    code = open_session("cy")
     close("cy")
     expect send_last("di", "join {code} di\n") == bad_token
   })
@@ -131,8 +183,7 @@ test "a caller who leaves before the start ends the session" with scenarios {
 
 test "every byte value passes unchanged, both ways" with scenarios {
   with_server(() => {
-    pair()
-    start_streams()
+    start_session()
     bytes = List.filled_by(256, i => u8(i))
     for (sender, receiver) in [("ann-stream", "bob-stream"), ("bob-stream", "ann-stream")] {
       _ = write_bytes(sender, bytes, 1s)
@@ -155,8 +206,7 @@ test "what a caller sends early is kept, and a stream's token works once" with s
 
 test "a session ends when both streams have closed, and not for being quiet" with scenarios {
   with_server(() => {
-    pair()
-    start_streams()
+    start_session()
     wait(24h)
     _ = send("ann-stream", "bye")
     close("ann-stream")
@@ -168,8 +218,7 @@ test "a session ends when both streams have closed, and not for being quiet" wit
 
 test "a caller that pauses its reading loses nothing" with scenarios {
   with_server(() => {
-    pair()
-    start_streams()
+    start_session()
     text = "0123456789".repeat(10_000)
     _ = send("ann-stream", text)
     wait(2h)
@@ -181,8 +230,7 @@ test "a caller that pauses its reading loses nothing" with scenarios {
 
 test "traffic goes on without the control connections" with scenarios {
   with_server(() => {
-    pair()
-    start_streams()
+    start_session()
     close("ann")
     expect receive("bob") == "gone ann\n"
     close("bob")
@@ -218,8 +266,7 @@ test "a declaration that's refused ends the session before it can start" with sc
 
 test "after ready, a mistake is only refused" with scenarios {
   with_server(() => {
-    pair()
-    start_streams()
+    start_session()
     expect send("ann", "oops\nsecret late\n")
       == "{bad_line}error already_ready: you have already said ready\n"
     expect receive("bob") == ""
@@ -235,7 +282,7 @@ test "both callers are told of each step that a guest takes" with scenarios {
     for name in ["carol", "thief"] { connect_observer(name) }
     expect send("carol", "{ticket}\n") == "waiting\n"
     expect send_last("thief", "{ticket}\n") == bad_token
-    for name in ["ann", "bob"] { expect receive(name) == "asking 1 carol from 127.0.0.1\n" }
+    expect_both_told("asking 1 carol from 127.0.0.1\n")
 
     expect send("bob", "allow 1\nwho\n") == "allowed 1 carol by bob\nwatchers\n"
     expect send("ann", "allow 1\nwho\n")
@@ -244,17 +291,13 @@ test "both callers are told of each step that a guest takes" with scenarios {
     expect receive("carol") == "watching ann 0 bob 0\n"
 
     close("carol")
-    for name in ["ann", "bob"] { expect receive(name) == "left 1 carol\n" }
+    expect_both_told("left 1 carol\n")
   })
 }
 
 test "an observer gets a merged, labeled copy, masked by both callers' rules" with scenarios {
   with_server(() => {
-    pair()
-    expect send("ann", "secret hunter2\n") == "ok\n"
-    expect send("bob", "markers [[ ]]\n") == "ok\n"
-    start_streams()
-    _ = admit("carol", 1)
+    start_watched(["secret hunter2"], ["markers [[ ]]"])
     say("ann", "login hun")
     expect receive("carol") == "ann> login "
     say("ann", "ter2 [[pin]]\n")
@@ -277,8 +320,7 @@ test "all that either caller declares is masked both ways, even after the other 
     expect send(early, "secret one two\r\nmarkers-hex 50494e3a 0a\n") == "ok\nok\n"
     expect send("{early}-stream", "{send(early, "ready\n")}three\n") == ""
     _ = admit("carol", 1)
-    expect send(late, "secret three\nsecret-hex 00ff00\nsecret-hex 0d0a\nmarkers < >\n")
-      == "ok\n".repeat(4)
+    declare(late, ["secret three", "secret-hex 00ff00", "secret-hex 0d0a", "markers < >"])
     expect send("{late}-stream", send(late, "ready\n")) == "three\n"
     expect receive("carol") == "{early}> *****\n"
     for name in ["ann", "bob"] {
@@ -292,21 +334,13 @@ test "all that either caller declares is masked both ways, even after the other 
   })
 }
 
-// Starts a session that has one rule, with carol watching.
-fn start_watched(declaration: Str) {
-  pair()
-  expect send("ann", "{declaration}\n") == "ok\n"
-  start_streams()
-  expect admit("carol", 1) == "watching ann 0 bob 0\n"
-}
-
 // The quote that would close the first `pw="` is part of the second.
 const grep_output = "grep pw=\" app.conf\npw=\"hunter2\"\nok\n"
 const masked_grep_output: Text = "bob> grep pw=\"{"*".repeat(22)}\nbob> ok\n"
 
 test "a stray opening marker doesn't uncover the next password" with scenarios {
   with_server(() => {
-    start_watched(`markers pw=" "`)
+    start_watched([`markers pw=" "`])
     say("bob", grep_output)
     expect receive("carol") == masked_grep_output
   })
@@ -315,7 +349,7 @@ test "a stray opening marker doesn't uncover the next password" with scenarios {
 test "a password after a stray marker is hidden a byte at a time, and from a latecomer"
     with scenarios {
   with_server(() => {
-    start_watched(`markers pw=" "`)
+    start_watched([`markers pw=" "`])
     for at in 0..grep_output.size {
       if at == 23 { expect admit("dave", 2) == "watching ann 0 bob 23\n" }
       say("bob", grep_output[at..at + 1])
@@ -328,7 +362,7 @@ test "a password after a stray marker is hidden a byte at a time, and from a lat
 
 fn check_masking(declaration: Str, sent: Str, seen: Str) {
   with_server(() => {
-    start_watched(declaration)
+    start_watched([declaration])
     say("ann", "{sent}\n")
     expect receive("carol") == "{seen}\n"
   })
@@ -358,26 +392,18 @@ test "a closing marker ends private text even if it's nested, or holds or begins
   check_masking(declaration, sent, seen)
 }
 
-// Gives a command, and checks that both callers get just this notice.
-fn switch(name: Str, command: Str, notice: Str) {
-  expect send(name, "{command}\n") == "{notice}\n"
-  expect receive(if name == "ann" { "bob" } else { "ann" }) == "{notice}\n"
-}
-
 test "text is hidden both ways while either caller's switch is on" with scenarios {
   with_server(() => {
-    pair()
-    start_streams()
-    expect admit("carol", 1) == "watching ann 0 bob 0\n"
+    start_watched()
     say("ann", "a\n")
-    switch("ann", "hide", "hiding ann")
+    announce("ann", "hide", "hiding ann")
     say("bob", "b\n")
     expect send("bob", "show\n") == "error not_hiding: you aren't hiding\n"
-    switch("bob", "hide", "hiding ann bob")
+    announce("bob", "hide", "hiding ann bob")
     expect send("ann", "hide\n") == "error already_hiding: you are already hiding\n"
-    switch("ann", "show", "hiding bob")
+    announce("ann", "show", "hiding bob")
     say("ann", "c\n")
-    switch("bob", "show", "showing")
+    announce("bob", "show", "showing")
     say("ann", "d\n")
     expect receive("carol") == "ann> a\nbob> **\\\nann> **d\n"
   })
@@ -385,17 +411,16 @@ test "text is hidden both ways while either caller's switch is on" with scenario
 
 test "the switch works before ready, once both callers have joined" with scenarios {
   with_server(() => {
-    code = token_in(send("ann", "open ann\n"))
+    code = open_session("ann")
     expect send("ann", "hide\nshow\n")
       == "error not_paired: the other caller hasn't joined yet\n".repeat(2)
-    expect send("bob", "join {code} bob\n") == "paired ann\n"
-    expect receive("ann") == "paired bob\n"
+    join_session(code)
     expect admit("carol", 1) == "watching ann 0 bob 0\n"
     expect send("ann", "show\n").starts_with("error not_hiding")
-    switch("ann", "hide", "hiding ann")
+    announce("ann", "hide", "hiding ann")
     start_streams()
     say("ann", "ab")
-    switch("ann", "show", "showing")
+    announce("ann", "show", "showing")
     say("ann", "c\n")
     expect receive("carol") == "ann> **c\n"
   })
@@ -403,11 +428,9 @@ test "the switch works before ready, once both callers have joined" with scenari
 
 test "guests come and go as usual while a caller is hiding" with scenarios {
   with_server(() => {
-    pair()
-    start_streams()
-    _ = admit("carol", 1)
-    switch("bob", "hide", "hiding bob")
-    switch("ann", "hide", "hiding ann bob")
+    start_watched()
+    announce("bob", "hide", "hiding bob")
+    announce("ann", "hide", "hiding ann bob")
     say("ann", "pw\r\n")
     expect admit("dave", 2) == "watching ann 4 bob 0\n"
     expect send("ann", "who\nremove 1\n") == "watchers 1 carol 2 dave\nremoved 1 carol by ann\n"
@@ -419,8 +442,8 @@ test "guests come and go as usual while a caller is hiding" with scenarios {
 
 test "a caller who hangs up while hiding uncovers nothing" with scenarios {
   with_server(() => {
-    start_watched("secret hunter2")
-    switch("bob", "hide", "hiding bob")
+    start_watched(["secret hunter2"])
+    announce("bob", "hide", "hiding bob")
     say("ann", "hun")
     close("bob")
     _ = receive("ann")
@@ -433,28 +456,24 @@ test "a caller who hangs up while hiding uncovers nothing" with scenarios {
 
 test "a slow observer gets each byte as it stood when it was relayed" with scenarios {
   with_server(() => {
-    pair()
-    start_streams()
-    _ = admit("slow", 1)
+    start_watched()
     filler = "x".repeat(30_000)
     for _ in 0..5 { say("ann", filler) }
     say("ann", "seen")
-    switch("bob", "hide", "hiding bob")
+    announce("bob", "hide", "hiding bob")
     say("ann", "pw")
-    switch("bob", "show", "showing")
+    announce("bob", "show", "showing")
     say("ann", "ok\n")
-    switch("ann", "hide", "hiding ann")
-    expect receive("slow") == "ann> {filler.repeat(5)}seen**ok\n"
+    announce("ann", "hide", "hiding ann")
+    expect receive("carol") == "ann> {filler.repeat(5)}seen**ok\n"
   })
 }
 
 test "callers who switch at the same time are told the same, and a hide is in force once it's told"
     with scenarios {
   with_server(() => {
-    pair()
-    start_streams()
-    _ = admit("carol", 1)
-    switch("bob", "hide", "hiding bob")
+    start_watched()
+    announce("bob", "hide", "hiding bob")
     (ann_heard, bob_heard) = simulate(
       only: [],
       () => tasks.all(
@@ -474,16 +493,12 @@ test "callers who switch at the same time are told the same, and a hide is in fo
 
 test "either caller's prompt hides the rest of its line, in both directions" with scenarios {
   with_server(() => {
-    pair()
-    expect send("ann", "prompt Enter PIN:\n") == "ok\n"
-    expect send("bob", "prompt-hex 3f20\n") == "ok\n"
-    start_streams()
-    _ = admit("carol", 1)
+    start_watched(["prompt Enter PIN:"], ["prompt-hex 3f20"])
     expect send("ann", "prompt x\n") == "error already_ready: you have already said ready\n"
     name = each("ann", "bob")
     say(name, "Enter PIN: 1234\nkey? abc\nx ok\n")
     expect receive("carol") == "{name}> Enter PIN:*****\n{name}> key? ***\n{name}> x ok\n"
-    for caller in ["ann", "bob"] { expect receive(caller) == "" }
+    expect_both_told("")
   })
 }
 
@@ -493,7 +508,7 @@ const masked_login: Text = "bob> Password:*\\\nann> ******\\r\\\n{after_login}"
 
 // Returns what Carol reads, with Ann's prompt declared.
 fn seen_with_prompt(turns: [(Str, Str)]) -> Text {
-  start_watched("prompt Password:")
+  start_watched(["prompt Password:"])
   for (name, text) in turns { say(name, text) }
   receive("carol")
 }
@@ -504,7 +519,7 @@ test "the answer to a prompt is hidden" with scenarios {
 
 test "an answer is hidden a byte at a time, and from a latecomer" with scenarios {
   with_server(() => {
-    start_watched("prompt Password:")
+    start_watched(["prompt Password:"])
     for (name, text) in login {
       for at in 0..text.size {
         if text[..at] == "s3c" { expect admit("dave", 2) == "watching ann 3 bob 10\n" }
@@ -543,16 +558,13 @@ test "prompts don't queue up" with scenarios {
 test "a switch doesn't change held bytes, and secrets and prompts are followed through it"
     with scenarios {
   with_server(() => {
-    pair()
-    expect send("bob", "secret hunter2\nprompt Password:\n") == "ok\nok\n"
-    start_streams()
-    _ = admit("carol", 1)
+    start_watched(bob_declares: ["secret hunter2", "prompt Password:"])
     say("ann", "hun")
     steps = [("ann", "t hu", "g\n"), ("ann", "hun", "ter2 ok\n"), ("bob", "Password:", "pw\n")]
     for (sender, hidden, later) in steps {
-      switch("ann", "hide", "hiding ann")
+      announce("ann", "hide", "hiding ann")
       say(sender, hidden)
-      switch("ann", "show", "showing")
+      announce("ann", "show", "showing")
       say("ann", later)
     }
 
@@ -563,9 +575,7 @@ test "a switch doesn't change held bytes, and secrets and prompts are followed t
 test "a prompt counts while it's held back or unwatched, and leaves earlier bytes alone"
     with scenarios {
   with_server(() => {
-    pair()
-    expect send("ann", "prompt PIN:\nsecret PIN:0000\nsecret hunter2\n") == "ok\n".repeat(3)
-    start_streams()
+    start_session(["prompt PIN:", "secret PIN:0000", "secret hunter2"])
     say("bob", "PIN:")
     _ = admit("carol", 1)
     say("ann", "1234\nhun")
@@ -586,7 +596,7 @@ test "an answer is hidden however quickly it follows, while the prompt's packet 
     with scenarios {
   with_server(() => {
     fake_net.Network.set_faults(fake_net.Faults { ..fake_net.no_faults, buffer_bytes: 256 })
-    start_watched("prompt Password:")
+    start_watched(["prompt Password:"])
 
     // Ann's socket has room for the prompt, but not for all that comes with it.
     filler = "{"x".repeat(200)}\n"
@@ -596,7 +606,7 @@ test "an answer is hidden however quickly it follows, while the prompt's packet 
   })
 }
 
-fn set_topic(name: Str, text: Str) { switch(name, "topic {text}", "topic {name} {text}") }
+fn set_topic(name: Str, text: Str) { announce(name, "topic {text}", "topic {name} {text}") }
 
 test "both callers are told of each topic, even a repeat, and neither stream is" with scenarios {
   with_server(() => {
@@ -616,16 +626,9 @@ test "a topic that's malformed ends the session before ready, as any bad line do
   })
 }
 
-// Starts a session that has no rules, with carol watching.
-fn start_plain() {
-  pair()
-  start_streams()
-  expect admit("carol", 1) == "watching ann 0 bob 0\n"
-}
-
 test "an observer is sent each topic without waiting for traffic, even a repeat" with scenarios {
   with_server(() => {
-    start_plain()
+    start_watched()
     for _ in 0..2 {
       set_topic("ann", "Why is the disk full?")
       expect receive("carol") == "topic ann Why is the disk full?\n"
@@ -638,11 +641,11 @@ test "an observer is sent each topic without waiting for traffic, even a repeat"
 
 test "a latecomer reads just the current topic, and only once both have allowed it" with scenarios {
   with_server(() => {
-    start_plain()
+    start_watched()
     set_topic("ann", "Disk")
     say("ann", "df\n")
     ask_to_watch("dave")
-    switch("ann", "allow 2", "allowed 2 dave by ann")
+    announce("ann", "allow 2", "allowed 2 dave by ann")
     set_topic("bob", "Old logs")
     expect receive("dave") == ""
     _ = send("bob", "allow 2\n")
@@ -652,12 +655,12 @@ test "a latecomer reads just the current topic, and only once both have allowed 
 
 test "a topic is shown while a caller is hiding, and breaks an unfinished line" with scenarios {
   with_server(() => {
-    start_plain()
-    switch("ann", "hide", "hiding ann")
+    start_watched()
+    announce("ann", "hide", "hiding ann")
     say("ann", "ab")
     set_topic("ann", "Back in a minute")
     say("ann", "c")
-    switch("ann", "show", "showing")
+    announce("ann", "show", "showing")
     say("ann", "d\n")
     expect receive("carol") == "ann> **\\\ntopic ann Back in a minute\nann> *d\n"
   })
@@ -665,9 +668,9 @@ test "a topic is shown while a caller is hiding, and breaks an unfinished line" 
 
 test "an observer who was removed gets no later topic" with scenarios {
   with_server(() => {
-    start_plain()
+    start_watched()
     set_topic("ann", "One")
-    switch("ann", "remove 1", "removed 1 carol by ann")
+    announce("ann", "remove 1", "removed 1 carol by ann")
     for _ in 0..2 { set_topic("bob", "Two") }
     expect send_last("carol", "") == "topic ann One\nremoved\n"
   })
@@ -675,7 +678,7 @@ test "an observer who was removed gets no later topic" with scenarios {
 
 test "a malformed topic leaves the last one in place" with scenarios {
   with_server(() => {
-    start_plain()
+    start_watched()
     longest = "x".repeat(200)
     set_topic("bob", longest)
     for line in ["topic {longest}x", "topic", "topic a ", "topic a\tb"] {
@@ -689,10 +692,9 @@ test "a malformed topic leaves the last one in place" with scenarios {
 
 test "a topic needs both callers to be there, but not to be ready" with scenarios {
   with_server(() => {
-    code = token_in(send("ann", "open ann\n"))
+    code = open_session("ann")
     expect send("ann", "topic Early\n") == "error not_paired: the other caller hasn't joined yet\n"
-    expect send("bob", "join {code} bob\n") == "paired ann\n"
-    expect receive("ann") == "paired bob\n"
+    join_session(code)
     set_topic("ann", `See C:\logs`)
     start_streams()
     expect admit("carol", 1) == "watching ann 0 bob 0\ntopic ann See C:\\logs\n"
@@ -709,11 +711,7 @@ test "a topic needs both callers to be there, but not to be ready" with scenario
 test "secrets and private text in a topic are masked for observers, and not for callers"
     with scenarios {
   with_server(() => {
-    pair()
-    expect send("ann", "secret hunter2\nprompt PIN:\n") == "ok\nok\n"
-    expect send("bob", "secret r2d2\nmarkers [[ ]]\n") == "ok\nok\n"
-    start_streams()
-    _ = admit("carol", 1)
+    start_watched(["secret hunter2", "prompt PIN:"], ["secret r2d2", "markers [[ ]]"])
     topics = [
       ("Try hunter2d2 now", "Try ********* now"),
       ("It's [[1234]] or [[56", "It's [[****** or [[**"),
@@ -731,11 +729,11 @@ test "secrets and private text in a topic are masked for observers, and not for 
 test "a topic is masked by all that has been declared when it's sent" with scenarios {
   with_server(() => {
     pair()
-    expect send("ann", "secret red\n") == "ok\n"
+    declare("ann", ["secret red"])
     _ = admit("carol", 1)
     set_topic("ann", "red or blue")
     expect receive("carol") == "topic ann *** or blue\n"
-    expect send("bob", "secret blue\n") == "ok\n"
+    declare("bob", ["secret blue"])
     expect admit("dave", 2) == "watching ann 0 bob 0\ntopic ann *** or ****\n"
     expect receive("carol") == ""
   })
@@ -744,10 +742,7 @@ test "a topic is masked by all that has been declared when it's sent" with scena
 test "a topic neither starts nor ends a secret, private text or an answer in the traffic"
     with scenarios {
   with_server(() => {
-    pair()
-    expect send("ann", "secret hunter2\nmarkers < >\nprompt PIN:\n") == "ok\n".repeat(3)
-    start_streams()
-    _ = admit("carol", 1)
+    start_watched(["secret hunter2", "markers < >", "prompt PIN:"])
     (before, text, after, seen) = each(
       ("hun", "x", "ter2\n", "topic ann x\nann> *******\n"),
       ("", "hun", "ter2\n", "topic ann hun\nann> ter2\n"),
@@ -764,9 +759,7 @@ test "a topic neither starts nor ends a secret, private text or an answer in the
 
 test "a guest sees nothing from before the second consent, even if it was held" with scenarios {
   with_server(() => {
-    pair()
-    _ = send("ann", "secret hunter2\n")
-    start_streams()
+    start_session(["secret hunter2"])
     ask_to_watch("carol")
     _ = send("ann", "allow 1\n")
     say("ann", "before hun")
@@ -782,8 +775,7 @@ test "a guest sees nothing from before the second consent, even if it was held" 
 
 test "either caller can remove an observer, and the others go on watching" with scenarios {
   with_server(() => {
-    pair()
-    start_streams()
+    start_session()
     for index, name in ["carol", "dave"] { _ = admit(name, index + 1) }
     (remover, other) = each(("ann", "bob"), ("bob", "ann"))
     expect send(remover, "remove 1\n") == "removed 1 carol by {remover}\n"
@@ -797,10 +789,10 @@ test "either caller can remove an observer, and the others go on watching" with 
 test "an invitation can be withdrawn before it's used, and its number isn't used again"
     with scenarios {
   with_server(() => {
-    start_plain()
-    ticket = token_in(send("ann", "invite dave\n"))
+    start_watched()
+    ticket = invite("dave")
     _ = receive("bob")
-    switch("bob", "remove 2", "removed 2 dave by bob")
+    announce("bob", "remove 2", "removed 2 dave by bob")
     connect_observer("dave")
     expect send_last("dave", "watch {ticket}\n") == bad_token
     expect send("ann", "invite dave\n").starts_with("invited 3 dave by ann\n")
@@ -809,9 +801,10 @@ test "an invitation can be withdrawn before it's used, and its number isn't used
 
 test "an observer who closes her sending side has left, and gets no more" with scenarios {
   with_server(() => {
-    carol = start_with_socket()
+    start_session()
+    carol = admit_on_socket()
     Net.shutdown(carol)
-    for name in ["ann", "bob"] { expect receive(name) == "left 1 carol\n" }
+    expect_both_told("left 1 carol\n")
     say("ann", "ls\n")
     expect read_up_to(carol, 100) == ""
     expect send("ann", "who\n") == "watchers\n"
@@ -821,11 +814,9 @@ test "an observer who closes her sending side has left, and gets no more" with s
 test "watching stops when a caller can no longer be told of it, and traffic doesn't"
     with scenarios {
   with_server(() => {
-    pair()
-    start_streams()
-    _ = admit("carol", 1)
+    start_watched()
     ask_to_watch("dave")
-    ticket = token_in(send("ann", "invite erin\n"))
+    ticket = invite("erin")
     say("ann", "seen\n")
     close("bob")
     say("ann", "unseen\n")
@@ -839,11 +830,11 @@ test "watching stops when a caller can no longer be told of it, and traffic does
 
 test "a token is good for nothing but its own purpose" with scenarios {
   with_server(() => {
-    code = token_in(send("cy", "open cy\n"))
+    code = open_session("cy")
     expect send("cy", "invite eve\n").starts_with("error not_paired")
     pair()
     stream = token_in(send("ann", "ready\n"))
-    ticket = token_in(send("ann", "invite carol\n"))
+    ticket = invite("carol")
     misuses = ["watch {code}", "watch {stream}", "stream {ticket}", "join {ticket} eve"]
     for name in ["c0", "c1", "c4"] { connect_observer(name) }
     for index, line in misuses { expect send_last("c{index}", "{line}\n") == bad_token }
@@ -855,9 +846,7 @@ test "a token is good for nothing but its own purpose" with scenarios {
 
 test "nothing that an observer sends reaches a caller" with scenarios {
   with_server(() => {
-    pair()
-    start_streams()
-    _ = admit("carol", 1)
+    start_watched()
     expect send("carol", "remove 1\nrm -rf\n") == ""
     for name in ["ann", "bob", "ann-stream", "bob-stream"] { expect receive(name) == "" }
   })
@@ -865,9 +854,7 @@ test "nothing that an observer sends reaches a caller" with scenarios {
 
 test "a stalled observer holds nobody up, and then learns exactly what it missed" with scenarios {
   with_server(() => {
-    pair()
-    start_streams()
-    _ = admit("slow", 1)
+    start_watched()
     lines = List.filled_by(40, i => "{i.zero_pad(3)}{".".repeat(32_764)}\n")
     for line in lines { say("ann", line) }
     wait(5m)
@@ -875,7 +862,7 @@ test "a stalled observer holds nobody up, and then learns exactly what it missed
     // Each skip has to bring the count to just where the text resumes.
     sent = lines.join("")
     var at = 0, skips = 0
-    for line in write_bytes("slow", "", 1m).bytes().utf8_lossy().lines() {
+    for line in write_bytes("carol", "", 1m).bytes().utf8_lossy().lines() {
       if line.words().list() is ["skipped", "ann", size, "from", offset] {
         expect offset.to_int() == at
         at += size.to_int() else panic("a notice has no size")
@@ -904,9 +891,7 @@ type Bursts = List<Burst> where it.size <= 3
 // Carol reads as fast as she's sent anything, on a network that takes no time.
 fn expect_nothing_skipped(sender: Who, bursts: [Burst]) {
   fake_net.Network.set_faults(fake_net.Faults { ..fake_net.no_faults, buffer_bytes: 8 << 20 })
-  pair()
-  start_streams()
-  _ = admit("carol", 1)
+  start_watched()
   lines = bursts.map(burst => "{"x".repeat(burst.size_in_100k * 100_000)}\n")
   sent = lines.join("")
   due = lines.map(line => "{sender.name}> {line}").join("")
@@ -915,7 +900,7 @@ fn expect_nothing_skipped(sender: Who, bursts: [Burst]) {
       _ = tasks.sleep(Duration.from_ms(burst.pause_ms))
       _ = write_bytes_until("{sender.name}-stream", lines[index], 0s, _ => true)
     },
-    () => receive_all(if sender is :ann { "bob-stream" } else { "ann-stream" }, sent.size),
+    () => receive_all("{other_caller(sender.name)}-stream", sent.size),
     () => receive_all("carol", due.size),
   )
   expect not seen.contains("skipped")
@@ -938,7 +923,7 @@ test "an observer who keeps reading misses none of several topics in quick succe
     with scenarios {
   with_server(() => {
     fake_net.Network.set_faults(fake_net.no_faults)
-    start_plain()
+    start_watched()
     due = List.filled_by(20, step => "topic ann Step {step}\n").join("")
     (_, seen) = tasks.all(
       () => for step in 0..20 {
@@ -954,15 +939,12 @@ test "an observer who keeps reading misses none of several topics in quick succe
 test "an observer who is behind gets the latest topic and all the text, before any end"
     with scenarios {
   with_server(() => {
-    start_plain()
+    start_watched()
     for _ in 0..10 { say("ann", "x".repeat(30_000)) }
     for text in ["One", "Two"] { set_topic("bob", text) }
     say("ann", "y\n")
     ending = each("none", "streams close", "caller hangs up")
-    if ending == "streams close" {
-      for name in ["ann-stream", "bob-stream"] { close(name) }
-    }
-
+    if ending == "streams close" { close_streams() }
     if ending == "caller hangs up" { close("bob") }
     wait(1s)
     seen = receive("carol")
@@ -975,9 +957,9 @@ test "an observer who is behind gets the latest topic and all the text, before a
 test "callers who set topics at the same time are told the same, and observers end with the last"
     with scenarios {
   with_server(() => {
-    start_plain()
+    start_watched()
     ask_to_watch("dave")
-    switch("ann", "allow 2", "allowed 2 dave by ann")
+    announce("ann", "allow 2", "allowed 2 dave by ann")
     actions = [("ann", "topic a1\ntopic a2\n"), ("bob", "topic b1\nallow 2\ntopic b2\n")]
     replies = simulate(only: [], () => tasks.map(actions, ((name, text)) => send(name, text)))
     expect replies[0] == replies[1]
@@ -995,21 +977,18 @@ test "callers who set topics at the same time are told the same, and observers e
 test "an observer who is removed while behind gets nothing more than it had been sent"
     with scenarios {
   with_server(() => {
-    pair()
-    start_streams()
-    _ = admit("slow", 1)
+    start_watched()
     for _ in 0..5 { say("ann", "x".repeat(30_000)) }
     say("ann", "unsent")
     _ = send("bob", "remove 1\n")
     say("ann", "later")
-    expect send_last("slow", "").replace("x", "") == "ann> \\\nremoved\n"
+    expect send_last("carol", "").replace("x", "") == "ann> \\\nremoved\n"
   })
 }
 
 test "when a consent races a removal, everyone ends up agreeing" with scenarios {
   with_server(() => {
-    pair()
-    start_streams()
+    start_session()
     ask_to_watch("carol")
     _ = send("ann", "allow 1\n")
     _ = receive("bob")
@@ -1037,10 +1016,7 @@ type Packets = List<Packet> where it.size <= 8
 
 // What a new session's observer reads, if each packet is sent whole or else a byte at a time.
 fn observed(packets: [Packet], is_split: Bool) -> Text {
-  pair()
-  _ = send("ann", "secret aba\nsecret bab\nmarkers ( a)\n")
-  start_streams()
-  _ = admit("carol", 1)
+  start_watched(["secret aba", "secret bab", "markers ( a)"])
   for packet in packets {
     pieces = packet.letters.map(letter => ["a", "b", "(", ")"][Int(letter)])
     name = if packet.is_from_ann { "ann" } else { "bob" }
@@ -1051,13 +1027,9 @@ fn observed(packets: [Packet], is_split: Bool) -> Text {
     }
   }
 
-  for name in ["ann-stream", "bob-stream"] {
-    close(name)
-    wait(1s)
-  }
-
+  close_streams(pause: 1s)
   seen = send_last("carol", "")
-  for name in ["ann", "bob", "carol"] { close(name) }
+  free_names()
   seen
 }
 
@@ -1143,7 +1115,7 @@ fn Model.watchers_line(self) -> Text {
 
 // Another session, with another secret, whose guest Erin is number 1 too.
 fn start_other_session() {
-  _ = send("di", "join {token_in(send("cy", "open cy\n"))} di\nsecret blue\n")
+  _ = send("di", "join {open_session("cy")} di\nsecret blue\n")
   for name in ["cy", "di"] {
     _ = send("{name}-stream", "stream {token_in(send(name, "ready\n"))}\n")
   }
@@ -1158,9 +1130,7 @@ test "guests see what a plain model says, and another session sees none of it" (
     with scenarios {
   with_server(() => {
     start_other_session()
-    pair()
-    _ = send("ann", "secret red\n")
-    start_streams()
+    start_session(["secret red"])
 
     // Few random lists would get as far as a second consent.
     opening: List<Action> = [
@@ -1233,14 +1203,8 @@ fn text_of(who: Who, transcript: Str) -> Text {
 // it. Each caller declares one of the prompts.
 fn play(prompts: [Text], turns: [Turn], piece_size: Int) -> Text {
   secret = "bab"
-  pair()
-  _ = send("ann", "secret {secret}\n")
-  for who in Who.all {
-    _ = send(who.name, "prompt-hex {codec.hex(prompts[Int(who)])}\n")
-  }
-
-  start_streams()
-  _ = admit("carol", 1)
+  declarations = prompts.map(prompt => "prompt-hex {codec.hex(prompt)}")
+  start_watched(["secret {secret}", declarations[0]], [declarations[1]])
   var relayed = List<Relayed>(), sent = [List<u8>(), List<u8>()], hiders = Set<Who>()
 
   // The last turns leave nothing held back.
@@ -1250,7 +1214,7 @@ fn play(prompts: [Text], turns: [Turn], piece_size: Int) -> Text {
         command = if hiders.add(who) { "hide" } else { "show" }
         if command == "show" { hiders.swap_remove(who) }
         names = Who.all.filter(each => hiders.has(each)).map(each => " {each.name}").join("")
-        switch(who.name, command, if names.is_empty() { "showing" } else { "hiding{names}" })
+        announce(who.name, command, if names.is_empty() { "showing" } else { "hiding{names}" })
       }
       :send(who, keys) => {
         for piece in keys.chunks(piece_size) { say(who.name, typed(piece)) }
@@ -1262,13 +1226,13 @@ fn play(prompts: [Text], turns: [Turn], piece_size: Int) -> Text {
     }
   }
 
-  for name in ["ann-stream", "bob-stream"] { close(name) }
+  close_streams()
   seen = send_last("carol", "")
   for who in Who.all {
     expect text_of(who, seen) == plain_copy(prompts, secret, relayed, who)
   }
 
-  for name in ["ann", "bob", "carol"] { close(name) }
+  free_names()
   seen
 }
 
@@ -1287,7 +1251,7 @@ test "prompts and switches hide what a plain version says, however packets are s
 // secret is "hunter2".
 fn learned(secret: Str, pin: Str) -> List<Text> {
   pair()
-  _ = send("ann", "secret {secret}\nmarkers [[ ]]\n")
+  declare("ann", ["secret {secret}", "markers [[ ]]"])
   guesses = send("bob", "invite hunter2\nsecret hunter2\nmarkers hunter2 hunter2\nwho\n")
   var replies =
     guesses.lines().filter(line => not line.starts_with("watch ")).map(line => copy line)
@@ -1298,9 +1262,9 @@ fn learned(secret: Str, pin: Str) -> List<Text> {
   say("ann", "pin [[{pin}]]\n")
   say("ann", "try {secret.first_bytes(3)}")
   replies.push(receive("carol"))
-  for name in ["ann-stream", "bob-stream"] { close(name) }
+  close_streams()
   for name in ["bob", "carol"] { replies.push(send_last(name, "")) }
-  for name in ["ann", "bob", "carol"] { close(name) }
+  free_names()
   replies
 }
 
@@ -1319,9 +1283,7 @@ test "a bad first line closes the connection" with scenarios {
 
 test "a line of 8,257 bytes closes a control connection, even after ready" with scenarios {
   with_server(() => {
-    pair()
-    start_streams()
-    _ = admit("carol", 1)
+    start_watched()
     end = each("\n", "\r\n")
     expect send("ann", "{"who".pad_end(8256)}{end}") == "watchers 1 carol\n"
     expect send_last("ann", "{"who".pad_end(8257)}{end}who\n") == bad_line
@@ -1355,9 +1317,7 @@ fn flood_with_notices() -> Text {
 
 test "a caller may leave its notices unread for a minute, and no longer" with scenarios {
   with_server(() => {
-    pair()
-    start_streams()
-    _ = admit("carol", 1)
+    start_watched()
     notices = flood_with_notices()
     wait(55s)
     expect receive("bob") == ""
@@ -1384,11 +1344,9 @@ fn say_lines(count: Int) -> Text {
 }
 
 // Carol has a plain socket here, so that she can read a little at a time.
-fn start_with_socket() -> net.Conn {
-  pair()
-  start_streams()
+fn admit_on_socket() -> net.Conn {
   carol = net.connect("127.0.0.1", 9000)
-  carol.add("watch {token_in(send("ann", "invite carol\n"))}\n".bytes)
+  carol.add("watch {invite("carol")}\n".bytes)
   wait(1s)
   for name in ["ann", "bob"] { _ = send(name, "allow 1\n") }
   _ = receive("ann")
@@ -1415,7 +1373,8 @@ test "an observer who reads at a person's pace stays, and gets everything" with 
   with_server(() => {
     // If a packet were split, the topic could break a line.
     fake_net.Network.set_faults(fake_net.no_faults)
-    carol = start_with_socket()
+    start_session()
+    carol = admit_on_socket()
     lines = say_lines(6000)
     set_topic("ann", "Last")
     var seen = ""
@@ -1435,12 +1394,12 @@ fn open_connections() -> Int { fake_net.Network.open(1) }
 
 test "an observer who never reads stays until ten minutes after the end" with scenarios {
   with_server(() => {
-    start_plain()
+    start_watched()
     _ = say_lines(6000)
     set_topic("ann", "Last")
     wait(15m)
     expect_still_watching()
-    for name in ["ann-stream", "bob-stream"] { close(name) }
+    close_streams()
     wait(590s)
     expect open_connections() == 1
     wait(20s)
@@ -1456,7 +1415,8 @@ type Pauses = List<Pause> where it.size <= 4
 test "no pace or input costs an observer her place or any of her copy" (pauses: Pauses)
     with scenarios {
   with_server(() => {
-    carol = start_with_socket()
+    start_session()
+    carol = admit_on_socket()
     var due = "", seen = ""
     for pause in pauses {
       due.add(say_lines(1500))
@@ -1466,7 +1426,7 @@ test "no pace or input costs an observer her place or any of her copy" (pauses: 
       expect_still_watching()
     }
 
-    for name in ["ann-stream", "bob-stream"] { close(name) }
+    close_streams()
     expect seen + read_up_to(carol, 1 << 20) == "{due}ended\n"
   })
 }
@@ -1474,13 +1434,14 @@ test "no pace or input costs an observer her place or any of her copy" (pauses: 
 test "once her copy has ended, an observer is closed after ten minutes of taking nothing"
     with scenarios {
   with_server(() => {
-    carol = start_with_socket()
+    start_session()
+    carol = admit_on_socket()
     _ = say_lines(each(1, 3000))
     wait(each(0m, 9m, 1h))
     match each("removal", "hang-up", "streams close") {
       "removal" => _ = send("ann", "remove 1\n")
       "hang-up" => close("bob")
-      else => for name in ["ann-stream", "bob-stream"] { close(name) }
+      else => close_streams()
     }
 
     wait(10s)
@@ -1502,9 +1463,10 @@ test "once her copy has ended, an observer is closed after ten minutes of taking
 test "an observer who keeps taking some of her copy gets it all, long after the end"
     with scenarios {
   with_server(() => {
-    carol = start_with_socket()
+    start_session()
+    carol = admit_on_socket()
     lines = say_lines(3000)
-    for name in ["ann-stream", "bob-stream"] { close(name) }
+    close_streams()
     var seen = ""
     for _ in 0..5 {
       wait(9m)
@@ -1517,11 +1479,12 @@ test "an observer who keeps taking some of her copy gets it all, long after the 
 
 test "a stalled observer who closes her sending side is gone within ten minutes" with scenarios {
   with_server(() => {
-    carol = start_with_socket()
+    start_session()
+    carol = admit_on_socket()
     _ = say_lines(3000)
     Net.shutdown(carol)
     wait(610s)
-    for name in ["ann", "bob"] { expect receive(name) == "left 1 carol\n" }
+    expect_both_told("left 1 carol\n")
     say("ann", "still here")
   })
 }
