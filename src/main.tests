@@ -1,129 +1,22 @@
-// These tests run the real main on a simulated network and clock, so a wait takes no time and a
-// race can be repeated.
+// These tests, and those in scenes/, run the real main on a simulated network and clock, so a wait
+// takes no time and a race can be repeated. scenes/ has a file for each subject.
 import codec
 import fake_net
-import net
 import tasks
-import server/scenarios {
-  checkpoint, close, connect_to, send_sigterm, wait, write_bytes, write_bytes_until,
+import server/scenarios { checkpoint, close, send_sigterm, wait, write_bytes, write_bytes_until }
+import ./scenes/helpers {
+  Who, admit, admit_on_socket, announce, ask_to_watch, bad_line, bad_token, close_streams,
+  connect_observer, declare, expect_both_told, free_names, invite, join_session, open_session,
+  other_caller, pair, read_up_to, receive, receive_all, say, send, send_last, set_topic,
+  start_session, start_streams, start_watched, token_in,
 }
 
-const bad_line = "error bad_line: that isn't a command\n"
-const bad_token = "error bad_token: that token is unknown or has been used\n"
-
-fn with_server(scenario: fn()) {
+pub fn with_server(scenario: fn()) {
   scenarios.run(
     main,
     settings: ["--callers", "127.0.0.1:8090", "--observers", "127.0.0.1:9000"],
     scenario,
   )
-}
-
-// Sends text on the named connection, which stays open, and returns what arrives within a second.
-fn send(connection: Str, text: Str) -> Text {
-  write_bytes(connection, text, 1s).bytes().utf8_lossy()
-}
-
-fn receive(connection: Str) -> Text { send(connection, "") }
-
-// Like `send`, for a connection that the relay should then close.
-fn send_last(connection: Str, text: Str) -> Text {
-  reply = write_bytes(connection, text, 1s)
-  expect reply.is_closed()
-  reply.bytes().utf8_lossy()
-}
-
-// A token is the last word of the reply that gives it.
-fn token_in(reply: Str) -> Text { reply.words().last() else panic("there was no reply") }
-
-// Returns the code.
-fn open_session(name: Str) -> Text { token_in(send(name, "open {name}\n")) }
-
-fn join_session(code: Str) {
-  expect send("bob", "join {code} bob\n") == "paired ann\n"
-  expect receive("ann") == "paired bob\n"
-}
-
-fn pair() { join_session(open_session("ann")) }
-
-fn other_caller(name: Str) -> Text {
-  if name == "ann" { "bob" } else { "ann" }
-}
-
-fn declare(name: Str, declarations: [Str]) {
-  if declarations.is_empty() { return }
-  expect send(name, "{declarations.join("\n")}\n") == "ok\n".repeat(declarations.size)
-}
-
-fn expect_both_told(notices: Str) {
-  for name in ["ann", "bob"] { expect receive(name) == notices }
-}
-
-// Gives a command, and checks that both callers get just this notice.
-fn announce(name: Str, command: Str, notice: Str) {
-  expect send(name, "{command}\n") == "{notice}\n"
-  expect receive(other_caller(name)) == "{notice}\n"
-}
-
-// The streams are the connections "ann-stream" and "bob-stream".
-fn start_streams() {
-  for name in ["ann", "bob"] { expect send("{name}-stream", send(name, "ready\n")) == "" }
-  expect_both_told("started\n")
-}
-
-fn close_streams(pause: Duration = 0s) {
-  for name in ["ann-stream", "bob-stream"] {
-    close(name)
-    if pause > 0s { wait(pause) }
-  }
-}
-
-// Closes what's left of a session that has ended, so that a test can start another.
-fn free_names() {
-  for name in ["ann", "bob", "carol"] { close(name) }
-}
-
-fn connect_observer(connection: Str) { connect_to(connection, 9000) }
-
-// Ann invites a guest. Returns the ticket.
-fn invite(name: Str) -> Text { token_in(send("ann", "invite {name}\n")) }
-
-// The guest's connection has its name.
-fn ask_to_watch(name: Str) {
-  connect_observer(name)
-  expect send(name, "watch {invite(name)}\n") == "waiting\n"
-  for caller in ["ann", "bob"] { _ = receive(caller) }
-}
-
-// Returns the first line that the observer gets.
-fn admit(name: Str, number: Int) -> Text {
-  ask_to_watch(name)
-  _ = send("ann", "allow {number}\n")
-  for reply in [send("bob", "allow {number}\n"), receive("ann")] {
-    expect reply.ends_with("watching {number} {name}\n")
-  }
-
-  receive(name)
-}
-
-// Pairs Ann and Bob, and starts their streams.
-fn start_session(ann_declares: [Str] = [], bob_declares: [Str] = []) {
-  pair()
-  declare("ann", ann_declares)
-  declare("bob", bob_declares)
-  start_streams()
-}
-
-// The same, with Carol watching as guest 1.
-fn start_watched(ann_declares: [Str] = [], bob_declares: [Str] = []) {
-  start_session(ann_declares, bob_declares)
-  expect admit("carol", 1) == "watching ann 0 bob 0\n"
-}
-
-// Sends traffic, and checks that the other caller has all of it at once.
-fn say(name: Str, text: Str) {
-  _ = send("{name}-stream", text)
-  expect receive("{other_caller(name)}-stream") == text
 }
 
 fn start_relay(callers: Str, observers: Str) -> scenarios.HostProcess {
@@ -606,8 +499,6 @@ test "an answer is hidden however quickly it follows, while the prompt's packet 
   })
 }
 
-fn set_topic(name: Str, text: Str) { announce(name, "topic {text}", "topic {name} {text}") }
-
 test "both callers are told of each topic, even a repeat, and neither stream is" with scenarios {
   with_server(() => {
     pair()
@@ -878,11 +769,6 @@ test "a stalled observer holds nobody up, and then learns exactly what it missed
   })
 }
 
-// Reads until `size` bytes have arrived or a second has passed.
-fn receive_all(connection: Str, size: Int) -> Text {
-  write_bytes_until(connection, "", 1s, reply => reply.bytes().size >= size).bytes().utf8_lossy()
-}
-
 type Burst { pause_ms: Int, size_in_100k: Int }
   where 0 <= pause_ms <= 12 and 0 <= size_in_100k <= 15
 
@@ -1040,7 +926,6 @@ test "the whole transcript is the same however packets are split" (packets: Pack
   })
 }
 
-type Who = ann | bob
 type Trainee = carol | dave
 
 type Action =
@@ -1341,28 +1226,6 @@ const long_line: Text = "{"x".repeat(99)}\n"
 fn say_lines(count: Int) -> Text {
   for sent in 0..count by 100 { say("ann", long_line.repeat(min(count - sent, 100))) }
   "ann> {long_line}".repeat(count)
-}
-
-// Carol has a plain socket here, so that she can read a little at a time.
-fn admit_on_socket() -> net.Conn {
-  carol = net.connect("127.0.0.1", 9000)
-  carol.add("watch {invite("carol")}\n".bytes)
-  wait(1s)
-  for name in ["ann", "bob"] { _ = send(name, "allow 1\n") }
-  _ = receive("ann")
-  expect read_up_to(carol, 100) == "waiting\nwatching ann 0 bob 0\n"
-  carol
-}
-
-// Stops early if nothing arrives for a second.
-fn read_up_to(socket: net.Conn, size: Int) -> Text {
-  var bytes = List<u8>()
-  while bytes.size < size {
-    room = size - bytes.size
-    if tasks.limit_waits(1s, () => Net.read(socket, edit bytes, room)) is not :ok(_) { break }
-  }
-
-  bytes.utf8_lossy()
 }
 
 fn expect_still_watching() {
