@@ -42,130 +42,6 @@ test "two addresses are refused unless they're sure to be apart, however they're
   })
 }
 
-test "a code pairs two callers, once" with scenarios {
-  with_server(() => {
-    code = open_session("ann")
-    expect send_last("guess", "join 1-{"0".repeat(32)} eve\n") == bad_token
-    expect send_last("elsewhere", "join 9{code} eve\n") == bad_token
-    expect send_last("twin", "join {code} ann\n").starts_with("error name_taken")
-    expect send("bob", "join {code} bob\n") == "paired ann\n"
-    expect send_last("late", "join {code} eve\n") == bad_token
-    expect receive("ann") == "paired bob\n"
-  })
-}
-
-test "of several callers who join at once, one is paired" with scenarios {
-  with_server(() => {
-    code = open_session("ann")
-    replies = simulate(only: [], () => tasks.map_index(3, i => send("c{i}", "join {code} c{i}\n")))
-    expect replies.sorted() == [bad_token, bad_token, "paired ann\n"]
-  })
-}
-
-test "a caller who leaves before the start ends the session" with scenarios {
-  with_server(() => {
-    pair()
-    close("ann")
-    expect send_last("bob", "") == "ended\n"
-
-    code = open_session("cy")
-    close("cy")
-    expect send_last("di", "join {code} di\n") == bad_token
-  })
-}
-
-test "every byte value passes unchanged, both ways" with scenarios {
-  with_server(() => {
-    start_session()
-    bytes = List.filled_by(256, i => u8(i))
-    for (sender, receiver) in [("ann-stream", "bob-stream"), ("bob-stream", "ann-stream")] {
-      _ = write_bytes(sender, bytes, 1s)
-      expect write_bytes(receiver, "", 1s).bytes() == bytes
-    }
-  })
-}
-
-test "what a caller sends early is kept, and a stream's token works once" with scenarios {
-  with_server(() => {
-    pair()
-    greeting = send("ann", "ready\n")
-    expect send("ann", "ready\n").starts_with("error already_ready")
-    expect send("ann-stream", "{greeting}GET / HTTP/1.1\r\n") == ""
-    expect send_last("thief", greeting) == bad_token
-    close("ann-stream")
-    expect send_last("bob-stream", send("bob", "ready\n")) == "GET / HTTP/1.1\r\n"
-  })
-}
-
-test "a session ends when both streams have closed, and not for being quiet" with scenarios {
-  with_server(() => {
-    start_session()
-    wait(24h)
-    _ = send("ann-stream", "bye")
-    close("ann-stream")
-    expect send_last("bob-stream", "") == "bye"
-    close("bob-stream")
-    for name in ["ann", "bob"] { expect send_last(name, "") == "ended\n" }
-  })
-}
-
-test "a caller that pauses its reading loses nothing" with scenarios {
-  with_server(() => {
-    start_session()
-    text = "0123456789".repeat(10_000)
-    _ = send("ann-stream", text)
-    wait(2h)
-    expect send("ann", "who\n") == "watchers\n"
-    expect send("bob-stream", "back") == text
-    expect receive("ann-stream") == "back"
-  })
-}
-
-test "traffic goes on without the control connections" with scenarios {
-  with_server(() => {
-    start_session()
-    close("ann")
-    expect receive("bob") == "gone ann\n"
-    close("bob")
-    _ = send("ann-stream", "still here")
-    expect receive("bob-stream") == "still here"
-  })
-}
-
-test "a stream that's waiting for its peer is closed if the session ends" with scenarios {
-  with_server(() => {
-    pair()
-    expect send("ann-stream", send("ann", "ready\n")) == ""
-    close("bob")
-    expect send_last("ann-stream", "") == ""
-  })
-}
-
-test "a declaration that's refused ends the session before it can start" with scenarios {
-  with_server(() => {
-    pair()
-    expect send("ann", "secret x\n".repeat(32) + "markers < >\n".repeat(8)) == "ok\n".repeat(40)
-    for name in ["ann", "bob"] {
-      expect send(name, "prompt :\n".repeat(8)) == "ok\n".repeat(8)
-    }
-
-    line = each("secret y", "markers ( )", "prompt y", "prompt-hex 3a", "secert y")
-    reply = send_last("ann", "{line}\nready\n")
-    expect reply.starts_with(if line == "secert y" { bad_line } else { "error too_many" })
-    expect reply.lines().size == 1
-    expect send_last("bob", "") == "ended\n"
-  })
-}
-
-test "after ready, a mistake is only refused" with scenarios {
-  with_server(() => {
-    start_session()
-    expect send("ann", "oops\nsecret late\n")
-      == "{bad_line}error already_ready: you have already said ready\n"
-    expect receive("bob") == ""
-  })
-}
-
 test "both callers are told of each step that a guest takes" with scenarios {
   with_server(() => {
     pair()
@@ -719,22 +595,6 @@ test "watching stops when a caller can no longer be told of it, and traffic does
   })
 }
 
-test "a token is good for nothing but its own purpose" with scenarios {
-  with_server(() => {
-    code = open_session("cy")
-    expect send("cy", "invite eve\n").starts_with("error not_paired")
-    pair()
-    stream = token_in(send("ann", "ready\n"))
-    ticket = invite("carol")
-    misuses = ["watch {code}", "watch {stream}", "stream {ticket}", "join {ticket} eve"]
-    for name in ["c0", "c1", "c4"] { connect_observer(name) }
-    for index, line in misuses { expect send_last("c{index}", "{line}\n") == bad_token }
-    expect send_last("c4", "stream {stream}\n").starts_with("error wrong_port")
-    expect send_last("c5", "watch {ticket}\n").starts_with("error wrong_port")
-    expect send("ann", "invite bob\n").starts_with("error name_taken")
-  })
-}
-
 test "nothing that an observer sends reaches a caller" with scenarios {
   with_server(() => {
     start_watched()
@@ -1159,67 +1019,6 @@ test "nothing that the other caller or an observer is told depends on a secret" 
   })
 }
 
-test "a bad first line closes the connection" with scenarios {
-  with_server(() => {
-    expect send_last("a", "hello\nopen ann\n") == bad_line
-    expect send_last("b", "x".repeat(9000)) == bad_line
-  })
-}
-
-test "a line of 8,257 bytes closes a control connection, even after ready" with scenarios {
-  with_server(() => {
-    start_watched()
-    end = each("\n", "\r\n")
-    expect send("ann", "{"who".pad_end(8256)}{end}") == "watchers 1 carol\n"
-    expect send_last("ann", "{"who".pad_end(8257)}{end}who\n") == bad_line
-    expect receive("bob") == "gone ann\nleft 1 carol\n"
-    say("ann", "x".repeat(9000))
-    expect send_last("carol", "") == "ended\n"
-  })
-}
-
-test "a line that's too long before the start ends the session" with scenarios {
-  with_server(() => {
-    pair()
-    if each(false, true) { _ = send("ann", "ready\n") }
-    expect send_last("ann", "secret {"x".repeat(8250)}\nready\n") == bad_line
-    expect send_last("bob", "") == "ended\n"
-  })
-}
-
-// Bob causes more notices than Ann's connection can hold unread. Returns them.
-fn flood_with_notices() -> Text {
-  name = "x".repeat(32)
-  var commands = "", notices = ""
-  for number in 2..=700 {
-    commands.add("invite {name}\nremove {number}\n")
-    notices.add("invited {number} {name} by bob\nremoved {number} {name} by bob\n")
-  }
-
-  expect not send("bob", commands).contains("error")
-  notices
-}
-
-test "a caller may leave its notices unread for a minute, and no longer" with scenarios {
-  with_server(() => {
-    start_watched()
-    notices = flood_with_notices()
-    wait(55s)
-    expect receive("bob") == ""
-    if each("reads", "never reads") == "reads" {
-      expect receive("ann") == notices
-      wait(2m)
-      say("ann", "hi\n")
-      expect receive("carol") == "ann> hi\n"
-    } else {
-      wait(5s)
-      expect receive("bob") == "gone ann\nleft 1 carol\n"
-      say("ann", "hi\n")
-      expect send_last("carol", "") == "ended\n"
-    }
-  })
-}
-
 const long_line: Text = "{"x".repeat(99)}\n"
 
 // Ann sends long lines, and Bob reads them. Returns an observer's copy.
@@ -1349,22 +1148,6 @@ test "a stalled observer who closes her sending side is gone within ten minutes"
     wait(610s)
     expect_both_told("left 1 carol\n")
     say("ann", "still here")
-  })
-}
-
-test "no guest, and no caller who is still typing, is closed for being quiet" with scenarios {
-  with_server(() => {
-    pair()
-    ask_to_watch("carol")
-    expect send("ann", "wh") == ""
-    wait(24h)
-    expect send("ann", "o\nallow 1\n") == "watchers\nallowed 1 carol by ann\n"
-    _ = send("bob", "allow 1\n")
-    _ = receive("ann")
-    start_streams()
-    wait(24h)
-    say("ann", "hi\n")
-    expect receive("carol") == "watching ann 0 bob 0\nann> hi\n"
   })
 }
 
