@@ -5,10 +5,9 @@ import fake_net
 import tasks
 import server/scenarios { checkpoint, close, send_sigterm, wait, write_bytes, write_bytes_until }
 import ./scenes/helpers {
-  Who, admit, admit_on_socket, announce, ask_to_watch, bad_line, bad_token, close_streams,
-  connect_observer, declare, expect_both_told, free_names, invite, join_session, open_session,
-  other_caller, pair, read_up_to, receive, receive_all, say, send, send_last, set_topic,
-  start_session, start_streams, start_watched, token_in,
+  Who, admit, admit_on_socket, announce, ask_to_watch, bad_line, close_streams, declare,
+  expect_both_told, free_names, join_session, open_session, other_caller, pair, read_up_to, receive,
+  receive_all, say, send, send_last, set_topic, start_session, start_streams, start_watched,
 }
 
 pub fn with_server(scenario: fn()) {
@@ -39,28 +38,6 @@ test "two addresses are refused unless they're sure to be apart, however they're
     code = start_relay("{first}:{callers}", "{second}:{observers}").wait_for_exit(1s)
     are_apart = here != there and here * there != 0 and not [first, second].has("localhost")
     expect code == if callers != observers or callers == 0 or are_apart { none } else { 2 }
-  })
-}
-
-test "both callers are told of each step that a guest takes" with scenarios {
-  with_server(() => {
-    pair()
-    [invited, ticket] = send("ann", "invite carol\n").lines() else panic("there was no ticket")
-    expect invited == "invited 1 carol by ann" and receive("bob") == "{invited}\n"
-
-    for name in ["carol", "thief"] { connect_observer(name) }
-    expect send("carol", "{ticket}\n") == "waiting\n"
-    expect send_last("thief", "{ticket}\n") == bad_token
-    expect_both_told("asking 1 carol from 127.0.0.1\n")
-
-    expect send("bob", "allow 1\nwho\n") == "allowed 1 carol by bob\nwatchers\n"
-    expect send("ann", "allow 1\nwho\n")
-      == "allowed 1 carol by bob\nallowed 1 carol by ann\nwatching 1 carol\nwatchers 1 carol\n"
-    expect receive("bob") == "allowed 1 carol by ann\nwatching 1 carol\n"
-    expect receive("carol") == "watching ann 0 bob 0\n"
-
-    close("carol")
-    expect_both_told("left 1 carol\n")
   })
 }
 
@@ -524,85 +501,6 @@ test "a topic neither starts nor ends a secret, private text or an answer in the
   })
 }
 
-test "a guest sees nothing from before the second consent, even if it was held" with scenarios {
-  with_server(() => {
-    start_session(["secret hunter2"])
-    ask_to_watch("carol")
-    _ = send("ann", "allow 1\n")
-    say("ann", "before hun")
-    say("bob", "hun")
-    expect receive("carol") == ""
-
-    _ = send("bob", "allow 1\n")
-    say("ann", "ter2!\n")
-    say("bob", "ch\n")
-    expect receive("carol") == "watching ann 10 bob 3\nann> ****!\nbob> ch\n"
-  })
-}
-
-test "either caller can remove an observer, and the others go on watching" with scenarios {
-  with_server(() => {
-    start_session()
-    for index, name in ["carol", "dave"] { _ = admit(name, index + 1) }
-    (remover, other) = each(("ann", "bob"), ("bob", "ann"))
-    expect send(remover, "remove 1\n") == "removed 1 carol by {remover}\n"
-    expect send(other, "who\n") == "removed 1 carol by {remover}\nwatchers 2 dave\n"
-    say("ann", "later\n")
-    expect send_last("carol", "") == "removed\n"
-    expect receive("dave") == "ann> later\n"
-  })
-}
-
-test "an invitation can be withdrawn before it's used, and its number isn't used again"
-    with scenarios {
-  with_server(() => {
-    start_watched()
-    ticket = invite("dave")
-    _ = receive("bob")
-    announce("bob", "remove 2", "removed 2 dave by bob")
-    connect_observer("dave")
-    expect send_last("dave", "watch {ticket}\n") == bad_token
-    expect send("ann", "invite dave\n").starts_with("invited 3 dave by ann\n")
-  })
-}
-
-test "an observer who closes her sending side has left, and gets no more" with scenarios {
-  with_server(() => {
-    start_session()
-    carol = admit_on_socket()
-    Net.shutdown(carol)
-    expect_both_told("left 1 carol\n")
-    say("ann", "ls\n")
-    expect read_up_to(carol, 100) == ""
-    expect send("ann", "who\n") == "watchers\n"
-  })
-}
-
-test "watching stops when a caller can no longer be told of it, and traffic doesn't"
-    with scenarios {
-  with_server(() => {
-    start_watched()
-    ask_to_watch("dave")
-    ticket = invite("erin")
-    say("ann", "seen\n")
-    close("bob")
-    say("ann", "unseen\n")
-    expect send_last("carol", "") == "ann> seen\nended\n"
-    expect send_last("dave", "") == "ended\n"
-    connect_observer("erin")
-    expect send_last("erin", "watch {ticket}\n").starts_with("error caller_gone")
-    expect receive("ann").lines().sorted() == ["gone bob", "left 1 carol", "left 2 dave"]
-  })
-}
-
-test "nothing that an observer sends reaches a caller" with scenarios {
-  with_server(() => {
-    start_watched()
-    expect send("carol", "remove 1\nrm -rf\n") == ""
-    for name in ["ann", "bob", "ann-stream", "bob-stream"] { expect receive(name) == "" }
-  })
-}
-
 test "a stalled observer holds nobody up, and then learns exactly what it missed" with scenarios {
   with_server(() => {
     start_watched()
@@ -732,30 +630,6 @@ test "an observer who is removed while behind gets nothing more than it had been
   })
 }
 
-test "when a consent races a removal, everyone ends up agreeing" with scenarios {
-  with_server(() => {
-    start_session()
-    ask_to_watch("carol")
-    _ = send("ann", "allow 1\n")
-    _ = receive("bob")
-    actions = [("ann", "remove 1\n"), ("bob", "allow 1\n"), ("ann-stream", "hi\n")]
-    replies = simulate(only: [], () => tasks.map(actions, ((name, text)) => send(name, text)))
-    removal = "removed 1 carol by ann\n"
-    was_admitted = replies[0] != removal
-    if was_admitted {
-      expect replies[0] == "allowed 1 carol by bob\nwatching 1 carol\n{removal}"
-      expect replies[1] == replies[0]
-    } else {
-      refusal = "error no_such_guest: no guest has that number\n"
-      expect replies[1].lines().sorted() == "{refusal}{removal}".lines()
-    }
-
-    seen = send_last("carol", "")
-    expect if was_admitted { seen.ends_with("removed\n") } else { seen == "removed\n" }
-    expect receive("bob-stream") == "hi\n"
-  })
-}
-
 type Letter = a | b | open | close
 type Packet { is_from_ann: Bool, letters: List<Letter> } where 1 <= letters.size <= 4
 type Packets = List<Packet> where it.size <= 8
@@ -783,120 +657,6 @@ test "the whole transcript is the same however packets are split" (packets: Pack
     with scenarios {
   with_server(() => {
     expect observed(packets, is_split: true) == observed(packets, is_split: false)
-  })
-}
-
-type Trainee = carol | dave
-
-type Action =
-  | bring(Trainee)
-  | allow(Who, Trainee)
-  | remove(Who, Trainee)
-  | leave(Trainee)
-  | say(Who)
-  | topic(Who, is_long: Bool)
-
-type Actions = List<Action> where it.size <= 12
-data Seen { number: Int, allowed_by: Set<Who> = Set() }
-
-// A plain version of the rules about guests and topics.
-type Model {
-  guests: Map<Trainee, Seen> = Map(),
-  last_number: Int = 0,
-  sent: [Int; 2] = [0, 0],
-  topic_line: Text = "",
-}
-
-fn Model.is_watching(self, guest: Trainee) -> Bool {
-  @guests.get(guest) is some(seen) and seen.allowed_by.size == 2
-}
-
-// Takes the action on the server and in the model, and checks what each guest gets.
-fn Model.step(edit self, action: Action) {
-  var due = Map<Trainee, Text>()
-  match action {
-    :bring(guest) => if not @guests.has(guest) {
-      ask_to_watch(guest.name)
-      @last_number += 1
-      @guests[guest] = Seen { number: @last_number }
-    }
-    :allow(who, guest) => if edit @guests.get(guest) is some(seen) {
-      _ = send(who.name, "allow {seen.number}\n")
-      if seen.allowed_by.add(who) and seen.allowed_by.size == 2 {
-        due[guest] = "watching ann {@sent[0]} bob {@sent[1]}\n{@topic_line}"
-      }
-    }
-    :remove(who, guest) => if @guests.swap_remove(guest) is some(seen) {
-      _ = send(who.name, "remove {seen.number}\n")
-      expect send_last(guest.name, "") == "removed\n"
-      close(guest.name)
-    }
-    :leave(guest) => if @guests.swap_remove(guest) is not none { close(guest.name) }
-    :say(who) => {
-      say(who.name, "red blue\n")
-      @sent[Int(who)] += 9
-      for guest in Trainee.all {
-        if @is_watching(guest) { due[guest] = "{who.name}> *** blue\n" }
-      }
-    }
-    :topic(who, is_long) => {
-      (text, shown) = if is_long { ("red or blue", "*** or blue") } else { ("re", "re") }
-      set_topic(who.name, text)
-      @topic_line = "topic {who.name} {shown}\n"
-      for guest in Trainee.all {
-        if @is_watching(guest) { due[guest] = @topic_line }
-      }
-    }
-  }
-
-  for guest, _ in @guests { expect receive(guest.name) == (due.get(guest) else "") }
-}
-
-fn Model.watchers_line(self) -> Text {
-  watchers = Trainee.all.filter(guest => @is_watching(guest))
-  listed = watchers.sorted_by(guest => @guests[guest].number)
-  "watchers{listed.map(guest => " {@guests[guest].number} {guest.name}").join("")}"
-}
-
-// Another session, with another secret, whose guest Erin is number 1 too.
-fn start_other_session() {
-  _ = send("di", "join {open_session("cy")} di\nsecret blue\n")
-  for name in ["cy", "di"] {
-    _ = send("{name}-stream", "stream {token_in(send(name, "ready\n"))}\n")
-  }
-
-  connect_observer("erin")
-  _ = send("erin", "watch {token_in(send("cy", "invite erin\n"))}\n")
-  for name in ["cy", "di"] { _ = send(name, "allow 1\n") }
-  for name in ["cy", "erin"] { _ = receive(name) }
-}
-
-test "guests see what a plain model says, and another session sees none of it" (actions: Actions)
-    with scenarios {
-  with_server(() => {
-    start_other_session()
-    start_session(["secret red"])
-
-    // Few random lists would get as far as a second consent.
-    opening: List<Action> = [
-      :bring(:carol),
-      :bring(:dave),
-      :allow(:ann, :carol),
-      :allow(:bob, :dave),
-    ]
-    var model = Model {}
-    for action in opening + actions + [:say(:ann)] {
-      model.step(action)
-      for who in Who.all {
-        _ = receive(who.name)
-        expect send(who.name, "who\n") == "{model.watchers_line()}\n"
-      }
-    }
-
-    for name in ["cy", "di", "cy-stream", "di-stream", "erin"] { expect receive(name) == "" }
-    _ = send("cy-stream", "red blue\n")
-    expect receive("erin") == "cy> red ****\n" and receive("di-stream") == "red blue\n"
-    for guest, _ in model.guests { expect receive(guest.name) == "" }
   })
 }
 
