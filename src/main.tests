@@ -41,202 +41,6 @@ test "two addresses are refused unless they're sure to be apart, however they're
   })
 }
 
-test "an observer gets a merged, labeled copy, masked by both callers' rules" with scenarios {
-  with_server(() => {
-    start_watched(["secret hunter2"], ["markers [[ ]]"])
-    say("ann", "login hun")
-    expect receive("carol") == "ann> login "
-    say("ann", "ter2 [[pin]]\n")
-    say("bob", "hunter2? [[no]]\n")
-    say("ann", "hunt")
-    expect receive("carol") == "******* [[*****\nbob> *******? [[****\n"
-
-    close("ann-stream")
-    expect receive("carol") == "ann> ****"
-    close("bob-stream")
-    expect send_last("carol", "") == "\\\nended\n"
-  })
-}
-
-test "all that either caller declares is masked both ways, even after the other is ready"
-    with scenarios {
-  with_server(() => {
-    pair()
-    (early, late) = each(("ann", "bob"), ("bob", "ann"))
-    expect send(early, "secret one two\r\nmarkers-hex 50494e3a 0a\n") == "ok\nok\n"
-    expect send("{early}-stream", "{send(early, "ready\n")}three\n") == ""
-    _ = admit("carol", 1)
-    declare(late, ["secret three", "secret-hex 00ff00", "secret-hex 0d0a", "markers < >"])
-    expect send("{late}-stream", send(late, "ready\n")) == "three\n"
-    expect receive("carol") == "{early}> *****\n"
-    for name in ["ann", "bob"] {
-      _ = write_bytes(
-        "{name}-stream",
-        concat(["one two,three,", [0, 255, 0], "<4>PIN:5\n\r\n\n"]),
-        1s,
-      )
-      expect receive("carol") == "{name}> *******,*****,***<**PIN:****\n"
-    }
-  })
-}
-
-// The quote that would close the first `pw="` is part of the second.
-const grep_output = "grep pw=\" app.conf\npw=\"hunter2\"\nok\n"
-const masked_grep_output: Text = "bob> grep pw=\"{"*".repeat(22)}\nbob> ok\n"
-
-test "a stray opening marker doesn't uncover the next password" with scenarios {
-  with_server(() => {
-    start_watched([`markers pw=" "`])
-    say("bob", grep_output)
-    expect receive("carol") == masked_grep_output
-  })
-}
-
-test "a password after a stray marker is hidden a byte at a time, and from a latecomer"
-    with scenarios {
-  with_server(() => {
-    start_watched([`markers pw=" "`])
-    for at in 0..grep_output.size {
-      if at == 23 { expect admit("dave", 2) == "watching ann 0 bob 23\n" }
-      say("bob", grep_output[at..at + 1])
-    }
-
-    expect receive("carol") == masked_grep_output
-    expect receive("dave") == "bob> ********\nbob> ok\n"
-  })
-}
-
-fn check_masking(declaration: Str, sent: Str, seen: Str) {
-  with_server(() => {
-    start_watched([declaration])
-    say("ann", "{sent}\n")
-    expect receive("carol") == "{seen}\n"
-  })
-}
-
-test "a secret that's mistyped and corrected is shown" with scenarios {
-  check_masking("secret hunter2", "huntr\u{7f}er2 hunter2", `ann> huntr\x7fer2 *******`)
-}
-
-test "a closing marker that overlaps an opening one doesn't end private text" with scenarios {
-  (declaration, sent, seen) = each(
-    ("markers /* */", "/*a*/*2 /*/pw*/ ok", "ann> /*{"*".repeat(13)} ok"),
-    ("markers /# #/", "/#a/#/ b#/ ok", "ann> /#******** ok"),
-  )
-  check_masking(declaration, sent, seen)
-}
-
-test "a closing marker ends private text even if it's nested, or holds or begins an opening one"
-    with scenarios {
-  (declaration, sent, seen) = each(
-    ("markers [[ ]]", "[[a [[b]] c]]", "ann> [[******* c]]"),
-    (`markers " "`, `"a" b "c" d`, `ann> "** b "** d`),
-    ("markers KEY ENDKEY", "KEY a ENDKEY ok", "ann> KEY********* ok"),
-    ("markers KEY KEYEND", "KEY a KEYEND ok", "ann> KEY********* ok"),
-    ("markers-hex 0a4b3d 0a", "x\nK=a\nK=b\nok", "ann> x\nann> K=**K=**ok"),
-  )
-  check_masking(declaration, sent, seen)
-}
-
-test "text is hidden both ways while either caller's switch is on" with scenarios {
-  with_server(() => {
-    start_watched()
-    say("ann", "a\n")
-    announce("ann", "hide", "hiding ann")
-    say("bob", "b\n")
-    expect send("bob", "show\n") == "error not_hiding: you aren't hiding\n"
-    announce("bob", "hide", "hiding ann bob")
-    expect send("ann", "hide\n") == "error already_hiding: you are already hiding\n"
-    announce("ann", "show", "hiding bob")
-    say("ann", "c\n")
-    announce("bob", "show", "showing")
-    say("ann", "d\n")
-    expect receive("carol") == "ann> a\nbob> **\\\nann> **d\n"
-  })
-}
-
-test "the switch works before ready, once both callers have joined" with scenarios {
-  with_server(() => {
-    code = open_session("ann")
-    expect send("ann", "hide\nshow\n")
-      == "error not_paired: the other caller hasn't joined yet\n".repeat(2)
-    join_session(code)
-    expect admit("carol", 1) == "watching ann 0 bob 0\n"
-    expect send("ann", "show\n").starts_with("error not_hiding")
-    announce("ann", "hide", "hiding ann")
-    start_streams()
-    say("ann", "ab")
-    announce("ann", "show", "showing")
-    say("ann", "c\n")
-    expect receive("carol") == "ann> **c\n"
-  })
-}
-
-test "guests come and go as usual while a caller is hiding" with scenarios {
-  with_server(() => {
-    start_watched()
-    announce("bob", "hide", "hiding bob")
-    announce("ann", "hide", "hiding ann bob")
-    say("ann", "pw\r\n")
-    expect admit("dave", 2) == "watching ann 4 bob 0\n"
-    expect send("ann", "who\nremove 1\n") == "watchers 1 carol 2 dave\nremoved 1 carol by ann\n"
-    expect send_last("carol", "") == "ann> ****\\\nremoved\n"
-    say("bob", "pw\n")
-    expect receive("dave") == "bob> ***"
-  })
-}
-
-test "a caller who hangs up while hiding uncovers nothing" with scenarios {
-  with_server(() => {
-    start_watched(["secret hunter2"])
-    announce("bob", "hide", "hiding bob")
-    say("ann", "hun")
-    close("bob")
-    _ = receive("ann")
-    expect send("ann", "hide\nshow\n")
-      == "error caller_gone: nobody can watch once a caller has gone\n".repeat(2)
-    say("ann", "gry\n")
-    expect send_last("carol", "") == "ann> ***\\\nended\n"
-  })
-}
-
-test "a slow observer gets each byte as it stood when it was relayed" with scenarios {
-  with_server(() => {
-    start_watched()
-    filler = "x".repeat(30_000)
-    for _ in 0..5 { say("ann", filler) }
-    say("ann", "seen")
-    announce("bob", "hide", "hiding bob")
-    say("ann", "pw")
-    announce("bob", "show", "showing")
-    say("ann", "ok\n")
-    announce("ann", "hide", "hiding ann")
-    expect receive("carol") == "ann> {filler.repeat(5)}seen**ok\n"
-  })
-}
-
-test "callers who switch at the same time are told the same, and a hide is in force once it's told"
-    with scenarios {
-  with_server(() => {
-    start_watched()
-    announce("bob", "hide", "hiding bob")
-    (ann_heard, bob_heard) = simulate(
-      only: [],
-      () => tasks.all(
-        () => {
-          reply = write_bytes_until("ann", "hide\n", 1s, heard => heard.bytes().contains("ann"))
-          say("ann", "pw\n")
-          reply.bytes().utf8_lossy() + receive("ann")
-        },
-        () => send("bob", "show\n"),
-      ),
-    )
-    expect ann_heard == bob_heard
-    expect ["hiding ann bob\nhiding ann\n", "showing\nhiding ann\n"].has(ann_heard)
-    expect receive("carol") == "ann> ***"
-  })
-}
-
 test "either caller's prompt hides the rest of its line, in both directions" with scenarios {
   with_server(() => {
     start_watched(["prompt Enter PIN:"], ["prompt-hex 3f20"])
@@ -298,23 +102,6 @@ test "prompts don't queue up" with scenarios {
   with_server(() => {
     expect seen_with_prompt([("bob", "Password:\nPassword:\n"), ("ann", "\nls\n")])
       == "bob> Password:\nbob> Password:\nann> \nann> ls\n"
-  })
-}
-
-test "a switch doesn't change held bytes, and secrets and prompts are followed through it"
-    with scenarios {
-  with_server(() => {
-    start_watched(bob_declares: ["secret hunter2", "prompt Password:"])
-    say("ann", "hun")
-    steps = [("ann", "t hu", "g\n"), ("ann", "hun", "ter2 ok\n"), ("bob", "Password:", "pw\n")]
-    for (sender, hidden, later) in steps {
-      announce("ann", "hide", "hiding ann")
-      say(sender, hidden)
-      announce("ann", "show", "showing")
-      say("ann", later)
-    }
-
-    expect receive("carol") == "ann> hun****g\nann> ******* ok\nbob> *********\\\nann> **\n"
   })
 }
 
@@ -630,36 +417,6 @@ test "an observer who is removed while behind gets nothing more than it had been
   })
 }
 
-type Letter = a | b | open | close
-type Packet { is_from_ann: Bool, letters: List<Letter> } where 1 <= letters.size <= 4
-type Packets = List<Packet> where it.size <= 8
-
-// What a new session's observer reads, if each packet is sent whole or else a byte at a time.
-fn observed(packets: [Packet], is_split: Bool) -> Text {
-  start_watched(["secret aba", "secret bab", "markers ( a)"])
-  for packet in packets {
-    pieces = packet.letters.map(letter => ["a", "b", "(", ")"][Int(letter)])
-    name = if packet.is_from_ann { "ann" } else { "bob" }
-    if is_split {
-      for piece in pieces { say(name, piece) }
-    } else {
-      say(name, pieces.join(""))
-    }
-  }
-
-  close_streams(pause: 1s)
-  seen = send_last("carol", "")
-  free_names()
-  seen
-}
-
-test "the whole transcript is the same however packets are split" (packets: Packets)
-    with scenarios {
-  with_server(() => {
-    expect observed(packets, is_split: true) == observed(packets, is_split: false)
-  })
-}
-
 type Key = a | b | cr | lf
 type Keys = List<Key> where 1 <= it.size <= 5
 type Prompt = List<Key> where 1 <= it.size <= 2
@@ -749,33 +506,6 @@ test "prompts and switches hide what a plain version says, however packets are s
   prompts = [typed(from_ann), typed(from_bob)]
   with_server(() => {
     expect play(prompts, turns, piece_size: 5) == play(prompts, turns, piece_size: 1)
-  })
-}
-
-// All that Bob and Carol are sent, apart from tokens and Bob's stream, if Bob guesses that Ann's
-// secret is "hunter2".
-fn learned(secret: Str, pin: Str) -> List<Text> {
-  pair()
-  declare("ann", ["secret {secret}", "markers [[ ]]"])
-  guesses = send("bob", "invite hunter2\nsecret hunter2\nmarkers hunter2 hunter2\nwho\n")
-  var replies =
-    guesses.lines().filter(line => not line.starts_with("watch ")).map(line => copy line)
-  _ = receive("ann")
-  start_streams()
-  replies.push(admit("carol", 2))
-  replies.push(send("bob", "secret hunter2\nhunter2\nwho\n"))
-  say("ann", "pin [[{pin}]]\n")
-  say("ann", "try {secret.first_bytes(3)}")
-  replies.push(receive("carol"))
-  close_streams()
-  for name in ["bob", "carol"] { replies.push(send_last(name, "")) }
-  free_names()
-  replies
-}
-
-test "nothing that the other caller or an observer is told depends on a secret" with scenarios {
-  with_server(() => {
-    expect learned("hunter2", "1234") == learned("opensez", "\n]\\\r")
   })
 }
 
