@@ -1,12 +1,11 @@
 // These tests, and those in scenes/, run the real main on a simulated network and clock, so a wait
 // takes no time and a race can be repeated. scenes/ has a file for each subject.
-import codec
 import fake_net
 import tasks
 import server/scenarios { checkpoint, close, send_sigterm, wait, write_bytes, write_bytes_until }
 import ./scenes/helpers {
   Who, admit, admit_on_socket, announce, ask_to_watch, bad_line, close_streams, declare,
-  expect_both_told, free_names, join_session, open_session, other_caller, pair, read_up_to, receive,
+  expect_both_told, join_session, open_session, other_caller, pair, read_up_to, receive,
   receive_all, say, send, send_last, set_topic, start_session, start_streams, start_watched,
 }
 
@@ -38,104 +37,6 @@ test "two addresses are refused unless they're sure to be apart, however they're
     code = start_relay("{first}:{callers}", "{second}:{observers}").wait_for_exit(1s)
     are_apart = here != there and here * there != 0 and not [first, second].has("localhost")
     expect code == if callers != observers or callers == 0 or are_apart { none } else { 2 }
-  })
-}
-
-test "either caller's prompt hides the rest of its line, in both directions" with scenarios {
-  with_server(() => {
-    start_watched(["prompt Enter PIN:"], ["prompt-hex 3f20"])
-    expect send("ann", "prompt x\n") == "error already_ready: you have already said ready\n"
-    name = each("ann", "bob")
-    say(name, "Enter PIN: 1234\nkey? abc\nx ok\n")
-    expect receive("carol") == "{name}> Enter PIN:*****\n{name}> key? ***\n{name}> x ok\n"
-    expect_both_told("")
-  })
-}
-
-const login = [("bob", "Password: "), ("ann", "s3cret\r"), ("bob", "\r\nok\n"), ("ann", "ls\n")]
-const after_login = "bob> \\r\nbob> ok\nann> ls\n"
-const masked_login: Text = "bob> Password:*\\\nann> ******\\r\\\n{after_login}"
-
-// Returns what Carol reads, with Ann's prompt declared.
-fn seen_with_prompt(turns: [(Str, Str)]) -> Text {
-  start_watched(["prompt Password:"])
-  for (name, text) in turns { say(name, text) }
-  receive("carol")
-}
-
-test "the answer to a prompt is hidden" with scenarios {
-  with_server(() => { expect seen_with_prompt(login) == masked_login })
-}
-
-test "an answer is hidden a byte at a time, and from a latecomer" with scenarios {
-  with_server(() => {
-    start_watched(["prompt Password:"])
-    for (name, text) in login {
-      for at in 0..text.size {
-        if text[..at] == "s3c" { expect admit("dave", 2) == "watching ann 3 bob 10\n" }
-        say(name, text[at..at + 1])
-      }
-    }
-
-    expect receive("carol") == masked_login
-    expect receive("dave") == "ann> ***\\r\\\n{after_login}"
-  })
-}
-
-test "an answer's echo is hidden too" with scenarios {
-  turns = [("ann", "Password: "), ("bob", "p"), ("ann", "p"), ("bob", "w\n"), ("ann", "w\nok\n")]
-  with_server(() => {
-    expect seen_with_prompt(turns)
-      == "ann> Password:*\\\nbob> *\\\nann> *\\\nbob> *\nann> *\nann> ok\n"
-  })
-}
-
-test "the LF of an earlier CR doesn't end an answer" with scenarios {
-  prompt = ("bob", "Password:\n")
-  with_server(() => {
-    expect seen_with_prompt([prompt, ("ann", "one\r"), prompt, ("ann", "\ntwo\r\nls\n")])
-      == "bob> Password:\nann> ***\\r\\\nbob> Password:\nann> \nann> ***\\r\nann> ls\n"
-  })
-}
-
-test "prompts don't queue up" with scenarios {
-  with_server(() => {
-    expect seen_with_prompt([("bob", "Password:\nPassword:\n"), ("ann", "\nls\n")])
-      == "bob> Password:\nbob> Password:\nann> \nann> ls\n"
-  })
-}
-
-test "a prompt counts while it's held back or unwatched, and leaves earlier bytes alone"
-    with scenarios {
-  with_server(() => {
-    start_session(["prompt PIN:", "secret PIN:0000", "secret hunter2"])
-    say("bob", "PIN:")
-    _ = admit("carol", 1)
-    say("ann", "1234\nhun")
-    say("bob", "\nPIN:")
-    say("ann", "gry\nok\n")
-    expect receive("carol") == "ann> ****\nbob> \nann> hun***\nann> ok\n"
-  })
-}
-
-test "text that's typed ahead of a prompt is shown, or uses up the answer's line" with scenarios {
-  turns = [("ann", "pw"), ("bob", "Password:\n"), ("ann", "\n"), ("ann", "again\n")]
-  with_server(() => {
-    expect seen_with_prompt(turns) == "ann> pw\\\nbob> Password:\nann> \nann> again\n"
-  })
-}
-
-test "an answer is hidden however quickly it follows, while the prompt's packet is still being sent"
-    with scenarios {
-  with_server(() => {
-    fake_net.Network.set_faults(fake_net.Faults { ..fake_net.no_faults, buffer_bytes: 256 })
-    start_watched(["prompt Password:"])
-
-    // Ann's socket has room for the prompt, but not for all that comes with it.
-    filler = "{"x".repeat(200)}\n"
-    for packet in [filler, "Password:\n{filler}"] { _ = send("bob-stream", packet) }
-    _ = simulate(only: [], () => send("ann-stream", "s3cret\nls\n"))
-    expect receive("carol") == "bob> {filler}bob> Password:\nbob> {filler}ann> ******\nann> ls\n"
   })
 }
 
@@ -414,98 +315,6 @@ test "an observer who is removed while behind gets nothing more than it had been
     _ = send("bob", "remove 1\n")
     say("ann", "later")
     expect send_last("carol", "").replace("x", "") == "ann> \\\nremoved\n"
-  })
-}
-
-type Key = a | b | cr | lf
-type Keys = List<Key> where 1 <= it.size <= 5
-type Prompt = List<Key> where 1 <= it.size <= 2
-type Turn = send(Who, Keys) | flip(Who)
-type Turns = List<Turn> where it.size <= 12
-
-fn typed(keys: [Key]) -> Text { keys.map(key => ["a", "b", "\r", "\n"][Int(key)]).join("") }
-
-// One relayed byte, with all that its sender had sent by then, itself included.
-data Relayed { who: Who, so_far: List<u8>, is_hidden: Bool }
-
-// A slow, plain version of the rules for prompts and switches, which sees the whole session at
-// once.
-fn plain_copy(prompts: [Text], secret: Str, relayed: [Relayed], who: Who) -> Text {
-  var shown = List<u8>()
-  for index, byte in relayed {
-    if byte.who != who { continue }
-    var is_hidden = byte.is_hidden
-    for earlier in 0..index {
-      if not prompts.any(prompt => relayed[earlier].so_far.ends_with(prompt)) { continue }
-      has_ended =
-        relayed[earlier + 1..index + 1].any(later => later.who == who and is_line_end(later.so_far))
-      if not has_ended and not byte.so_far.ends_with("\n") { is_hidden = true }
-    }
-
-    shown.push(if is_hidden { '*' } else { byte.so_far[shown.size] })
-    if byte.so_far.ends_with(secret) {
-      for at in shown.size - secret.size..shown.size { shown[at] = '*' }
-    }
-  }
-
-  shown.utf8_lossy()
-}
-
-fn is_line_end(so_far: [u8]) -> Bool {
-  so_far.ends_with("\r") or (so_far.ends_with("\n") and not so_far.ends_with("\r\n"))
-}
-
-// One caller's text in a transcript.
-fn text_of(who: Who, transcript: Str) -> Text {
-  lines = transcript.lines().filter_map(line => line.strip_prefix("{who.name}> "))
-  lines.map(line => "{line}\n").join("").replace("\\\n", "").replace(`\r`, "\r")
-}
-
-// Plays the turns in a new session, compares Carol's transcript with the plain version, and returns
-// it. Each caller declares one of the prompts.
-fn play(prompts: [Text], turns: [Turn], piece_size: Int) -> Text {
-  secret = "bab"
-  declarations = prompts.map(prompt => "prompt-hex {codec.hex(prompt)}")
-  start_watched(["secret {secret}", declarations[0]], [declarations[1]])
-  var relayed = List<Relayed>(), sent = [List<u8>(), List<u8>()], hiders = Set<Who>()
-
-  // The last turns leave nothing held back.
-  for turn in turns + [:send(:ann, [:a, :a]), :send(:bob, [:a, :a])] {
-    match turn {
-      :flip(who) => {
-        command = if hiders.add(who) { "hide" } else { "show" }
-        if command == "show" { hiders.swap_remove(who) }
-        names = Who.all.filter(each => hiders.has(each)).map(each => " {each.name}").join("")
-        announce(who.name, command, if names.is_empty() { "showing" } else { "hiding{names}" })
-      }
-      :send(who, keys) => {
-        for piece in keys.chunks(piece_size) { say(who.name, typed(piece)) }
-        for byte in typed(keys).bytes {
-          sent[Int(who)].push(byte)
-          relayed.push(Relayed { who, so_far: sent[Int(who)], is_hidden: not hiders.is_empty() })
-        }
-      }
-    }
-  }
-
-  close_streams()
-  seen = send_last("carol", "")
-  for who in Who.all {
-    expect text_of(who, seen) == plain_copy(prompts, secret, relayed, who)
-  }
-
-  free_names()
-  seen
-}
-
-test "prompts and switches hide what a plain version says, however packets are split" (
-  from_ann: Prompt,
-  from_bob: Prompt,
-  turns: Turns,
-) with scenarios {
-  prompts = [typed(from_ann), typed(from_bob)]
-  with_server(() => {
-    expect play(prompts, turns, piece_size: 5) == play(prompts, turns, piece_size: 1)
   })
 }
 
