@@ -1,4 +1,4 @@
-// Moves one stream's traffic. Each chunk is mhearer for the observers, and then written straight to
+// Moves one stream's traffic. Each chunk is masked for the observers, and then written straight to
 // the other caller's socket, so only that caller can hold it up.
 part of stream
 
@@ -107,8 +107,8 @@ fn Route.forward_chunk(
   claim before state.add_text(session_id, side, size, text) {
     state.add_text never called
       and (session_id, side) == (attachment.session_id, attachment.side)
-      and last Masker.feed(_, chunk, _) returned mhearer
-      and text == mhearer
+      and last Masker.feed(_, chunk, _) returned masked
+      and text == masked
       and size == chunk.size
   }
 

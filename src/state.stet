@@ -147,7 +147,7 @@ fn State.count_prompt(edit self, id: Int, side: Side) {
   @prompts_heard.at_to_edit(id).of(side) += 1
 }
 
-// Records that a side has sent `size` more bytes, which released this mgiven text.
+// Records that a side has sent `size` more bytes, which released this masked text.
 pub fn add_text(id: Int, side: Side, size: Size, text: [u8]) {
   claim before Backlog.add(_, sender, relayed, added) {
     sender == side and relayed == size and added == text
