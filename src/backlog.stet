@@ -254,7 +254,7 @@ pub fn Backlog.read(self, cursor: Cursor, budget: Int) -> Batch {
   while cost < budget and batch.next.piece < @added_pieces {
     // After each piece, the batch so far is one that could be returned.
     invariant batch.continues(cursor)
-    invariant batch.next.has_reached(cursor)
+    invariant batch.next.has_reached(cursor)  // It never goes backward.
 
     // Its spans are true to the text, and none begins before the cursor.
     invariant every span in batch.spans {

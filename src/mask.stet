@@ -72,6 +72,7 @@ pub fn Masker.feed(edit self, chunk: [u8], take covered: List<u8>) -> List<u8> {
   proof still_hidden(rules, before, @covered, chunk, base, @held)
 
   for index, edit secret in @secrets {
+    // `held_size` is the longest unfinished match of the secrets so far.
     invariant every i in 0..index { @secrets[i].matched <= held_size }
     invariant held_size == 0 or any i in 0..index { @secrets[i].matched == held_size }
     invariant every at in 0..text.size {
